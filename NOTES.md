@@ -1,0 +1,23 @@
+# Notes
+
+## Open questions about the spec
+
+- **May a top-level figure move?** The spec shares a difference among children and never says that
+  a parent gives way, so a top-level figure is kept even when it isn't locked. If everything under
+  it is locked to another total, that's a conflict. Leave it blank to have it added up instead.
+- **Is a line's "size" its whole figure, or only the part that isn't locked further down?** It's
+  taken to be the whole figure, as written.
+
+## Rules that must always hold
+
+1. A figure that I locked comes out exactly as I typed it.
+2. In every period, the lines under a parent add up to that parent exactly.
+3. A difference is shared among the unlocked lines in proportion to their size, and never drives
+   one below zero.
+4. A sheet that already adds up comes out unchanged.
+5. The same sheet always gives the same rows: of two lines that tie for a spare unit, the earlier
+   one gets it.
+6. If my locks can't all be kept, however deep they are, I'm told which lines clash and get no rows.
+   If they can be kept, the sheet is never called impossible.
+7. Every line of my sheet comes out under its own full path. None is dropped or given to the wrong
+   parent.
