@@ -1,0 +1,41 @@
+fn free(size: Amount, least: Amount = 0) -> Part { Part { size, least, is_pinned: false } }
+fn pinned(amount: Amount) -> Part { Part { size: amount, least: amount, is_pinned: true } }
+
+test "a difference is shared in proportion to size" {
+  expect share(110, [free(70), free(20), free(10)]) == [77, 22, 11]
+  expect share(90, [free(70), free(20), free(10)]) == [63, 18, 9]
+}
+
+test "a spare unit goes to the part that rounding cost the most" {
+  expect share(101, [free(20), free(70), free(10)]) == [20, 71, 10]
+  expect share(99, [free(20), free(70), free(10)]) == [20, 69, 10]
+}
+
+test "a tie goes to the earlier part" {
+  expect share(100, [free(33), free(33), free(33)]) == [34, 33, 33]
+  expect share(200, [free(67), free(67), free(67)]) == [67, 67, 66]
+  expect share(6, [free(1), free(3)]) == [2, 4]
+  expect share(6, [free(3), free(1)]) == [5, 1]
+}
+
+test "a pinned part takes no share" {
+  expect share(110, [pinned(70), free(20), free(10)]) == [70, 27, 13]
+  expect share(70, [pinned(70), free(20)]) == [70, 0]
+  expect share(75, [pinned(70), pinned(5)]) == [70, 5]
+}
+
+test "a part of 0 stays 0, unless all the free parts are 0" {
+  expect share(15, [free(0), free(10)]) == [0, 15]
+  expect share(15, [pinned(10), free(0), free(0)]) == [10, 3, 2]
+  expect share(15, [free(0, least: 10), free(0), free(0)]) == [10, 3, 2]
+}
+
+test "a part is held at what its locks need, even if that only shows once another is held" {
+  expect share(80, [free(50, least: 48), free(50)]) == [48, 32]
+  expect share(90, [free(50, least: 28), free(50), free(50, least: 45)]) == [28, 17, 45]
+}
+
+test "the largest amounts are shared exactly" {
+  most = Int.max_value()
+  expect share(most, [free(most / 2, least: 1), free(most / 2)]) == [most / 2 + 1, most / 2]
+}
