@@ -10,6 +10,10 @@ pub data Node { row: Size, figure: Figure, children: List<Node> }
 // The same line, with its reconciled figure.
 pub data Settled { row: Size, amount: Amount, children: List<Settled> }
 
+// A line that has to keep its figure, and the locks under it that add up to something else.
+pub data Conflict { row: Size, amount: Amount, lock_rows: List<Size>, locked_total: Amount }
+pub data Impossible { conflicts: List<Conflict> }
+
 // The answer has the same lines, every lock is kept, and every parent is the sum of its children.
 pub spec fn is_reconciled(node: Node, settled: Settled) -> Bool {
   settled.row == node.row
@@ -17,6 +21,34 @@ pub spec fn is_reconciled(node: Node, settled: Settled) -> Bool {
     and (if node.figure is :locked(amount) { settled.amount == amount } else { true })
     and (node.children.size == 0 or settled.children.sum(child => child.amount) == settled.amount)
     and every i, child in node.children { is_reconciled(child, settled.children[i]) }
+}
+
+// A top-level figure is kept too, even if it isn't locked.
+pub spec fn is_answer(root: Node, settled: Settled) -> Bool {
+  is_reconciled(root, settled)
+    and if root.figure is :unlocked(amount) { settled.amount == amount } else { true }
+}
+
+pub fn reconcile(root: Node) -> Settled fails Impossible {
+  claim if succeeds { is_answer(root, result) }
+
+  // It only gives up if there's no answer at all, however the figures might be shared.
+  claim if fails {
+    every settled: Settled { not is_answer(root, settled) }
+  }
+
+  var conflicts = List<Conflict>()
+  if root.figure is :unlocked(amount) { check_line(root, amount, edit conflicts) }
+  check_locks(root, edit conflicts)
+  if not conflicts.is_empty() {
+    prove every settled: Settled { not is_answer(root, settled) } by {
+      answer_respects_locks(root, settled)
+    }
+
+    fail Impossible { conflicts }
+  }
+
+  settle(root, measure(root).size)
 }
 
 // The least that a line can come to, given the locks on and under it.
@@ -45,9 +77,32 @@ spec fn locks_agree(node: Node) -> Bool {
     and every child in node.children { locks_agree(child) }
 }
 
+// Any answer at all stays within the bounds that the locks set.
+proof fn answer_respects_locks(node: Node, settled: Settled) {
+  claim if is_reconciled(node, settled) {
+    locks_agree(node)
+      and children_can_total(node, settled.amount)
+      and settled.amount >= least(node)
+      and (not is_pinned(node) or settled.amount == least(node))
+  }
+
+  if is_reconciled(node, settled) {
+    prove every i, child in node.children {
+      locks_agree(child)
+        and settled.children[i].amount >= least(child)
+        and (not is_pinned(child) or settled.children[i].amount == least(child))
+    } by {
+      answer_respects_locks(child, settled.children[i])
+    }
+  }
+}
+
 fn measure(node: Node) -> Part {
   claim result.least == least(node) and result.is_pinned == is_pinned(node)
-  claim if node.figure is :unlocked(amount) { result.size == amount }
+  claim match node.figure {
+    :locked(amount) | :unlocked(amount) => result.size == amount
+    :blank => children_can_total(node, result.size)
+  }
 
   match node.figure {
     :locked(amount) => Part { size: amount, least: amount, is_pinned: true }
@@ -72,6 +127,41 @@ fn measure_children(node: Node) -> Part {
   }
 
   together
+}
+
+// Adds a conflict for each locked line in the tree that its children can't add up to.
+fn check_locks(node: Node, edit conflicts: List<Conflict>) {
+  claim conflicts.size >= (old conflicts).size
+  claim (conflicts.size == (old conflicts).size) == locks_agree(node)
+
+  if node.figure is :locked(amount) { check_line(node, amount, edit conflicts) }
+  for child in node.children { check_locks(child, edit conflicts) }
+}
+
+fn check_line(node: Node, amount: Amount, edit conflicts: List<Conflict>) {
+  claim conflicts.size
+    == (old conflicts).size + if children_can_total(node, amount) { 0 } else { 1 }
+
+  below = measure_children(node)
+  is_over = below.least > amount
+  if is_over or (below.is_pinned and below.least < amount) {
+    // A lock of 0 can't help to overshoot a figure, though it can help to fall short of one.
+    lock_rows = nearest_locks(node, at_least: if is_over { 1 } else { 0 })
+    conflicts.push(Conflict { row: node.row, amount, lock_rows, locked_total: below.least })
+  }
+}
+
+// The rows of the first locks on each way down from a line. Those further down don't bear on it.
+fn nearest_locks(node: Node, at_least: Amount) -> List<Size> {
+  var rows = List<Size>()
+  for child in node.children {
+    match child.figure {
+      :locked(amount) => if amount >= at_least { rows.push(child.row) }
+      :unlocked(_) | :blank => rows.append(nearest_locks(child, at_least))
+    }
+  }
+
+  rows
 }
 
 // Gives a line this amount, and shares it out all the way down.
