@@ -1,0 +1,66 @@
+const header = "Family / Product / Region | Jan\n"
+
+fn shape(text: Str) -> Text {
+  parse(text).rows.map(row => "{row.line}:{row.depth}:{row.name}").join(" ")
+}
+
+fn problem(text: [u8]) -> Text {
+  _ = parse(text) catch e { return "{e.line}: {e.message}" }
+  "none"
+}
+
+test "the header names the levels and the periods, and a row has a cell for each period" {
+  sheet = parse("Product / Region | 2027/01 | Feb\nModel 3 / #2 | 1.5! |\n")
+  expect sheet.levels == ["Product", "Region"]
+  expect sheet.periods == ["2027/01", "Feb"]
+  expect sheet.rows[0].name == "Model 3 / #2"
+  expect sheet.rows[0].cells
+    == [Cell { text: "1.5", is_locked: true }, Cell { text: "", is_locked: false }]
+}
+
+test "indentation gives each row its depth" {
+  step = each(" ", "    ", "\t")
+  expect shape("{header}A|1\n{step}B|1\n{step}{step}C|1\n{step}C|1\nD|1\n{step}B|1")
+    == "2:0:A 3:1:B 4:2:C 5:1:C 6:0:D 7:1:B"
+}
+
+test "comments, blank lines, CR LF and a byte-order mark are passed over, but lines still count" {
+  expect shape("\u{feff}// plan\r\nL / M | Jan\r\n\r\nA | 1\r\n  // B | 1\r\n \t\r\n  C | 1\r\n")
+    == "4:0:A 7:1:C"
+}
+
+test "indentation that could mean two things is refused" {
+  unlike = "isn't indented like any level above it; check its spaces and tabs"
+  expect problem("{header}A|1\n  B|1\n\tC|1") == "4: \"C\" {unlike}"
+  expect problem("{header}A|1\n  B|1\n    C|1\n  D|1\n   E|1") == "6: \"E\" {unlike}"
+  expect problem("{header}  A|1") == "2: \"A\" is indented too far, so it has no parent"
+  expect problem("{header}A|1\n B|1\n  C|1\nD|1\n  E|1")
+    == "6: \"E\" is indented too far, so it has no parent"
+  expect problem("{header}A|1\n B|1\n  C|1\n   D|1")
+    == "5: \"D\" is indented below Region, the header's last level"
+  expect problem("{header}A|1\n\u{a0}\u{a0}B|1") == "3: indent with plain spaces or tabs only"
+}
+
+test "a bad row is refused" {
+  expect problem("{header}A|1\n B|1\n  C|1\n B|1") == "5: \"B\" has the same path as line 3"
+  expect problem("{header} |1") == "2: this line has no name"
+  expect problem("{header}A 1")
+    == "2: expected 1 cell after the name, each following a |, but found 0"
+  expect problem("{header}A|1|")
+    == "2: expected 1 cell after the name, each following a |, but found 2"
+  expect problem("{header}A| -1") == "2: Jan: \"-1\" is negative, and a forecast can't be"
+}
+
+test "a bad header is refused" {
+  expect problem("// nothing\n").starts_with("1: the sheet is empty")
+  expect problem("\nProduct Jan")
+    .starts_with("2: the header should name the levels and the periods")
+  expect problem("Product / | Jan") == "1: a level in the header has no name"
+  expect problem("Product | Jan |") == "1: a period in the header has no name"
+  expect problem("Product | Jan | Jan") == "1: there are two periods called \"Jan\""
+}
+
+test "what isn't plain text is refused" {
+  expect problem("{header}// old\rA|1") == "2: there's a control character, U+000d"
+  expect problem(concat([header, "A|1\n", [0xe9], "|1"])) == "3: this isn't UTF-8 text"
+}
