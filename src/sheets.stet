@@ -2,7 +2,7 @@
 import unicode
 import ./cells { Cell }
 
-pub data Sheet { levels: List<Str>, periods: List<Str>, rows: List<Row> }
+pub data Sheet { header_line: Size, levels: List<Str>, periods: List<Str>, rows: List<Row> }
 
 // Rows are in the sheet's order, so a row's children follow it, one level deeper.
 pub data Row { line: Size, depth: Size, name: Str, cells: List<Cell> }
@@ -70,6 +70,7 @@ fn parse_header(line: Size, text: Str) -> Sheet {
   }
 
   Sheet {
+    header_line: line,
     levels: parse_names(line, levels, '/', "level"),
     periods: parse_names(line, periods, '|', "period"),
     rows: [],
