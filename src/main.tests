@@ -1,6 +1,7 @@
 // These tests run the real main on a simulated machine.
 import tasks
 import server/scenarios { CommandResult, run_command, start_command }
+import ./model { Line, Model }
 
 const plan = """
   Family / Product / Region | Jan  | Feb
@@ -81,6 +82,45 @@ test "a header alone gives a header alone" with scenarios {
     expect run_command("", input: "L | Jan")
       == CommandResult { stdout: "L,period,kind,figure,original,locked\n" }
   })
+}
+
+type Lines = List<Line> where it.size <= 16
+
+// The numbers of the lines that a report names.
+fn named_lines(report: Str) -> List<Int> {
+  report.lines().filter_map(line => (try line.trim().strip_prefix("line ")).cut(':').0.to_int())
+}
+
+test "the rows, or the lines that are blamed, match a plain model's" (lines: Lines) with scenarios {
+  model = Model(lines)
+  blamed = model.blamed_lines()
+  with_tool(() => {
+    run = run_command("", input: model.sheet())
+    if blamed.is_empty() {
+      expect run == CommandResult { stdout: model.rows() }
+    } else {
+      expect (run.exit_code, run.stdout, named_lines(run.stderr)) == (1, "", blamed)
+    }
+  })
+}
+
+test "a sheet that already adds up comes out unchanged" (lines: Lines) {
+  var model = Model(lines)
+
+  // Working upward, each parent is given the sum of its children.
+  for row in reverse 0..lines.size {
+    children = model.children(row)
+    model.figures[row] = if children.is_empty() {
+      model.figures[row] else 0
+    } else {
+      children.sum(child => model.figures[child] else panic("later rows are filled in"))
+    }
+  }
+
+  text = model.sheet()
+  for row, amount in forecast.reconcile(sheets.parse(text))[0].amounts {
+    expect model.figures[row] == amount
+  }
 }
 
 // Changes one byte of a valid input, or truncates the input there.
