@@ -29,8 +29,56 @@ pub spec fn is_answer(root: Node, settled: Settled) -> Bool {
     and if root.figure is :unlocked(amount) { settled.amount == amount } else { true }
 }
 
+// Give or take a unit of rounding each, no line gets more for its size than a sibling that's free
+// to move, unless the locks in it force that. This doesn't speak of blanks, which have no written
+// size.
+spec fn is_proportional(node: Node, settled: Settled) -> Bool {
+  settled.children.size == node.children.size and every i, child in node.children {
+    is_proportional(child, settled.children[i]) and every j, other in node.children {
+      if child.figure is :unlocked(size)
+          and other.figure is :unlocked(other_size)
+          and settled.children[i].amount > least(child)
+          and not is_pinned(other) {
+        (settled.children[i].amount - 1) * other_size <= (settled.children[j].amount + 1) * size
+      }
+    }
+  }
+}
+
+spec fn written(node: Node) -> Int {
+  if node.figure is :locked(amount) | :unlocked(amount) { amount } else { 0 }
+}
+
+// Every figure is filled in, and every parent is the sum of its children as written.
+spec fn adds_up(node: Node) -> Bool {
+  node.figure is not :blank
+    and (node.children.size == 0 or node.children.sum(child => written(child)) == written(node))
+    and every child in node.children { adds_up(child) }
+}
+
+spec fn is_unchanged(node: Node, settled: Settled) -> Bool {
+  settled.amount == written(node)
+    and settled.children.size == node.children.size
+    and every i, child in node.children { is_unchanged(child, settled.children[i]) }
+}
+
+proof fn written_covers_locks(node: Node) {
+  claim if adds_up(node) {
+    written(node) >= least(node) and (not is_pinned(node) or written(node) == least(node))
+  }
+
+  prove every child in node.children {
+    if adds_up(child) {
+      written(child) >= least(child) and (not is_pinned(child) or written(child) == least(child))
+    }
+  } by {
+    written_covers_locks(child)
+  }
+}
+
 pub fn reconcile(root: Node) -> Settled fails Impossible {
-  claim if succeeds { is_answer(root, result) }
+  claim if succeeds { is_answer(root, result) and is_proportional(root, result) }
+  claim if succeeds and adds_up(root) { is_unchanged(root, result) }
 
   // It only gives up if there's no answer at all, however the figures might be shared.
   claim if fails {
@@ -168,11 +216,22 @@ fn nearest_locks(node: Node, at_least: Amount) -> List<Size> {
 fn settle(node: Node, amount: Amount) -> Settled {
   proved require locks_agree(node) and children_can_total(node, amount)
   proved require if node.figure is :locked(locked) { amount == locked }
-  claim result.amount == amount and is_reconciled(node, result)
+  claim result.amount == amount and is_reconciled(node, result) and is_proportional(node, result)
+  claim if adds_up(node) and amount == written(node) { is_unchanged(node, result) }
 
   var children = List<Settled>()
   if not node.children.is_empty() {
-    amounts = shares.share(amount, node.children.map(child => measure(child)))
+    parts = node.children.map(child => measure(child))
+    prove every child in node.children {
+      if adds_up(child) {
+        written(child) >= least(child) and (not is_pinned(child) or written(child) == least(child))
+      }
+    } by {
+      written_covers_locks(child)
+    }
+
+    prove if adds_up(node) and amount == written(node) { shares.already_adds_up(amount, parts) }
+    amounts = shares.share(amount, parts)
     for i, child in node.children { children.push(settle(child, amounts[i])) }
   }
 

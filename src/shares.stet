@@ -21,6 +21,12 @@ pub spec fn is_shareable(total: Int, parts: [Part]) -> Bool {
   total == least or (total > least and any part in parts { not part.is_pinned })
 }
 
+pub spec fn already_adds_up(total: Int, parts: [Part]) -> Bool {
+  total == parts.sum(part => part.size) and every part in parts {
+    part.size == part.least or (part.size > part.least and not part.is_pinned)
+  }
+}
+
 // Returns an amount for each part. Scaling the free parts to fit the total is the same as sharing
 // the difference among them by size. Units that are left after rounding down go to the parts that
 // lost the most by it, and on a tie to the earlier one.
@@ -41,11 +47,40 @@ pub fn share(total: Amount, parts: [Part]) -> List<Amount> {
     }
   }
 
+  claim if already_adds_up(total, parts) {
+    every i, part in parts { result[i] == part.size }
+  }
+
   if parts.all(part => part.is_pinned) { return parts.map(part => part.least) }
 
   var stakes = starting_stakes(parts)
+  spec is_exact = already_adds_up(total, parts)
+    and any part in parts { not part.is_pinned and part.size > 0 }
+  spec start = stakes
+  prove if is_exact {
+    every i, part in parts {
+      part.size == stakes[i].weight + if stakes[i].weight == 0 { stakes[i].least } else { 0 }
+    }
+  }
+
+  prove if is_exact { total == total_held(stakes) + total_weight(stakes) }
+  prove if already_adds_up(total, parts) and not is_exact {
+    every part in parts { part.size == part.least }
+  }
+
   rest = hold_back(total, edit stakes)
-  split(rest, stakes)
+  prove if is_exact { stakes == start and rest == total_weight(stakes) }
+  amounts = split(rest, stakes)
+  prove if is_exact {
+    every i, part in parts { amounts[i] == part.size }
+  }
+
+  prove every i, part in parts { amounts[i] >= part.least }
+  prove if already_adds_up(total, parts) and not is_exact {
+    every i, part in parts { amounts[i] == part.size }
+  }
+
+  amounts
 }
 
 // If every free part is 0, there's no proportion to go by, so they weigh the same.
@@ -85,6 +120,11 @@ fn hold_back(total: Amount, edit stakes: List<Stake>) -> Amount {
   claim is_held_fairly(old stakes, stakes, result, total_weight(stakes))
   claim every stake in stakes {
     stake.weight == 0 or result * stake.weight >= stake.least * total_weight(stakes)
+  }
+
+  claim if total == total_held(old stakes) + total_weight(old stakes)
+      and every stake in old stakes { stake.weight == 0 or stake.weight >= stake.least } {
+    stakes == old stakes
   }
 
   var rest = total - stakes.sum(stake => if stake.weight == 0 { stake.least } else { 0 })
