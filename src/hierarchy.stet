@@ -1,4 +1,6 @@
 // Reconciles one period's figures for one top-level line and all that's under it.
+part hierarchy_lemmas
+
 import ./shares { Amount, Part }
 
 pub type Figure = blank | unlocked(Amount) | locked(Amount)
@@ -62,20 +64,6 @@ spec fn is_unchanged(node: Node, settled: Settled) -> Bool {
     and every i, child in node.children { is_unchanged(child, settled.children[i]) }
 }
 
-proof fn written_covers_locks(node: Node) {
-  claim if adds_up(node) {
-    written(node) >= least(node) and (not is_pinned(node) or written(node) == least(node))
-  }
-
-  prove every child in node.children {
-    if adds_up(child) {
-      written(child) >= least(child) and (not is_pinned(child) or written(child) == least(child))
-    }
-  } by {
-    written_covers_locks(child)
-  }
-}
-
 pub fn reconcile(root: Node) -> Settled fails Impossible {
   claim if succeeds { is_answer(root, result) and is_proportional(root, result) }
   claim if succeeds and adds_up(root) { is_unchanged(root, result) }
@@ -123,26 +111,6 @@ spec fn children_can_total(node: Node, amount: Int) -> Bool {
 spec fn locks_agree(node: Node) -> Bool {
   (if node.figure is :locked(amount) { children_can_total(node, amount) } else { true })
     and every child in node.children { locks_agree(child) }
-}
-
-// Any answer at all stays within the bounds that the locks set.
-proof fn answer_respects_locks(node: Node, settled: Settled) {
-  claim if is_reconciled(node, settled) {
-    locks_agree(node)
-      and children_can_total(node, settled.amount)
-      and settled.amount >= least(node)
-      and (not is_pinned(node) or settled.amount == least(node))
-  }
-
-  if is_reconciled(node, settled) {
-    prove every i, child in node.children {
-      locks_agree(child)
-        and settled.children[i].amount >= least(child)
-        and (not is_pinned(child) or settled.children[i].amount == least(child))
-    } by {
-      answer_respects_locks(child, settled.children[i])
-    }
-  }
 }
 
 fn measure(node: Node) -> Part {

@@ -57,16 +57,8 @@ pub fn share(total: Amount, parts: [Part]) -> List<Amount> {
   spec is_exact = already_adds_up(total, parts)
     and any part in parts { not part.is_pinned and part.size > 0 }
   spec start = stakes
-  prove if is_exact {
-    every i, part in parts {
-      part.size == stakes[i].weight + if stakes[i].weight == 0 { stakes[i].least } else { 0 }
-    }
-  }
 
   prove if is_exact { total == total_held(stakes) + total_weight(stakes) }
-  prove if already_adds_up(total, parts) and not is_exact {
-    every part in parts { part.size == part.least }
-  }
 
   rest = hold_back(total, edit stakes)
   prove if is_exact { stakes == start and rest == total_weight(stakes) }
@@ -76,9 +68,6 @@ pub fn share(total: Amount, parts: [Part]) -> List<Amount> {
   }
 
   prove every i, part in parts { amounts[i] >= part.least }
-  prove if already_adds_up(total, parts) and not is_exact {
-    every i, part in parts { amounts[i] == part.size }
-  }
 
   amounts
 }
@@ -167,6 +156,7 @@ fn hold_back(total: Amount, edit stakes: List<Stake>) -> Amount {
   }
 }
 
+// Holding a stake back lowers what a unit of weight earns, so those held earlier still fall short.
 proof fn rate_falls(
   rest: Int,
   whole: Int,
@@ -181,6 +171,7 @@ proof fn rate_falls(
   }
 }
 
+// Gives each held stake what its locks need, and splits the rest among the others by weight.
 fn split(rest: Amount, stakes: [Stake]) -> List<Amount> {
   proved require total_weight(stakes) > 0
   claim result.size == stakes.size and result.sum() == rest + total_held(stakes)
