@@ -1,0 +1,67 @@
+#!/usr/bin/env python3
+# Runs large, wide and deep sheets through the built program, and checks the rows from outside.
+import csv
+import os
+import random
+import subprocess
+from collections import Counter
+from decimal import Decimal
+
+
+def check(levels, periods, lines):
+    """Each line is its path, and what was typed for each period."""
+    with open("sheet", "w") as sheet:
+        print(" | ".join([" / ".join(levels), *periods]), file=sheet)
+        for path, cells in lines:
+            print(" " * (len(path) - 1) + " | ".join([path[-1], *cells]), file=sheet)
+
+    def run():
+        command = [os.environ["PROGRAM"], "sheet"]
+        return subprocess.run(command, stdout=subprocess.PIPE, check=True, timeout=50).stdout
+
+    output = run()
+    assert run() == output, "two runs differ"
+
+    rows = csv.reader(output.decode().splitlines()[1:])
+    totals, sums = {}, Counter()
+    for path, cells in lines:
+        for period, typed in zip(periods, cells):
+            *row_path, row_period, kind, figure, _, _ = next(rows)
+            assert (tuple(filter(None, row_path)), row_period) == (path, period)
+            assert Decimal(figure) >= 0
+            if typed.endswith("!"):
+                assert figure == typed[:-1], (path, period)
+            if kind == "total":
+                totals[path, period] = Decimal(figure)
+            if len(path) > 1:
+                sums[path[:-1], period] += Decimal(figure)
+
+    assert next(rows, None) is None
+    assert totals == dict(sums), "a parent isn't the sum of its children"
+
+
+def region_cell():
+    return f"{random.randrange(100_000) / 100:.2f}" + ("!" if random.random() < 0.1 else "")
+
+
+random.seed(1)
+months = [f"M{month}" for month in range(1, 13)]
+large = []
+for family in range(20):
+    large.append(((f"F{family}",), ["1000000"] * 12))
+    for product in range(50):
+        path = (f"F{family}", f"P{product}")
+        large.append((path, ["20000"] * 12))
+        large += [((*path, f"R{n}"), [region_cell() for _ in months]) for n in range(40)]
+check(["Family", "Product", "Region"], months, large)
+
+# Most of these products have to be held at their locks, and holding some uncovers others.
+wide = [(("All",), [str(100_000 * 510)])]
+for product in range(100_000):
+    path = ("All", f"P{product}")
+    wide += [(path, ["1000"]), ((*path, "A"), [f"{product % 1000}!"]), ((*path, "B"), ["5"])]
+check(["Family", "Product", "Region"], ["Jan"], wide)
+
+deep = [(("x",) * depth, ["7"]) for depth in range(1, 2000)]
+deep += [(("x",) * 2000, ["5!"]), (("x",) * 1999 + ("y",), ["1"])]
+check([f"L{depth}" for depth in range(2000)], ["Jan"], deep)
