@@ -21,3 +21,19 @@
    If they can be kept, the sheet is never called impossible.
 7. Every line of my sheet comes out under its own full path. None is dropped or given to the wrong
    parent.
+
+## Other rules that a user would notice
+
+- An unlocked figure is printed with all of its period's decimal places, so one `3.25!` makes the
+  whole period work in hundredths.
+- When a blank is added up, each line under it counts as no less than the locks in that line, and as
+  exactly those if it holds nothing else.
+- A conflict names the line that can't be met, and the first lock on each way down from it. Locks of
+  0 are left out when the locks come to too much.
+- All conflicts are reported, period by period, but only the first mistake in a sheet's syntax is.
+- A locked blank (`!` alone), a control character, and a no-break space in the indentation are
+  refused.
+- Two levels or two periods can't share a name, and a level can't take the name of one of the
+  output's own columns.
+- A name that a spreadsheet would run as a formula, such as `=A1`, is written with a `'` before it.
+- A sheet with just a header gives just a header. One with no header is refused.
