@@ -1,7 +1,7 @@
 // These tests run the real main on a simulated machine.
 import tasks
 import server/scenarios { CommandResult, run_command, start_command }
-import ./model { Line, Model }
+import ./model { Line, Periods, Plan, with_point }
 
 const plan = """
   Family / Product / Region | Jan  | Feb
@@ -86,40 +86,54 @@ test "a header alone gives a header alone" with scenarios {
 
 type Lines = List<Line> where it.size <= 16
 
-// The numbers of the lines that a report names.
-fn named_lines(report: Str) -> List<Int> {
-  report.lines().filter_map(line => (try line.trim().strip_prefix("line ")).cut(':').0.to_int())
+fn expect_as_modeled(model: Plan) {
+  run = run_command("", input: model.sheet())
+  report = model.report()
+  if report.is_empty() {
+    expect run == CommandResult { stdout: model.rows() }
+  } else {
+    stderr = "reconcile: the locks can't all be kept, so there are no rows\n{report}"
+    expect run == CommandResult { exit_code: 1, stderr }
+  }
 }
 
-test "the rows, or the lines that are blamed, match a plain model's" (lines: Lines) with scenarios {
-  model = Model(lines)
-  blamed = model.blamed_lines()
+test "the rows or the conflicts match a plain model's" (lines: Lines, periods: Periods)
+    with scenarios {
   with_tool(() => {
-    run = run_command("", input: model.sheet())
-    if blamed.is_empty() {
-      expect run == CommandResult { stdout: model.rows() }
-    } else {
-      expect (run.exit_code, run.stdout, named_lines(run.stderr)) == (1, "", blamed)
-    }
+    expect_as_modeled(Plan(lines, periods))
+
+    // One conflict hides every period's rows, so each period is tried alone too.
+    for period in Plan(lines, periods).periods { expect_as_modeled(Plan { periods: [period] }) }
   })
 }
 
-test "a sheet that already adds up comes out unchanged" (lines: Lines) {
-  var model = Model(lines)
+test "a sheet that already adds up comes out unchanged" (
+  lines: Lines,
+  periods: Periods,
+  fills_blanks: Bool,
+) {
+  var model = Plan(lines, periods)
 
   // Working upward, each parent is given the sum of its children.
-  for row in reverse 0..lines.size {
-    children = model.children(row)
-    model.figures[row] = if children.is_empty() {
-      model.figures[row] else 0
-    } else {
-      children.sum(child => model.figures[child] else panic("later rows are filled in"))
+  for edit period in model.periods {
+    for row in reverse 0..lines.size {
+      children = period.children(row)
+      total = if children.is_empty() {
+        period.figures[row] else 0
+      } else {
+        children.sum(child => period.figures[child] else panic("later rows are filled in"))
+      }
+
+      period.figures[row] = total
+      if fills_blanks or not period.texts[row].is_empty() {
+        period.texts[row] = with_point(total, period.places)
+      }
     }
   }
 
   text = model.sheet()
-  for row, amount in forecast.reconcile(sheets.parse(text))[0].amounts {
-    expect model.figures[row] == amount
+  for period, column in forecast.reconcile(sheets.parse(text)) {
+    for row, amount in column.amounts { expect model.periods[period].figures[row] == amount }
   }
 }
 

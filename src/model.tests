@@ -1,25 +1,80 @@
-// A slow, plain model of the README's rules, for one period of whole figures. It shares no code
-// with the program, and finds what's possible by trying every total.
+// A slow, plain model of the README's rules. It shares no code with the program, and finds what's
+// possible by trying every total.
 
 pub type Depth = Int where 0 <= it <= 3
 pub type Units = Int where 0 <= it <= 12
+pub type Places = Int where 0 <= it <= 3
 pub type Entry = blank | open(Units) | locked(Units)
-pub data Line { depth: Depth, entry: Entry }
 
-pub data Model { depths: List<Int>, figures: List<Int?>, locks: List<Bool> }
+// A rounded figure is typed with one decimal place fewer than the others in its period.
+pub type Spelling = plain | rounded | leading_zero
+pub data Typed { entry: Entry, spelling: Spelling }
+pub data Line { depth: Depth, cells: [Typed; 3] }
+
+// How many decimal places each period is typed with.
+pub type Periods = List<Places> where 1 <= it.size <= 3
+
+// One period. Its figures are counted in units of `places` decimal places.
+pub data Model {
+  name: Text,
+  places: Int,
+  depths: List<Int>,
+  texts: List<Text>,
+  figures: List<Int?>,
+  locks: List<Bool>,
+}
+
+pub data Plan { periods: List<Model> }
+
+pub fn Plan.new(lines: [Line], periods: Periods) -> Plan {
+  Plan { periods: List.filled_by(periods.size, period => Model(lines, period, periods[period])) }
+}
 
 // Makes any lines into a sheet's, by pulling in those that have no parent. A figure is scaled up by
 // its height, so that a parent is often near the sum of its children.
-pub fn Model.new(lines: [Line]) -> Model {
-  var model = Model { depths: [], figures: [], locks: [] }
+fn Model.new(lines: [Line], period: Int, places: Int) -> Model {
+  name = ["Jan", "Feb", "Mar"][period]
+  var model = Model { name, places: 0, depths: [], texts: [], figures: [], locks: [] }
   for line in lines {
     depth = min(line.depth, (model.depths.last() else -1) + 1)
+    Typed { entry, spelling } = line.cells[period]
     model.depths.push(depth)
-    model.figures.push(if line.entry is :open(n) | :locked(n) { n * (4 - depth) } else { none })
-    model.locks.push(line.entry is :locked(_))
+    model.locks.push(entry is :locked(_))
+    model.texts.push(
+      if entry is :open(n) | :locked(n) { spell(n * (4 - depth), places, spelling) } else { "" }
+    )
   }
 
+  model.places = model.texts.map(text => (text.cut('.').1 else "").size).max() else 0
+  unit = F64(10.pow(model.places))
+  model.figures = model.texts.map(text => ((try text.to_float()) * unit).round().to_int())
   model
+}
+
+fn spell(units: Int, places: Int, spelling: Spelling) -> Text {
+  match spelling {
+    :rounded if places > 0 => with_point((units + 5) / 10, places - 1)
+    :leading_zero => "0{with_point(units, places)}"
+    :plain | :rounded => with_point(units, places)
+  }
+}
+
+pub fn with_point(units: Int, places: Int) -> Text {
+  (F64(units) / F64(10.pow(places))).to_fixed(places)
+}
+
+pub fn Plan.sheet(self) -> Text {
+  var text = "A / B / C / D | {@periods.map(model => model.name).join(" | ")}\n"
+  for row, depth in @periods[0].depths {
+    text.add("{"  ".repeat(depth)}r{row}")
+    for model in @periods {
+      text.add(" | {model.texts[row]}{if model.locks[row] { "!" } else { "" }}")
+    }
+
+    text.add("\n")
+  }
+
+  text
 }
 
 fn Model.parent(self, row: Int) -> Int? {
@@ -28,19 +83,6 @@ fn Model.parent(self, row: Int) -> Int? {
 
 pub fn Model.children(self, row: Int) -> List<Int> {
   List.filled_by(@depths.size, i => Int(i)).filter(i => @parent(i) == row)
-}
-
-fn Model.written(self, row: Int) -> Text {
-  if @figures[row] is some(n) { "{n}" } else { "" }
-}
-
-pub fn Model.sheet(self) -> Text {
-  var text = "A / B / C / D | Jan\n"
-  for row, depth in @depths {
-    text.add("{"  ".repeat(depth)}r{row} | {@written(row)}{if @locks[row] { "!" } else { "" }}\n")
-  }
-
-  text
 }
 
 // The totals that a line's children could come to. A free line is tried with up to 60, which is
@@ -70,27 +112,37 @@ fn Model.size(self, row: Int) -> Int {
   })
 }
 
-// The lines that a report should name, in order. The header is line 1.
-pub fn Model.blamed_lines(self) -> List<Int> {
-  var lines = List<Int>()
+// What should be said of this period's conflicts. The header is line 1.
+fn Model.report(self) -> Text {
+  var text = ""
   for row, figure in @figures {
     some(amount) = figure else continue
     if not @locks[row] and @depths[row] > 0 { continue }
     totals = @totals_under(row)
     if totals.has(amount) { continue }
 
-    lines.push(row + 2)
+    kept = if @locks[row] { "is locked at" } else { "has a top-level figure of" }
+    reason = if totals[0] < amount {
+      "everything under it is locked and comes to only"
+    } else {
+      "the locks under it already come to"
+    }
+
+    text.add("line {row + 2}: {@name}: r{row} {kept} {@texts[row]}, ")
+    text.add("but {reason} {with_point(totals[0], @places)}\n")
     for lock in row + 1..@depths.size {
       var above = @parent(lock)
       while above is some(at) and at != row and not @locks[at] { above = @parent(at) }
       if @locks[lock] and above == row and (@figures[lock] != 0 or totals[0] < amount) {
-        lines.push(lock + 2)
+        text.add("  line {lock + 2}: r{lock} is locked at {@texts[lock]}\n")
       }
     }
   }
 
-  lines
+  text
 }
+
+pub fn Plan.report(self) -> Text { @periods.map(model => model.report()).join("") }
 
 fn Model.share_out(self, row: Int, edit amounts: List<Int>) {
   children = @children(row)
@@ -123,7 +175,7 @@ fn Model.share_out(self, row: Int, edit amounts: List<Int>) {
   }
 }
 
-pub fn Model.amounts(self) -> List<Int> {
+fn Model.amounts(self) -> List<Int> {
   var amounts = List.filled(@depths.size, 0)
   for row, depth in @depths {
     if depth == 0 { amounts[row] = @size(row) }
@@ -133,18 +185,28 @@ pub fn Model.amounts(self) -> List<Int> {
   amounts
 }
 
-pub fn Model.rows(self) -> Text {
-  var text = "A,B,C,D,period,kind,figure,original,locked\n"
-  for row, amount in @amounts() {
-    var path = "r{row},", above = @parent(row)
-    while above is some(at) {
-      path = "r{at},{path}"
-      above = @parent(at)
-    }
+fn Model.row(self, row: Int, amount: Int) -> Text {
+  var path = "r{row},", above = @parent(row)
+  while above is some(at) {
+    path = "r{at},{path}"
+    above = @parent(at)
+  }
 
-    kind = if @children(row).is_empty() { "detail" } else { "total" }
-    locked = if @locks[row] { "yes" } else { "no" }
-    text.add("{path}{",".repeat(3 - @depths[row])}Jan,{kind},{amount},{@written(row)},{locked}\n")
+  kind = if @children(row).is_empty() { "detail" } else { "total" }
+  (figure, locked) = if @locks[row] {
+    (@texts[row], "yes")
+  } else {
+    (with_point(amount, @places), "no")
+  }
+
+  "{path}{",".repeat(3 - @depths[row])}{@name},{kind},{figure},{@texts[row]},{locked}\n"
+}
+
+pub fn Plan.rows(self) -> Text {
+  amounts = @periods.map(model => model.amounts())
+  var text = "A,B,C,D,period,kind,figure,original,locked\n"
+  for row in 0..amounts[0].size {
+    for period, model in @periods { text.add(model.row(row, amounts[period][row])) }
   }
 
   text
