@@ -31,8 +31,8 @@
 - A conflict names the line that can't be met, and the first lock on each way down from it. Locks of
   0 are left out when the locks come to too much.
 - All conflicts are reported, period by period, but only the first mistake in a sheet's syntax is.
-- A locked blank (`!` alone), a control character, and a no-break space in the indentation are
-  refused.
+- A locked blank (`!` alone) and a control character are refused. So is a no-break space in the
+  indentation, or an invisible character that has more indentation after it.
 - Two levels or two periods can't share a name, and a level can't take the name of one of the
   output's own columns.
 - A name that a spreadsheet would run as a formula, such as `=A1`, is written with a `'` before it.

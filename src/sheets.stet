@@ -106,8 +106,7 @@ fn parse_fields(line: Size, text: Str, periods: [Str]) -> (Str, List<Cell>) {
   name = unicode.trim(fields[0])
   if name.is_empty() { fail BadSheet { line, message: "this line has no name" } }
 
-  // A no-break space looks like indentation, so ignoring it would put the line in the wrong place.
-  if not text.starts_with(name) {
+  if looks_indented(text) {
     fail BadSheet { line, message: "indent with plain spaces or tabs only" }
   }
 
@@ -129,6 +128,16 @@ fn parse_fields(line: Size, text: Str, periods: [Str]) -> (Str, List<Cell>) {
   }
 
   (name, row_cells)
+}
+
+// A no-break space looks like indentation, and so does a space after an invisible character.
+// Ignoring either would put the line under the wrong parent.
+fn looks_indented(text: Str) -> Bool {
+  for char in text.chars {
+    if not unicode.is_default_ignorable(char) { return char.is_space() }
+  }
+
+  false
 }
 
 // Works out each line's depth from the lines above it.

@@ -41,6 +41,15 @@ test "indentation that could mean two things is refused" {
   expect problem("{header}A|1\n\u{a0}\u{a0}B|1") == "3: indent with plain spaces or tabs only"
 }
 
+test "an invisible character can't hide a line's indentation" {
+  hidden = each("\u{200b}", "\u{feff}", "\u{200e}\u{2060}")
+  indent = each("{hidden}  ", "  {hidden}  ", "{hidden}\t", "{hidden}\u{a0}")
+  expect problem("{header}A|1\n  B|1\n{indent}C|1") == "4: indent with plain spaces or tabs only"
+
+  // One that's right before the name hides nothing.
+  expect parse("{header}A|1\n  {hidden}B|1").rows[1].depth == 1
+}
+
 test "a bad row is refused" {
   expect problem("{header}A|1\n B|1\n  C|1\n B|1") == "5: \"B\" has the same path as line 3"
   expect problem("{header} |1") == "2: this line has no name"
