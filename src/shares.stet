@@ -1,4 +1,5 @@
 // Shares one parent's figure among its children.
+part shares_lemmas
 
 // A figure, counted in its period's smallest unit, so 12.5 is 1250 in a period of two places.
 pub type Amount = Int where it >= 0
@@ -13,8 +14,53 @@ pub data Part {
 // A part while it's being shared out. One with no weight gets just what its locks need.
 data Stake { weight: Amount, least: Amount }
 
-// The library only splits Decimals.
-type Whole = Decimal(0)
+// A Part, as claims see it.
+pub spec data ExactPart { size: Int, least: Int, is_pinned: Bool }
+
+pub spec fn exact(part: Part) -> ExactPart {
+  ExactPart { size: part.size, least: part.least, is_pinned: part.is_pinned }
+}
+
+// A fraction: what each unit of weight earns.
+spec data Rate { amount: Int, per: Int }
+
+// The amounts are the parts' exact shares of the total, rounded.
+pub spec fn is_fair(total: Int, parts: [ExactPart], amounts: [Int]) -> Bool {
+  amounts.sum() == total and any rate: Rate { is_fair_at(rate, total, parts, amounts) }
+}
+
+spec fn is_fair_at(rate: Rate, total: Int, parts: [ExactPart], amounts: [Int]) -> Bool {
+  rate.per > 0
+    and exact_shares(rate, parts).sum() == total * rate.per
+    and is_rounded(exact_shares(rate, parts), rate.per, amounts)
+}
+
+// Every part earns at the same rate, unless its locks need more. These are fractions over
+// `rate.per`.
+spec fn exact_shares(rate: Rate, parts: [ExactPart]) -> [Int] {
+  parts.map(part => max(rate.amount * weight_among(parts, part), part.least * rate.per))
+}
+
+// A free part weighs its size, but if the free parts are all 0, they weigh the same.
+spec fn weight_among(parts: [ExactPart], part: ExactPart) -> Int {
+  if part.is_pinned { return 0 }
+  if any other in parts { not other.is_pinned and other.size > 0 } { part.size } else { 1 }
+}
+
+// Each fraction is rounded down or up. Those that go up have the largest remainders, and of two
+// that tie, it's the earlier.
+spec fn is_rounded(fractions: [Int], per: Int, amounts: [Int]) -> Bool {
+  per > 0 and amounts.size == fractions.size and every i, fraction in fractions {
+    amounts[i] == fraction / per
+      or (amounts[i] == fraction / per + 1 and fraction % per > 0 and every j, other in fractions {
+        if amounts[j] == other / per { goes_first(fraction % per, i, other % per, j) }
+      })
+  }
+}
+
+spec fn goes_first(remainder: Int, index: Int, other_remainder: Int, other_index: Int) -> Bool {
+  remainder > other_remainder or (remainder == other_remainder and index < other_index)
+}
 
 pub spec fn is_shareable(total: Int, parts: [Part]) -> Bool {
   least = parts.sum(part => part.least)
@@ -33,6 +79,7 @@ pub spec fn already_adds_up(total: Int, parts: [Part]) -> Bool {
 pub fn share(total: Amount, parts: [Part]) -> List<Amount> {
   proved require is_shareable(total, parts)
   claim result.size == parts.size and result.sum() == total
+  claim is_fair(total, parts.map(part => exact(part)), result)
   claim every i, part in parts {
     result[i] >= part.least and (not part.is_pinned or result[i] == part.least)
   }
@@ -51,7 +98,13 @@ pub fn share(total: Amount, parts: [Part]) -> List<Amount> {
     every i, part in parts { result[i] == part.size }
   }
 
-  if parts.all(part => part.is_pinned) { return parts.map(part => part.least) }
+  spec exact_parts = parts.map(part => exact(part))
+  if parts.all(part => part.is_pinned) {
+    amounts = parts.map(part => part.least)
+    prove exact_shares(Rate { amount: 0, per: 1 }, exact_parts) == amounts
+    prove is_fair_at(Rate { amount: 0, per: 1 }, total, exact_parts, amounts)
+    return amounts
+  }
 
   var stakes = starting_stakes(parts)
   spec is_exact = already_adds_up(total, parts)
@@ -68,6 +121,10 @@ pub fn share(total: Amount, parts: [Part]) -> List<Amount> {
   }
 
   prove every i, part in parts { amounts[i] >= part.least }
+  spec rate = Rate { amount: rest, per: total_weight(stakes) }
+  prove every i, part in exact_parts { start[i].weight == weight_among(exact_parts, part) }
+  prove exact_shares(rate, exact_parts) == fractions_of(rest, stakes)
+  prove is_fair_at(rate, total, exact_parts, amounts)
 
   amounts
 }
@@ -156,25 +213,20 @@ fn hold_back(total: Amount, edit stakes: List<Stake>) -> Amount {
   }
 }
 
-// Holding a stake back lowers what a unit of weight earns, so those held earlier still fall short.
-proof fn rate_falls(
-  rest: Int,
-  whole: Int,
-  least: Int,
-  weight: Int,
-  other_least: Int,
-  other_weight: Int,
-) {
-  require 0 < weight < whole, other_weight >= 0, rest * weight < least * whole
-  claim if rest * other_weight <= other_least * whole {
-    (rest - least) * other_weight <= other_least * (whole - weight)
-  }
+spec fn fraction_of(stake: Stake, rest: Int, whole: Int) -> Int {
+  if stake.weight == 0 { stake.least * whole } else { rest * stake.weight }
+}
+
+spec fn fractions_of(rest: Int, stakes: [Stake]) -> [Int] {
+  stakes.map(stake => fraction_of(stake, rest, total_weight(stakes)))
 }
 
 // Gives each held stake what its locks need, and splits the rest among the others by weight.
 fn split(rest: Amount, stakes: [Stake]) -> List<Amount> {
   proved require total_weight(stakes) > 0
   claim result.size == stakes.size and result.sum() == rest + total_held(stakes)
+  claim fractions_of(rest, stakes).sum() == (rest + total_held(stakes)) * total_weight(stakes)
+  claim is_rounded(fractions_of(rest, stakes), total_weight(stakes), result)
   claim every i, stake in stakes {
     if stake.weight == 0 {
       result[i] == stake.least
@@ -185,18 +237,70 @@ fn split(rest: Amount, stakes: [Stake]) -> List<Amount> {
     }
   }
 
-  weights: List<Int> = stakes.map(stake => Int(stake.weight))
-  shares = Whole.units(rest).split_by_weights(weights) else panic("some stake has a weight")
-  var amounts = List<Amount>()
+  whole = stakes.sum(stake => stake.weight)
+  spec fractions = fractions_of(rest, stakes)
+  var amounts = List<Amount>(), remainders = List<Amount>(), spare: Int = rest
   for i, stake in stakes {
-    invariant amounts.size == i
-      and amounts.sum() == shares[..i].sum(each => each.units) + total_held(stakes[..i])
+    invariant amounts.size == i and remainders.size == i
+    invariant amounts.sum() + spare == rest + total_held(stakes[..i])
+    invariant remainders.sum() + (rest - spare) * whole == rest * total_weight(stakes[..i])
+    invariant fractions[..i].sum() == amounts.sum() * whole + remainders.sum()
     invariant every k in 0..i {
-      amounts[k] == if stakes[k].weight == 0 { stakes[k].least } else { shares[k].units }
+      amounts[k] == fractions[k] / whole and remainders[k] == fractions[k] % whole
     }
 
-    amounts.push(if stake.weight == 0 { stake.least } else { shares[i].units })
+    earned = i128(rest) * stake.weight
+    amounts.push(if stake.weight == 0 { stake.least } else { Int(earned / whole) })
+    remainders.push(Int(earned % whole))
+    spare -= Int(earned / whole)
   }
 
+  prove remainders.sum() == spare * whole
+  proof enough_remainders(remainders, whole)
+  add_spare_units(edit amounts, remainders, spare)
   amounts
+}
+
+// Adds a unit to each of the `spare` amounts that have the largest remainders.
+fn add_spare_units(edit amounts: List<Amount>, remainders: [Amount], spare: Int) {
+  proved require amounts.size == remainders.size
+  proved require 0 <= spare <= remainders.count(remainder => remainder > 0)
+  claim amounts.size == remainders.size and amounts.sum() == (old amounts).sum() + spare
+  claim every i, was in old amounts {
+    amounts[i] == was
+      or (amounts[i] == was + 1 and remainders[i] > 0 and every j, other in old amounts {
+        if amounts[j] == other { goes_first(remainders[i], i, remainders[j], j) }
+      })
+  }
+
+  order = by_remainder(remainders)
+  prove every place in 0..spare { remainders[order[place]] > 0 } by {
+    zeros_come_last(remainders, order, place)
+  }
+
+  for place in 0..spare {
+    invariant amounts.size == remainders.size and amounts.sum() == (old amounts).sum() + place
+    invariant every k, index in order {
+      amounts[index] == (old amounts)[index] + if k < place { 1 } else { 0 }
+    }
+
+    amounts[order[place]] += 1
+  }
+}
+
+// Lists the indexes, with the largest remainder first. The sort is stable, which settles ties.
+fn by_remainder(remainders: [Amount]) -> List<Int> {
+  claim is_permutation(result, range_list(0, remainders.size))
+  claim result.size == remainders.size and every index in result { 0 <= index < remainders.size }
+  claim every index in 0..remainders.size { result.has(index) }
+  claim every a in 0..result.size {
+    every b in a + 1..result.size {
+      goes_first(remainders[result[a]], result[a], remainders[result[b]], result[b])
+    }
+  }
+
+  var order = List.filled_by(remainders.size, index => Int(index))
+  prove order == range_list(0, remainders.size)
+  order.sort_by_int(index => -remainders[index])
+  order
 }

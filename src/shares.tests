@@ -1,3 +1,5 @@
+import decimal
+
 fn free(size: Amount, least: Amount = 0) -> Part { Part { size, least, is_pinned: false } }
 fn pinned(amount: Amount) -> Part { Part { size: amount, least: amount, is_pinned: true } }
 
@@ -38,4 +40,12 @@ test "a part is held at what its locks need, even if that only shows once anothe
 test "the largest amounts are shared exactly" {
   most = Int.max_value()
   expect share(most, [free(most / 2, least: 1), free(most / 2)]) == [most / 2 + 1, most / 2]
+}
+
+test "free parts are split as the library's largest remainder method does" (
+  total: Amount,
+  sizes: List<u32>,
+) {
+  some(expected) = decimal.split_by_weights(total, sizes.map(size => Int(size))) else return
+  expect share(total, sizes.map(size => free(size))) == expected
 }
