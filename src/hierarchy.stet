@@ -1,7 +1,7 @@
 // Reconciles one period's figures for one top-level line and all that's under it.
 part hierarchy_lemmas
 
-import ./shares { Amount, Part }
+import ./shares { Amount, ExactPart, Part }
 
 pub type Figure = blank | unlocked(Amount) | locked(Amount)
 
@@ -31,34 +31,61 @@ pub spec fn is_answer(root: Node, settled: Settled) -> Bool {
     and if root.figure is :unlocked(amount) { settled.amount == amount } else { true }
 }
 
+// What a line's share goes by. A blank adds up the lines under it, each of which counts as no less
+// than its locks, and as exactly those if it holds nothing else.
+pub spec fn size_of(node: Node) -> Int {
+  if node.figure is :locked(amount) | :unlocked(amount) { return amount }
+  node.children.sum(child => if is_pinned(child) {
+    least(child)
+  } else {
+    max(size_of(child), least(child))
+  })
+}
+
+spec fn part_of(node: Node) -> ExactPart {
+  ExactPart { size: size_of(node), least: least(node), is_pinned: is_pinned(node) }
+}
+
+// These are the fair shares of a total among a line's children, to the unit.
+pub spec fn is_fair_split(node: Node, total: Int, amounts: [Int]) -> Bool {
+  node.children.size == 0
+    or shares.is_fair(total, node.children.map(child => part_of(child)), amounts)
+}
+
+pub spec fn is_fair(node: Node, settled: Settled) -> Bool {
+  settled.children.size == node.children.size
+    and is_fair_split(node, settled.amount, settled.children.map(child => child.amount))
+    and every i, child in node.children { is_fair(child, settled.children[i]) }
+}
+
 // Give or take a unit of rounding each, no line gets more for its size than a sibling that's free
-// to move, unless the locks in it force that. This doesn't speak of blanks, which have no written
-// size.
+// to move, unless the locks in it force that. This is the harm that a fair split has to rule out.
 spec fn is_proportional(node: Node, settled: Settled) -> Bool {
   settled.children.size == node.children.size and every i, child in node.children {
     is_proportional(child, settled.children[i]) and every j, other in node.children {
-      if child.figure is :unlocked(size)
-          and other.figure is :unlocked(other_size)
-          and settled.children[i].amount > least(child)
-          and not is_pinned(other) {
-        (settled.children[i].amount - 1) * other_size <= (settled.children[j].amount + 1) * size
+      if settled.children[i].amount > least(child) and not is_pinned(other) {
+        (settled.children[i].amount - 1) * size_of(other)
+          <= (settled.children[j].amount + 1) * size_of(child)
       }
     }
   }
 }
 
-spec fn written(node: Node) -> Int {
-  if node.figure is :locked(amount) | :unlocked(amount) { amount } else { 0 }
+// A blank stands for the sum of what's written under it.
+pub spec fn written(node: Node) -> Int {
+  claim result >= 0
+
+  if node.figure is :locked(amount) | :unlocked(amount) { return amount }
+  node.children.sum(child => written(child))
 }
 
-// Every figure is filled in, and every parent is the sum of its children as written.
-spec fn adds_up(node: Node) -> Bool {
-  node.figure is not :blank
-    and (node.children.size == 0 or node.children.sum(child => written(child)) == written(node))
+// Every parent is the sum of its children as written.
+pub spec fn adds_up(node: Node) -> Bool {
+  (node.children.size == 0 or node.children.sum(child => written(child)) == written(node))
     and every child in node.children { adds_up(child) }
 }
 
-spec fn is_unchanged(node: Node, settled: Settled) -> Bool {
+pub spec fn is_unchanged(node: Node, settled: Settled) -> Bool {
   settled.amount == written(node)
     and settled.children.size == node.children.size
     and every i, child in node.children { is_unchanged(child, settled.children[i]) }
@@ -66,6 +93,7 @@ spec fn is_unchanged(node: Node, settled: Settled) -> Bool {
 
 pub fn reconcile(root: Node) -> Settled fails Impossible {
   claim if succeeds { is_answer(root, result) and is_proportional(root, result) }
+  claim if succeeds { result.amount == size_of(root) and is_fair(root, result) }
   claim if succeeds and adds_up(root) { is_unchanged(root, result) }
 
   // It only gives up if there's no answer at all, however the figures might be shared.
@@ -84,6 +112,7 @@ pub fn reconcile(root: Node) -> Settled fails Impossible {
     fail Impossible { conflicts }
   }
 
+  proof written_covers_locks(root)
   settle(root, measure(root).size)
 }
 
@@ -115,10 +144,8 @@ spec fn locks_agree(node: Node) -> Bool {
 
 fn measure(node: Node) -> Part {
   claim result.least == least(node) and result.is_pinned == is_pinned(node)
-  claim match node.figure {
-    :locked(amount) | :unlocked(amount) => result.size == amount
-    :blank => children_can_total(node, result.size)
-  }
+  claim result.size == size_of(node)
+  claim if node.figure is :blank { children_can_total(node, result.size) }
 
   match node.figure {
     :locked(amount) => Part { size: amount, least: amount, is_pinned: true }
@@ -132,6 +159,7 @@ fn measure_children(node: Node) -> Part {
   claim result.least == node.children.sum(child => least(child))
   claim result.is_pinned
     == (node.children.size > 0 and every child in node.children { is_pinned(child) })
+  claim if node.figure is :blank { result.size == size_of(node) }
   claim result.size >= result.least and (not result.is_pinned or result.size == result.least)
 
   var together = Part { size: 0, least: 0, is_pinned: not node.children.is_empty() }
@@ -185,6 +213,7 @@ fn settle(node: Node, amount: Amount) -> Settled {
   proved require locks_agree(node) and children_can_total(node, amount)
   proved require if node.figure is :locked(locked) { amount == locked }
   claim result.amount == amount and is_reconciled(node, result) and is_proportional(node, result)
+  claim is_fair(node, result)
   claim if adds_up(node) and amount == written(node) { is_unchanged(node, result) }
 
   var children = List<Settled>()
@@ -192,7 +221,9 @@ fn settle(node: Node, amount: Amount) -> Settled {
     parts = node.children.map(child => measure(child))
     prove every child in node.children {
       if adds_up(child) {
-        written(child) >= least(child) and (not is_pinned(child) or written(child) == least(child))
+        size_of(child) == written(child)
+          and written(child) >= least(child)
+          and (not is_pinned(child) or written(child) == least(child))
       }
     } by {
       written_covers_locks(child)
@@ -201,6 +232,8 @@ fn settle(node: Node, amount: Amount) -> Settled {
     prove if adds_up(node) and amount == written(node) { shares.already_adds_up(amount, parts) }
     amounts = shares.share(amount, parts)
     for i, child in node.children { children.push(settle(child, amounts[i])) }
+    prove parts.map(part => shares.exact(part)) == node.children.map(child => part_of(child))
+    prove children.map(child => child.amount) == amounts
   }
 
   Settled { row: node.row, amount, children }

@@ -24,12 +24,16 @@ proof fn answer_respects_locks(node: Node, settled: Settled) {
 // So do the written figures, if they already add up.
 proof fn written_covers_locks(node: Node) {
   claim if adds_up(node) {
-    written(node) >= least(node) and (not is_pinned(node) or written(node) == least(node))
+    size_of(node) == written(node)
+      and written(node) >= least(node)
+      and (not is_pinned(node) or written(node) == least(node))
   }
 
   prove every child in node.children {
     if adds_up(child) {
-      written(child) >= least(child) and (not is_pinned(child) or written(child) == least(child))
+      size_of(child) == written(child)
+        and written(child) >= least(child)
+        and (not is_pinned(child) or written(child) == least(child))
     }
   } by {
     written_covers_locks(child)
