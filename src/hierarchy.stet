@@ -91,6 +91,46 @@ pub spec fn is_unchanged(node: Node, settled: Settled) -> Bool {
     and every i, child in node.children { is_unchanged(child, settled.children[i]) }
 }
 
+// The rows of the first locks on each way down from a line, if they're at least that large.
+pub spec fn first_locks(node: Node, at_least: Int) -> [Int] {
+  node.children.flat_map(child => locks_from(child, at_least))
+}
+
+pub spec fn locks_from(node: Node, at_least: Int) -> [Int] {
+  if node.figure is :locked(amount) {
+    return if amount >= at_least { [node.row] } else { [] }
+  }
+
+  node.children.flat_map(child => locks_from(child, at_least))
+}
+
+// The line's children can't come to its figure, and the conflict names the locks that stop them.
+pub spec fn is_conflict_at(node: Node, conflict: Conflict) -> Bool {
+  conflict.row == node.row
+    and node.figure is :locked(amount) | :unlocked(amount)
+    and conflict.amount == amount
+    and not children_can_total(node, amount)
+    and conflict.locked_total == node.children.sum(child => least(child))
+    and conflict.lock_rows == first_locks(node, if conflict.locked_total > amount { 1 } else { 0 })
+}
+
+// The conflict is at one of the tree's locked lines.
+pub spec fn is_conflict_in(node: Node, conflict: Conflict) -> Bool {
+  (node.figure is :locked(_) and is_conflict_at(node, conflict))
+    or any child in node.children { is_conflict_in(child, conflict) }
+}
+
+// The rows of all the tree's locked lines that their children can't come to, from the top down.
+spec fn unmet_locks(node: Node) -> [Int] {
+  is_unmet = node.figure is :locked(amount) and not children_can_total(node, amount)
+  (if is_unmet { [node.row] } else { [] }) + node.children.flat_map(child => unmet_locks(child))
+}
+
+spec fn unmet_lines(root: Node) -> [Int] {
+  is_unmet = root.figure is :unlocked(amount) and not children_can_total(root, amount)
+  (if is_unmet { [root.row] } else { [] }) + unmet_locks(root)
+}
+
 pub fn reconcile(root: Node) -> Settled fails Impossible {
   claim if succeeds { is_answer(root, result) and is_proportional(root, result) }
   claim if succeeds { result.amount == size_of(root) and is_fair(root, result) }
@@ -99,6 +139,15 @@ pub fn reconcile(root: Node) -> Settled fails Impossible {
   // It only gives up if there's no answer at all, however the figures might be shared.
   claim if fails {
     every settled: Settled { not is_answer(root, settled) }
+  }
+
+  // It then reports each line that can't be met, once, and nothing else.
+  claim if fails Impossible { conflicts: reported } {
+    reported.size > 0
+      and reported.map(conflict => conflict.row) == unmet_lines(root)
+      and every conflict in reported {
+        is_conflict_at(root, conflict) or is_conflict_in(root, conflict)
+      }
   }
 
   var conflicts = List<Conflict>()
@@ -117,19 +166,19 @@ pub fn reconcile(root: Node) -> Settled fails Impossible {
 }
 
 // The least that a line can come to, given the locks on and under it.
-spec fn least(node: Node) -> Int {
+pub spec fn least(node: Node) -> Int {
   claim result >= 0
 
   if node.figure is :locked(amount) { amount } else { node.children.sum(child => least(child)) }
 }
 
 // Whether those locks leave the line no freedom at all.
-spec fn is_pinned(node: Node) -> Bool {
+pub spec fn is_pinned(node: Node) -> Bool {
   node.figure is :locked(_)
     or (node.children.size > 0 and every child in node.children { is_pinned(child) })
 }
 
-spec fn children_can_total(node: Node, amount: Int) -> Bool {
+pub spec fn children_can_total(node: Node, amount: Int) -> Bool {
   needed = node.children.sum(child => least(child))
   node.children.size == 0
     or amount == needed
@@ -177,14 +226,29 @@ fn measure_children(node: Node) -> Part {
 fn check_locks(node: Node, edit conflicts: List<Conflict>) {
   claim conflicts.size >= (old conflicts).size
   claim (conflicts.size == (old conflicts).size) == locks_agree(node)
+  claim conflicts.map(conflict => conflict.row)
+    == (old conflicts).map(conflict => conflict.row) + unmet_locks(node)
+  claim every i, conflict in conflicts {
+    if i < (old conflicts).size {
+      conflict == (old conflicts)[i]
+    } else {
+      is_conflict_in(node, conflict)
+    }
+  }
 
   if node.figure is :locked(amount) { check_line(node, amount, edit conflicts) }
   for child in node.children { check_locks(child, edit conflicts) }
 }
 
 fn check_line(node: Node, amount: Amount, edit conflicts: List<Conflict>) {
-  claim conflicts.size
-    == (old conflicts).size + if children_can_total(node, amount) { 0 } else { 1 }
+  proved require node.figure == :locked(amount) or node.figure == :unlocked(amount)
+  claim if children_can_total(node, amount) {
+    conflicts == old conflicts
+  } else {
+    conflicts.last() is some(added)
+      and conflicts == old conflicts + [added]
+      and is_conflict_at(node, added)
+  }
 
   below = measure_children(node)
   is_over = below.least > amount
@@ -197,6 +261,8 @@ fn check_line(node: Node, amount: Amount, edit conflicts: List<Conflict>) {
 
 // The rows of the first locks on each way down from a line. Those further down don't bear on it.
 fn nearest_locks(node: Node, at_least: Amount) -> List<Size> {
+  claim result == first_locks(node, at_least)
+
   var rows = List<Size>()
   for child in node.children {
     match child.figure {
