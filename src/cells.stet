@@ -1,4 +1,6 @@
 // Reads and writes one figure. Figures are exact decimals, and never floats.
+part cells_lemmas
+
 import unicode
 import ./hierarchy { Figure }
 import ./shares { Amount }
@@ -12,7 +14,36 @@ pub table BadCell | message: Str {
   not_a_figure    | "isn't a figure such as 1200, 12.5 or, if it's locked, 1200!"
 }
 
+// Digits, and perhaps a point and more digits.
+pub spec fn is_figure(text: [u8]) -> Bool {
+  (whole, fraction) = text.cut('.')
+  are_digits(whole) and (fraction is not some(digits) or are_digits(digits))
+}
+
+spec fn are_digits(text: [u8]) -> Bool {
+  text.size > 0 and every byte in text { '0' <= byte <= '9' }
+}
+
+pub spec fn places_in(text: [u8]) -> Int {
+  if text.cut('.').1 is some(digits) { digits.size } else { 0 }
+}
+
+// What a figure is worth in units of that many decimal places, so 12.5 is 1250 in two.
+pub spec fn units_in(text: [u8], places: Int) -> Int {
+  (whole, fraction) = text.cut('.')
+  value_of_digits(whole + (fraction else []), 10) * 10.power(max(places - places_in(text), 0))
+}
+
 pub fn parse(typed: Str) -> Cell fails BadCell {
+  claim if succeeds { result.is_locked == unicode.trim(typed).ends_with("!") }
+  claim if succeeds {
+    result.text == unicode.trim(unicode.trim(typed).trim_suffix("!"))
+  }
+
+  claim if succeeds {
+    is_figure(result.text) or (result.text.size == 0 and not result.is_locked)
+  }
+
   trimmed = unicode.trim(typed)
   is_locked = trimmed.ends_with("!")
   text = unicode.trim(trimmed.trim_suffix("!"))
@@ -34,20 +65,44 @@ fn is_digits(text: Str) -> Bool {
   not text.is_empty() and text.bytes.all(byte => byte.is_digit())
 }
 
-pub fn Cell.places(self) -> Size { (@text.cut('.').1 else "").size }
+pub fn Cell.places(self) -> Size {
+  claim result == places_in(@text)
+
+  (@text.cut('.').1 else "").size
+}
 
 // Counts the figure in units of that many decimal places. Returns none if that overflows an Int.
 pub fn Cell.figure(self, places: Size) -> Figure? {
   require places >= @places()
+  claim match result {
+    some(:blank) => @text.size == 0
+    some(:locked(amount)) => @text.size > 0 and @is_locked and amount == units_in(@text, places)
+    some(:unlocked(amount)) =>
+      @text.size > 0 and not @is_locked and amount == units_in(@text, places)
+    none => @text.size > 0 and (not is_figure(@text) or units_in(@text, places) > Int.max_value())
+  }
 
   if @text.is_empty() { return :blank }
-  digits = @text.replace(".", "") + "0".repeat(places - @places())
+  (whole, fraction) = @text.cut('.')
+  digits = whole + (fraction else "") + "0".repeat(places - @places())
+  proof zeros_after(whole + (fraction else ""), places - @places())
   amount = try digits.parse_digits(10)
   if @is_locked { :locked(amount) } else { :unlocked(amount) }
 }
 
 pub fn format(amount: Amount, places: Size) -> Text {
+  claim is_figure(result) and places_in(result) == places and units_in(result, places) == amount
+
   var text = "{amount}".pad_start(places + 1, '0')
-  if places > 0 { text.insert(text.size - places, ".") }
+  spec digits = text
+  proof number_reads_back(amount, places + 1)
+  prove digits == zero_padded(amount, places + 1)
+  prove value_of_digits(digits, 10) == amount and are_digits(digits)
+  if places > 0 {
+    text.insert(text.size - places, ".")
+    proof cut_at_point(digits[..digits.size - places], digits[digits.size - places..])
+    prove digits[..digits.size - places] + digits[digits.size - places..] == digits
+  }
+
   text
 }
