@@ -34,15 +34,18 @@ pub spec fn units_in(text: [u8], places: Int) -> Int {
   value_of_digits(whole + (fraction else []), 10) * 10.power(max(places - places_in(text), 0))
 }
 
-pub fn parse(typed: Str) -> Cell fails BadCell {
-  claim if succeeds { result.is_locked == unicode.trim(typed).ends_with("!") }
-  claim if succeeds {
-    result.text == unicode.trim(unicode.trim(typed).trim_suffix("!"))
-  }
+pub spec fn is_valid(cell: Cell) -> Bool {
+  is_figure(cell.text) or (cell.text.size == 0 and not cell.is_locked)
+}
 
-  claim if succeeds {
-    is_figure(result.text) or (result.text.size == 0 and not result.is_locked)
-  }
+// A cell is locked if it ends with a !, and its text is the rest, without the spaces around it.
+pub spec fn is_typed_as(cell: Cell, typed: Str) -> Bool {
+  trimmed = unicode.trim(typed)
+  cell.is_locked == trimmed.ends_with("!") and cell.text == unicode.trim(trimmed.trim_suffix("!"))
+}
+
+pub fn parse(typed: Str) -> Cell fails BadCell {
+  claim if succeeds { is_typed_as(result, typed) and is_valid(result) }
 
   trimmed = unicode.trim(typed)
   is_locked = trimmed.ends_with("!")

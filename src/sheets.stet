@@ -2,7 +2,14 @@
 import unicode
 import ./cells { Cell }
 
-pub data Sheet { header_line: Size, levels: List<Str>, periods: List<Str>, rows: List<Row> }
+pub type Sheet {
+  pub readonly header_line: Size,
+  pub readonly levels: List<Str>,
+  pub readonly periods: List<Str>,
+  pub readonly rows: List<Row>,
+}
+  claim is_outline(@rows)
+  claim every row in @rows { row.depth < @levels.size and has_cells(row, @periods.size) }
 
 // Rows are in the sheet's order, so a row's children follow it, one level deeper.
 pub data Row { line: Size, depth: Size, name: Str, cells: List<Cell> }
@@ -11,33 +18,101 @@ pub data BadSheet { line: Size, message: Text }
 
 const indent_bytes = ascii_set(" \t")
 
+// No row skips a level.
+pub spec fn is_outline(rows: [Row]) -> Bool {
+  every i, row in rows {
+    row.depth <= if i == 0 { 0 } else { rows[i - 1].depth + 1 }
+  }
+}
+
+pub spec fn has_cells(row: Row, count: Int) -> Bool {
+  row.cells.size == count and every cell in row.cells { cells.is_valid(cell) }
+}
+
+spec fn has_content(line: Str) -> Bool {
+  unicode.trim(line).size > 0 and not unicode.trim(line).starts_with("//")
+}
+
+spec fn content_numbers(lines: [Str]) -> [Int] {
+  range_list(1, lines.size + 1)
+    .filter(number => lines.get(number - 1) is some(line) and has_content(line))
+}
+
+spec fn indent_of(line: [u8]) -> Int { line.skip(0, indent_bytes) }
+
+// These are the text's fields between the bars.
+spec fn are_fields_of(text: Str, name: Str, row_cells: [Cell]) -> Bool {
+  fields = text.parts('|')
+  fields.size == row_cells.size + 1
+    and name == unicode.trim(fields[0])
+    and every i, cell in row_cells {
+      is_utf8(fields[i + 1]) and cells.is_typed_as(cell, fields[i + 1])
+    }
+}
+
+// After the header, each line that isn't blank or a comment is one row, with its name and cells.
+// One row is deeper than another exactly if it's indented further.
+spec fn is_read_from(lines: [Str], sheet: Sheet) -> Bool {
+  [sheet.header_line] + sheet.rows.map(row => row.line) == content_numbers(lines)
+    and (every row in sheet.rows { 1 <= row.line <= lines.size })
+    and every row in sheet.rows {
+      line = lines[row.line - 1]
+      are_fields_of(line[indent_of(line)..], row.name, row.cells) and every other in sheet.rows {
+        (row.depth > other.depth) == (indent_of(line) > indent_of(lines[other.line - 1]))
+      }
+    }
+}
+
 pub fn parse(bytes: [u8]) -> Sheet fails BadSheet {
+  claim if succeeds {
+    bytes.utf8() is some(whole) and is_read_from(whole.lines(), result)
+  }
+
   lines = content_lines(bytes)
   (header_line, header) = lines.first() else fail BadSheet {
     line: 1,
     message: "the sheet is empty; it should begin with a header such as Product / Region | Jan | Feb",
   }
 
-  var sheet = parse_header(header_line, header), outline = Outline {}
-  for (line, text) in lines[1..] {
+  (levels, periods) = parse_header(header_line, header)
+  var rows = List<Row>(), outline = Outline {}
+  for done, (line, text) in lines[1..] {
+    invariant rows.size == done and is_outline(rows)
+    invariant outline.siblings.size == if done == 0 { 0 } else { rows[done - 1].depth + 1 }
+    invariant every row in rows { row.depth < levels.size and has_cells(row, periods.size) }
+    invariant every i, row in rows {
+      (number, typed) = lines[i + 1]
+      row.line == number
+        and are_fields_of(typed[indent_of(typed)..], row.name, row.cells)
+        and row.depth < outline.indents.size
+        and outline.indents[row.depth].size == indent_of(typed)
+    }
+
     indent_size = text.bytes.skip(0, indent_bytes)
-    (name, row_cells) = parse_fields(line, text[indent_size..], sheet.periods)
+    (name, row_cells) = parse_fields(line, text[indent_size..], periods)
     depth = outline.place(line, text[..indent_size], name)
-    if depth >= sheet.levels.size {
+    if depth >= levels.size {
       fail BadSheet {
         line,
-        message: "\"{name}\" is indented below {sheet.levels[depth - 1]}, the header's last level",
+        message: "\"{name}\" is indented below {levels[depth - 1]}, the header's last level",
       }
     }
 
-    sheet.rows.push(Row { line, depth, name, cells: row_cells })
+    rows.push(Row { line, depth, name, cells: row_cells })
   }
 
-  sheet
+  prove [header_line] + rows.map(row => row.line) == lines.map(line => line.0)
+  Sheet { header_line, levels, periods, rows }
 }
 
 // Returns each line that isn't blank or a comment, with its number.
 fn content_lines(bytes: [u8]) -> List<(Size, Str)> {
+  claim if succeeds {
+    bytes.utf8() is some(whole)
+      and result.map(line => line.0) == content_numbers(whole.lines())
+      and every line in result { whole.lines().get(line.0 - 1) == line.1 }
+  }
+
   text = bytes.utf8() else {
     lines_before = bytes.split('\n').list().find_where(line => line.utf8() is none)
       else panic("a line break is never part of another character")
@@ -46,6 +121,10 @@ fn content_lines(bytes: [u8]) -> List<(Size, Str)> {
 
   var lines = List<(Size, Str)>()
   for index, line in text.lines() {
+    invariant lines.map(each => each.0) == range_list(1, index + 1)
+      .filter(number => text.lines().get(number - 1) is some(each) and has_content(each))
+    invariant every each in lines { text.lines().get(each.0 - 1) == each.1 }
+
     // An editor may show some of these as line breaks, which would hide the rows after them.
     for char in line.chars {
       if Int(char) is 0..=8 | 10..=31 | 0x7f..=0x9f | 0x2028 | 0x2029 {
@@ -63,18 +142,14 @@ fn content_lines(bytes: [u8]) -> List<(Size, Str)> {
   lines
 }
 
-fn parse_header(line: Size, text: Str) -> Sheet {
+// Returns the names of the levels and of the periods.
+fn parse_header(line: Size, text: Str) -> (List<Str>, List<Str>) {
   (levels, some(periods)) = text.cut('|') else fail BadSheet {
     line,
     message: "the header should name the levels and the periods, as in Product / Region | Jan | Feb",
   }
 
-  Sheet {
-    header_line: line,
-    levels: parse_names(line, levels, '/', "level"),
-    periods: parse_names(line, periods, '|', "period"),
-    rows: [],
-  }
+  (parse_names(line, levels, '/', "level"), parse_names(line, periods, '|', "period"))
 }
 
 fn parse_names(line: Size, text: Str, separator: u8, kind: Str) -> List<Str> {
@@ -101,6 +176,10 @@ fn parse_names(line: Size, text: Str, separator: u8, kind: Str) -> List<Str> {
 // Parses what follows a line's indentation into its name and its cells.
 fn parse_fields(line: Size, text: Str, periods: [Str]) -> (Str, List<Cell>) {
   from text
+  claim if succeeds { are_fields_of(text, result.0, result.1) }
+  claim if succeeds {
+    result.1.size == periods.size and every cell in result.1 { cells.is_valid(cell) }
+  }
 
   fields = text.split('|').list()
   name = unicode.trim(fields[0])
@@ -147,8 +226,17 @@ type Outline {
   // For each level down to the last line's, the names under the current parent and their lines.
   siblings: List<Map<Text, Size>> = [],
 }
+  claim every deeper in 0..@indents.size {
+    every level in 0..deeper { @indents[level].size < @indents[deeper].size }
+  }
 
 fn Outline.place(edit self, line: Size, indent: Str, name: Str) -> Size {
+  claim (old @indents).is_prefix_of(@indents)
+  claim if succeeds { result < @indents.size and @indents[result] == indent }
+  claim if succeeds {
+    result <= (old @siblings).size and @siblings.size == result + 1
+  }
+
   if indent.starts_with(@indents[@indents.size - 1]) { @indents.push_unique(indent) }
   depth = @indents.find(indent) else fail BadSheet {
     line,
