@@ -1,8 +1,11 @@
 // Reconciles a whole sheet, a period at a time.
+part forecast_lemmas
+
 import ./cells
-import ./hierarchy { Conflict, Figure, Node, Settled }
+import ./hierarchy { Conflict, Figure, Impossible, Node, Settled }
+import ./rules { Line }
 import ./shares { Amount }
-import ./sheets { BadSheet, Sheet }
+import ./sheets { BadSheet, Row, Sheet }
 
 // One period's reconciled figures, by row, in units of that many decimal places.
 pub data Column { places: Size, amounts: List<Amount> }
@@ -10,20 +13,28 @@ pub data Column { places: Size, amounts: List<Amount> }
 // Holds a report on each conflict in the sheet.
 pub data Irreconcilable { reports: List<Text> }
 
-pub fn reconcile(sheet: Sheet) -> List<Column> fails BadSheet | Irreconcilable {
+pub spec fn is_column_of(sheet: Sheet, period: Int, column: Column) -> Bool {
+  rules.is_finest(sheet, period, column.places)
+    and rules.is_reconciled(rules.lines_of(sheet, period, column.places), column.amounts)
+}
+
+pub fn reconcile(sheet: Sheet) -> List<Column> fails BadSheet | Irreconcilable uses nothing {
+  claim if succeeds {
+    result.size == sheet.periods.size
+      and every period, column in result { is_column_of(sheet, period, column) }
+  }
+
   var columns = List<Column>(), reports = List<Text>()
   for period in 0..sheet.periods.size {
-    places = sheet.rows.map(row => row.cells[period].places()).max() else 0
-    figures = read_figures(sheet, period, places)
-    var amounts = List.filled(sheet.rows.size, Amount(0)), next_row: Size = 0
-    while next_row < sheet.rows.size {
-      root = build_tree(sheet, figures, edit next_row)
-      settled = hierarchy.reconcile(root) catch e {
-        for conflict in e.conflicts { reports.push(describe(sheet, period, places, conflict)) }
-        continue
-      }
+    invariant if reports.is_empty() {
+      columns.size == period and every done, column in columns { is_column_of(sheet, done, column) }
+    }
 
-      store_amounts(settled, edit amounts)
+    places = finest_places(sheet, period)
+    figures = read_figures(sheet, period, places)
+    amounts = reconcile_period(sheet.rows, figures) catch e {
+      for conflict in e.conflicts { reports.push(describe(sheet, period, places, conflict)) }
+      continue
     }
 
     columns.push(Column { places, amounts })
@@ -33,10 +44,59 @@ pub fn reconcile(sheet: Sheet) -> List<Column> fails BadSheet | Irreconcilable {
   columns
 }
 
+fn finest_places(sheet: Sheet, period: Size) -> Size {
+  proved require period < sheet.periods.size
+  claim rules.is_finest(sheet, period, result)
+
+  sheet.rows.map(row => row.cells[period].places()).max() else 0
+}
+
+fn reconcile_period(rows: [Row], figures: [Figure]) -> List<Amount> fails Impossible {
+  proved require figures.size == rows.size and sheets.is_outline(rows)
+  claim if succeeds { rules.is_reconciled(lines_with(rows, figures), result) }
+  claim if fails Impossible { conflicts: reported } { reported.size > 0 }
+
+  spec lines = lines_with(rows, figures)
+  var amounts = List<Amount>(), conflicts = List<Conflict>(), next_row: Size = 0
+  while next_row < rows.size {
+    invariant next_row <= rows.size and (next_row == rows.size or rows[next_row].depth == 0)
+    invariant if conflicts.is_empty() {
+      amounts.size == next_row and is_settled_so_far(lines, amounts)
+    }
+
+    root = build_tree(rows, figures, edit next_row)
+    settled = hierarchy.reconcile(root) catch e {
+      conflicts.append(e.conflicts)
+      continue
+    }
+
+    prove if conflicts.is_empty() { is_settled_so_far(lines, amounts + amounts_in(settled)) } by {
+      one_more_tree(lines, amounts, root, settled, next_row)
+    }
+
+    store_amounts(settled, edit amounts)
+  }
+
+  if not conflicts.is_empty() { fail Impossible { conflicts } }
+  proof all_settled(lines, amounts)
+  amounts
+}
+
 // Checks that all of the period's figures add up within an Int, so that no later sum can overflow.
 fn read_figures(sheet: Sheet, period: Size, places: Size) -> List<Figure> {
+  proved require period < sheet.periods.size
+  claim if succeeds {
+    result.size == sheet.rows.size
+      and lines_with(sheet.rows, result) == rules.lines_of(sheet, period, places)
+  }
+
   var figures = List<Figure>(), total = 0
-  for row in sheet.rows {
+  for done, row in sheet.rows {
+    invariant figures.size == done and every i, figure in figures {
+      line_with(sheet.rows[i].depth, figure)
+        == rules.line_of(sheet.rows[i].depth, sheet.rows[i].cells[period], places)
+    }
+
     figure = row.cells[period].figure(places) else fail too_large(sheet, period, places, row.line)
     if figure is :locked(amount) | :unlocked(amount) {
       total = total.checked_add(amount) else fail too_large(sheet, period, places, row.line)
@@ -58,19 +118,41 @@ fn too_large(sheet: Sheet, period: Size, places: Size, line: Size) -> BadSheet {
 }
 
 // Takes the row at `next_row` and all that's under it.
-fn build_tree(sheet: Sheet, figures: [Figure], edit next_row: Size) -> Node {
+fn build_tree(rows: [Row], figures: [Figure], edit next_row: Size) -> Node {
+  proved require next_row < rows.size and figures.size == rows.size and sheets.is_outline(rows)
+  claim result.row == old next_row and result.row < next_row <= rows.size
+  claim every below in result.row + 1..next_row { rows[below].depth > rows[result.row].depth }
+  claim next_row == rows.size or rows[next_row].depth <= rows[result.row].depth
+  claim rules.is_tree_of(lines_with(rows, figures), result)
+  claim rows_in(result) == range_list(result.row, next_row)
+
+  spec lines = lines_with(rows, figures)
   row = next_row
   next_row += 1
   var children = List<Node>()
-  while next_row < sheet.rows.size and sheet.rows[next_row].depth > sheet.rows[row].depth {
-    children.push(build_tree(sheet, figures, edit next_row))
+  while next_row < rows.size and rows[next_row].depth > rows[row].depth {
+    invariant row < next_row <= rows.size
+    invariant next_row == rows.size or rows[next_row].depth <= rows[row].depth + 1
+    invariant every below in row + 1..next_row { rows[below].depth > rows[row].depth }
+    invariant every child in children { rules.is_tree_of(lines, child) }
+    invariant children.map(child => child.row) == children_before(lines, row, next_row)
+    invariant children.flat_map(child => rows_in(child)) == range_list(row + 1, next_row)
+
+    spec first = next_row
+    prove rules.is_child(lines, row, first)
+    children.push(build_tree(rows, figures, edit next_row))
+    proof no_children_between(lines, row, first + 1, next_row)
   }
 
+  proof no_children_between(lines, row, next_row, rows.size)
   Node { row, figure: figures[row], children }
 }
 
+// Adds the tree's amounts from the top down, which is the order of the sheet's rows.
 fn store_amounts(settled: Settled, edit amounts: List<Amount>) {
-  amounts[settled.row] = settled.amount
+  claim amounts == old amounts + amounts_in(settled)
+
+  amounts.push(settled.amount)
   for child in settled.children { store_amounts(child, edit amounts) }
 }
 

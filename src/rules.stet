@@ -1,0 +1,114 @@
+// The rules of NOTES.md, stated on the lines of a sheet. Only claims use these.
+import ./cells
+import ./hierarchy { Node }
+import ./shares { Amount }
+import ./sheets { Sheet }
+
+// A row of the sheet, in one period. Its figure is counted in the period's smallest unit.
+pub spec data Line { depth: Int, is_blank: Bool, is_locked: Bool, units: Int }
+
+pub spec fn line_of(depth: Int, cell: cells.Cell, places: Int) -> Line {
+  Line {
+    depth,
+    is_blank: cell.text.size == 0,
+    is_locked: cell.is_locked,
+    units: if cell.text.size == 0 { 0 } else { cells.units_in(cell.text, places) },
+  }
+}
+
+pub spec fn lines_of(sheet: Sheet, period: Int, places: Int) -> [Line] {
+  sheet.rows.map(row => if row.cells.get(period) is some(cell) {
+    line_of(row.depth, cell, places)
+  } else {
+    Line { depth: row.depth, is_blank: true, is_locked: false, units: 0 }
+  })
+}
+
+// The most decimal places that any of the period's figures has.
+pub spec fn is_finest(sheet: Sheet, period: Int, places: Int) -> Bool {
+  (every row in sheet.rows {
+    row.cells.get(period) is some(cell) and cells.places_in(cell.text) <= places
+  })
+    and (places == 0 or any row in sheet.rows {
+      row.cells.get(period) is some(cell) and cells.places_in(cell.text) == places
+    })
+}
+
+// A line holds those that follow it, for as long as they're indented further.
+pub spec fn is_under(lines: [Line], top: Int, row: Int) -> Bool {
+  0 <= top < row < lines.size
+    and every below in top + 1..row + 1 { lines[below].depth > lines[top].depth }
+}
+
+pub spec fn is_child(lines: [Line], parent: Int, row: Int) -> Bool {
+  is_under(lines, parent, row) and lines[row].depth == lines[parent].depth + 1
+}
+
+pub spec fn children(lines: [Line], parent: Int) -> [Int] {
+  range_list(0, lines.size).filter(row => is_child(lines, parent, row))
+}
+
+pub spec fn child_amounts(lines: [Line], amounts: [Int], parent: Int) -> [Int] {
+  children(lines, parent).map(row => amounts.get(row) else 0)
+}
+
+// Every parent is the sum of its children.
+pub spec fn adds_up(lines: [Line], amounts: [Int]) -> Bool {
+  amounts.size == lines.size and every row in 0..lines.size { adds_up_at(lines, amounts, row) }
+}
+
+pub spec fn adds_up_at(lines: [Line], amounts: [Int], row: Int) -> Bool {
+  children(lines, row).size == 0 or amounts.get(row) == child_amounts(lines, amounts, row).sum()
+}
+
+pub spec fn must_keep(line: Line) -> Bool {
+  line.is_locked or (line.depth == 0 and not line.is_blank)
+}
+
+// The amounts add up, and keep every locked or top-level figure.
+pub spec fn is_answer(lines: [Line], amounts: [Int]) -> Bool {
+  adds_up(lines, amounts) and every row, line in lines {
+    if must_keep(line) { amounts[row] == line.units }
+  }
+}
+
+// The amounts add up, and are just what the sheet says. A blank with nothing under it says 0.
+pub spec fn is_as_written(lines: [Line], amounts: [Int]) -> Bool {
+  adds_up(lines, amounts) and every row, line in lines {
+    if not line.is_blank or children(lines, row).size == 0 { amounts[row] == line.units }
+  }
+}
+
+pub spec fn has_figure(line: Line, figure: hierarchy.Figure) -> Bool {
+  match figure {
+    :blank => line.is_blank and not line.is_locked and line.units == 0
+    :unlocked(amount) => not line.is_blank and not line.is_locked and line.units == amount
+    :locked(amount) => not line.is_blank and line.is_locked and line.units == amount
+  }
+}
+
+// The node has its line's figure and just its line's children, and so on down.
+pub spec fn is_tree_of(lines: [Line], node: Node) -> Bool {
+  node.row < lines.size
+    and has_figure(lines[node.row], node.figure)
+    and node.children.map(child => child.row) == children(lines, node.row)
+    and every child in node.children { is_tree_of(lines, child) }
+}
+
+// A line's amount is fairly split among its children, and a top-level line comes to its size.
+pub spec fn is_fair_at(lines: [Line], amounts: [Int], row: Int) -> Bool {
+  0 <= row < amounts.size and any node: Node {
+    node.row == row
+      and is_tree_of(lines, node)
+      and hierarchy.is_fair_split(node, amounts[row], child_amounts(lines, amounts, row))
+      and (lines[row].depth > 0 or amounts[row] == hierarchy.size_of(node))
+  }
+}
+
+pub spec fn is_reconciled(lines: [Line], amounts: [Int]) -> Bool {
+  is_answer(lines, amounts)
+    and (every row in 0..lines.size { is_fair_at(lines, amounts, row) })
+    and every written: List<Amount> {
+      if is_as_written(lines, written) { amounts == written }
+    }
+}
