@@ -1,5 +1,5 @@
 // Reconciles a whole sheet, a period at a time.
-part forecast_lemmas
+part forecast_lemmas, conflict_lemmas
 
 import ./cells
 import ./hierarchy { Conflict, Figure, Impossible, Node, Settled }
@@ -18,14 +18,73 @@ pub spec fn is_column_of(sheet: Sheet, period: Int, column: Column) -> Bool {
     and rules.is_reconciled(rules.lines_of(sheet, period, column.places), column.amounts)
 }
 
+// The report begins with the line that can't be met, and ends with the locks that are to blame.
+spec fn names_lines(report: [u8], sheet: Sheet, period: Int, conflict: Conflict) -> Bool {
+  sheet.rows.get(conflict.row) is some(row)
+    and sheet.periods.get(period) is some(name)
+    and report.starts_with("line {row.line}: {name}: {row.name} ")
+    and report.ends_with(conflict.lock_rows.flat_map(lock => lock_line(sheet, period, lock)))
+}
+
+spec fn lock_line(sheet: Sheet, period: Int, lock: Int) -> [u8] {
+  if sheet.rows.get(lock) is some(row) and row.cells.get(period) is some(cell) {
+    "\n  line {row.line}: {row.name} is locked at {cell.text}"
+  } else {
+    []
+  }
+}
+
+pub spec fn is_true_report(sheet: Sheet, report: [u8]) -> Bool {
+  opaque
+  any period in 0..sheet.periods.size {
+    any places: Size {
+      rules.is_finest(sheet, period, places) and any conflict: Conflict {
+        rules.is_real_conflict(rules.lines_of(sheet, period, places), conflict)
+          and names_lines(report, sheet, period, conflict)
+      }
+    }
+  }
+}
+
+// Some period has no figures at all that add up and keep the locks.
+pub spec fn is_impossible(sheet: Sheet) -> Bool {
+  opaque
+  any period in 0..sheet.periods.size {
+    any places: Size {
+      rules.is_finest(sheet, period, places) and every amounts: List<Amount> {
+        not rules.is_answer(rules.lines_of(sheet, period, places), amounts)
+      }
+    }
+  }
+}
+
+pub spec fn is_too_large(sheet: Sheet) -> Bool {
+  any period in 0..sheet.periods.size {
+    any places: Size {
+      rules.is_finest(sheet, period, places)
+        and rules.lines_of(sheet, period, places).sum(line => line.units) > Int.max_value()
+    }
+  }
+}
+
 pub fn reconcile(sheet: Sheet) -> List<Column> fails BadSheet | Irreconcilable uses nothing {
   claim if succeeds {
     result.size == sheet.periods.size
       and every period, column in result { is_column_of(sheet, period, column) }
   }
 
+  claim if fails Irreconcilable { reports: told } {
+    is_impossible(sheet)
+      and told.size > 0
+      and every report in told { is_true_report(sheet, report) }
+  }
+
+  claim if fails BadSheet { .. } { is_too_large(sheet) }
+
   var columns = List<Column>(), reports = List<Text>()
   for period in 0..sheet.periods.size {
+    invariant reports.is_empty() or is_impossible(sheet)
+    invariant every report in reports { is_true_report(sheet, report) }
     invariant if reports.is_empty() {
       columns.size == period and every done, column in columns { is_column_of(sheet, done, column) }
     }
@@ -33,7 +92,15 @@ pub fn reconcile(sheet: Sheet) -> List<Column> fails BadSheet | Irreconcilable u
     places = finest_places(sheet, period)
     figures = read_figures(sheet, period, places)
     amounts = reconcile_period(sheet.rows, figures) catch e {
-      for conflict in e.conflicts { reports.push(describe(sheet, period, places, conflict)) }
+      proof conflict_is_fatal(sheet, period, places, e.conflicts[0])
+      for done, conflict in e.conflicts {
+        invariant reports.size >= done and every report in reports { is_true_report(sheet, report) }
+
+        report = describe(sheet, period, places, conflict)
+        prove is_true_report(sheet, report)
+        reports.push(report)
+      }
+
       continue
     }
 
@@ -54,18 +121,26 @@ fn finest_places(sheet: Sheet, period: Size) -> Size {
 fn reconcile_period(rows: [Row], figures: [Figure]) -> List<Amount> fails Impossible {
   proved require figures.size == rows.size and sheets.is_outline(rows)
   claim if succeeds { rules.is_reconciled(lines_with(rows, figures), result) }
-  claim if fails Impossible { conflicts: reported } { reported.size > 0 }
+  claim if fails Impossible { conflicts: reported } {
+    reported.size > 0
+      and every conflict in reported { rules.is_real_conflict(lines_with(rows, figures), conflict) }
+  }
 
   spec lines = lines_with(rows, figures)
   var amounts = List<Amount>(), conflicts = List<Conflict>(), next_row: Size = 0
   while next_row < rows.size {
     invariant next_row <= rows.size and (next_row == rows.size or rows[next_row].depth == 0)
+    invariant every conflict in conflicts { rules.is_real_conflict(lines, conflict) }
     invariant if conflicts.is_empty() {
       amounts.size == next_row and is_settled_so_far(lines, amounts)
     }
 
     root = build_tree(rows, figures, edit next_row)
     settled = hierarchy.reconcile(root) catch e {
+      prove every conflict in e.conflicts { rules.is_real_conflict(lines, conflict) } by {
+        conflict_is_real(lines, root, conflict)
+      }
+
       conflicts.append(e.conflicts)
       continue
     }
@@ -90,13 +165,21 @@ fn read_figures(sheet: Sheet, period: Size, places: Size) -> List<Figure> {
       and lines_with(sheet.rows, result) == rules.lines_of(sheet, period, places)
   }
 
+  claim if fails {
+    rules.lines_of(sheet, period, places).sum(line => line.units) > Int.max_value()
+  }
+
+  spec lines = rules.lines_of(sheet, period, places)
+  prove every line in lines { line.units >= 0 }
   var figures = List<Figure>(), total = 0
   for done, row in sheet.rows {
+    invariant total == lines[..done].sum(line => line.units)
     invariant figures.size == done and every i, figure in figures {
       line_with(sheet.rows[i].depth, figure)
         == rules.line_of(sheet.rows[i].depth, sheet.rows[i].cells[period], places)
     }
 
+    prove 0 <= total and total + lines[done].units <= lines.sum(line => line.units)
     figure = row.cells[period].figure(places) else fail too_large(sheet, period, places, row.line)
     if figure is :locked(amount) | :unlocked(amount) {
       total = total.checked_add(amount) else fail too_large(sheet, period, places, row.line)
@@ -157,6 +240,8 @@ fn store_amounts(settled: Settled, edit amounts: List<Amount>) {
 }
 
 fn describe(sheet: Sheet, period: Size, places: Size, conflict: Conflict) -> Text {
+  claim names_lines(result, sheet, period, conflict)
+
   parent = sheet.rows[conflict.row]
   cell = parent.cells[period]
   kept = if cell.is_locked { "is locked at" } else { "has a top-level figure of" }
@@ -169,7 +254,12 @@ fn describe(sheet: Sheet, period: Size, places: Size, conflict: Conflict) -> Tex
 
   var report = "line {parent.line}: {sheet.periods[period]}: {parent.name} {kept} {cell.text}"
   report.add(", but {reason}")
-  for row in conflict.lock_rows {
+  spec opening = report
+  prove opening.starts_with("line {parent.line}: {sheet.periods[period]}: {parent.name} ")
+  for done, row in conflict.lock_rows {
+    invariant report
+      == opening + conflict.lock_rows[..done].flat_map(lock => lock_line(sheet, period, lock))
+
     lock = sheet.rows[row]
     report.add("\n  line {lock.line}: {lock.name} is locked at {lock.cells[period].text}")
   }

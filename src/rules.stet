@@ -1,6 +1,6 @@
 // The rules of NOTES.md, stated on the lines of a sheet. Only claims use these.
 import ./cells
-import ./hierarchy { Node }
+import ./hierarchy { Conflict, Node }
 import ./shares { Amount }
 import ./sheets { Sheet }
 
@@ -111,4 +111,42 @@ pub spec fn is_reconciled(lines: [Line], amounts: [Int]) -> Bool {
     and every written: List<Amount> {
       if is_as_written(lines, written) { amounts == written }
     }
+}
+
+// The conflict is at a line that has to keep its figure, and names locks under it, each once.
+// Those locks are enough by themselves to make that figure impossible.
+pub spec fn is_real_conflict(lines: [Line], conflict: Conflict) -> Bool {
+  conflict.row < lines.size
+    and must_keep(lines[conflict.row])
+    and conflict.amount == lines[conflict.row].units
+    and are_locks_under(lines, conflict.row, conflict.lock_rows)
+    and is_ascending(conflict.lock_rows)
+    and conflict.locked_total == total_of(lines, conflict.lock_rows)
+    and conflict.locked_total != conflict.amount
+    and every amounts: List<Amount> {
+      if adds_up(lines, amounts) and keeps(lines, amounts, conflict.lock_rows) {
+        amounts[conflict.row] == conflict.locked_total
+          or amounts[conflict.row] > conflict.locked_total > conflict.amount
+      }
+    }
+}
+
+pub spec fn are_locks_under(lines: [Line], top: Int, rows: [Int]) -> Bool {
+  every row in rows { is_under(lines, top, row) and lines[row].is_locked }
+}
+
+pub spec fn is_ascending(rows: [Int]) -> Bool {
+  every later in 0..rows.size {
+    every earlier in 0..later { rows[earlier] < rows[later] }
+  }
+}
+
+pub spec fn total_of(lines: [Line], rows: [Int]) -> Int {
+  rows.sum(row => lines.get(row)?.units else 0)
+}
+
+pub spec fn keeps(lines: [Line], amounts: [Int], rows: [Int]) -> Bool {
+  every row in rows {
+    lines.get(row) is some(line) and amounts.get(row) == line.units
+  }
 }
