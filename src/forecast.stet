@@ -13,9 +13,14 @@ pub data Column { places: Size, amounts: List<Amount> }
 // Holds a report on each conflict in the sheet.
 pub data Irreconcilable { reports: List<Text> }
 
-pub spec fn is_column_of(sheet: Sheet, period: Int, column: Column) -> Bool {
+spec fn is_column_of(sheet: Sheet, period: Int, column: Column) -> Bool {
   rules.is_finest(sheet, period, column.places)
     and rules.is_reconciled(rules.lines_of(sheet, period, column.places), column.amounts)
+}
+
+pub spec fn are_columns_of(sheet: Sheet, columns: [Column]) -> Bool {
+  columns.size == sheet.periods.size
+    and every period, column in columns { is_column_of(sheet, period, column) }
 }
 
 // The report begins with the line that can't be met, and ends with the locks that are to blame.
@@ -68,11 +73,7 @@ pub spec fn is_too_large(sheet: Sheet) -> Bool {
 }
 
 pub fn reconcile(sheet: Sheet) -> List<Column> fails BadSheet | Irreconcilable uses nothing {
-  claim if succeeds {
-    result.size == sheet.periods.size
-      and every period, column in result { is_column_of(sheet, period, column) }
-  }
-
+  claim if succeeds { are_columns_of(sheet, result) }
   claim if fails Irreconcilable { reports: told } {
     is_impossible(sheet)
       and told.size > 0

@@ -21,6 +21,16 @@ fn convert(input: [u8]) {
   claim before io.with_stdout(_) { forecast.reconcile returned _ }
   claim never uses Stdout except [io.with_stdout]
 
+  // The rows are those of the sheet that was read, and its figures follow the rules.
+  claim before flat_rows.write(written, figures, _) { forecast.are_columns_of(written, figures) }
+  claim before flat_rows.write(written, _, _) {
+    any sheets.parse(bytes) returned parsed { bytes == input and written == parsed }
+  }
+
+  claim if succeeds {
+    flat_rows.write.calls.size == 1 and flat_rows.write returned _
+  }
+
   sheet = sheets.parse(input)
   flat_rows.check_levels(sheet)
   columns = forecast.reconcile(sheet)
