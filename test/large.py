@@ -3,17 +3,29 @@
 import csv
 import os
 import random
+import re
 import subprocess
 from collections import Counter
 from decimal import Decimal
 
 
-def check(levels, periods, lines):
+def write_sheet(levels, periods, lines):
     """Each line is its path, and what was typed for each period."""
     with open("sheet", "w") as sheet:
         print(" | ".join([" / ".join(levels), *periods]), file=sheet)
         for path, cells in lines:
             print(" " * (len(path) - 1) + " | ".join([path[-1], *cells]), file=sheet)
+
+
+def check_conflict(levels, lines, blamed):
+    write_sheet(levels, ["Jan"], lines)
+    run = subprocess.run([os.environ["PROGRAM"], "sheet"], capture_output=True, text=True, timeout=50)
+    assert (run.returncode, run.stdout) == (1, "")
+    assert [int(n) for n in re.findall(r"^ *line (\d+):", run.stderr, re.M)] == blamed
+
+
+def check(levels, periods, lines):
+    write_sheet(levels, periods, lines)
 
     def run():
         command = [os.environ["PROGRAM"], "sheet"]
@@ -62,6 +74,15 @@ for product in range(100_000):
     wide += [(path, ["1000"]), ((*path, "A"), [f"{product % 1000}!"]), ((*path, "B"), ["5"])]
 check(["Family", "Product", "Region"], ["Jan"], wide)
 
+# One unit too few for the locks. All of them are named, apart from those of 0.
+locks = {n: int(cell[:-1]) for n, (_, [cell]) in enumerate(wide, 2) if cell.endswith("!")}
+wide[0] = (("All",), [str(sum(locks.values()) - 1)])
+check_conflict(["Family", "Product", "Region"], wide, [2] + [n for n in locks if locks[n] > 0])
+
 deep = [(("x",) * depth, ["7"]) for depth in range(1, 2000)]
 deep += [(("x",) * 2000, ["5!"]), (("x",) * 1999 + ("y",), ["1"])]
 check([f"L{depth}" for depth in range(2000)], ["Jan"], deep)
+
+# The lock that's to blame is 2,000 levels down.
+deep[-2] = (("x",) * 2000, ["8!"])
+check_conflict([f"L{depth}" for depth in range(2000)], deep, [2, 2001])
