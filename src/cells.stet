@@ -100,12 +100,7 @@ pub fn format(amount: Amount, places: Size) -> Text {
   spec digits = text
   proof number_reads_back(amount, places + 1)
   prove digits == zero_padded(amount, places + 1)
-  prove value_of_digits(digits, 10) == amount and are_digits(digits)
-  if places > 0 {
-    text.insert(text.size - places, ".")
-    proof cut_at_point(digits[..digits.size - places], digits[digits.size - places..])
-    prove digits[..digits.size - places] + digits[digits.size - places..] == digits
-  }
+  if places > 0 { text.insert(text.size - places, ".") }
 
   text
 }

@@ -8,14 +8,5 @@ proof fn zeros_after(digits: [u8], count: Int) {
     == value_of_digits(digits, 10) * 10.power(count)
   claim every byte in "0".repeat(count) { byte == '0' }
 
-  if count > 0 {
-    zeros_after(digits, count - 1)
-    prove "0".repeat(count) == "0".repeat(count - 1) + "0"
-  }
-}
-
-proof fn cut_at_point(whole: [u8], fraction: [u8]) {
-  require are_digits(whole)
-  claim (whole + "." + fraction).cut('.').0 == whole
-  claim (whole + "." + fraction).cut('.').1 is some(after) and after == fraction
+  if count > 0 { zeros_after(digits, count - 1) }
 }

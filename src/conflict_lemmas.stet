@@ -15,7 +15,6 @@ proof fn locks_bind_line(lines: [Line], node: Node, amounts: List<Amount>, at_le
 
   if node.figure is not :locked(_) {
     prove every child in node.children { is_bound_by(child, amounts, at_least) } by {
-      prove rules.keeps(lines, amounts, hierarchy.locks_from(child, at_least))
       locks_bind_line(lines, child, amounts, at_least)
     }
 
@@ -59,20 +58,11 @@ proof fn named_locks_are_real(lines: [Line], node: Node, count: Int, at_least: I
     added = hierarchy.locks_from(last, at_least)
     children_are_in_order(lines, node)
     prove locks == earlier + added
-    prove rules.is_child(lines, node.row, last.row)
     prove every lock in added {
       (lock == last.row or rules.is_under(lines, last.row, lock)) and lines[lock].is_locked
     }
 
-    prove rules.are_locks_under(lines, node.row, added)
     prove rules.total_of(lines, added) == hierarchy.least(last)
-    prove rules.is_ascending(added)
-    prove every later in count..node.children.size {
-      every lock in added { lock < node.children[later].row }
-    } by {
-      prove rules.is_child(lines, node.row, node.children[later].row)
-        and last.row < node.children[later].row
-    }
   }
 }
 
@@ -82,9 +72,6 @@ proof fn children_are_in_order(lines: [Line], node: Node) {
   claim every later in 0..node.children.size {
     every earlier in 0..later { node.children[earlier].row < node.children[later].row }
   }
-
-  prove every i, child in node.children { rules.children(lines, node.row)[i] == child.row }
-  prove rules.is_ascending(rules.children(lines, node.row))
 }
 
 proof fn conflict_at_is_real(lines: [Line], node: Node, conflict: Conflict) {
@@ -129,8 +116,4 @@ proof fn conflict_is_fatal(sheet: Sheet, period: Size, places: Size, conflict: C
   require rules.is_real_conflict(lines, conflict)
 
   claim is_impossible(sheet)
-
-  prove every amounts: List<Amount> { not rules.is_answer(lines, amounts) } by {
-    prove if rules.is_answer(lines, amounts) { rules.keeps(lines, amounts, conflict.lock_rows) }
-  }
 }

@@ -146,6 +146,5 @@ proof fn first_child_comes_next(lines: [rules.Line], parent: Int) {
 
   if rules.is_child(lines, parent, parent + 1) {
     prove range_list(0, lines.size)[parent + 1] == parent + 1
-    prove rules.children(lines, parent).has(parent + 1)
   }
 }

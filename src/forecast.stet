@@ -84,7 +84,6 @@ pub fn reconcile(sheet: Sheet) -> List<Column> fails BadSheet | Irreconcilable u
 
   var columns = List<Column>(), reports = List<Text>()
   for period in 0..sheet.periods.size {
-    invariant reports.is_empty() or is_impossible(sheet)
     invariant every report in reports { is_true_report(sheet, report) }
     invariant if reports.is_empty() {
       columns.size == period and every done, column in columns { is_column_of(sheet, done, column) }
@@ -94,14 +93,7 @@ pub fn reconcile(sheet: Sheet) -> List<Column> fails BadSheet | Irreconcilable u
     figures = read_figures(sheet, period, places)
     amounts = reconcile_period(sheet.rows, figures) catch e {
       proof conflict_is_fatal(sheet, period, places, e.conflicts[0])
-      for done, conflict in e.conflicts {
-        invariant reports.size >= done and every report in reports { is_true_report(sheet, report) }
-
-        report = describe(sheet, period, places, conflict)
-        prove is_true_report(sheet, report)
-        reports.push(report)
-      }
-
+      for conflict in e.conflicts { reports.push(describe(sheet, period, places, conflict)) }
       continue
     }
 
@@ -131,7 +123,6 @@ fn reconcile_period(rows: [Row], figures: [Figure]) -> List<Amount> fails Imposs
   var amounts = List<Amount>(), conflicts = List<Conflict>(), next_row: Size = 0
   while next_row < rows.size {
     invariant next_row <= rows.size and (next_row == rows.size or rows[next_row].depth == 0)
-    invariant every conflict in conflicts { rules.is_real_conflict(lines, conflict) }
     invariant if conflicts.is_empty() {
       amounts.size == next_row and is_settled_so_far(lines, amounts)
     }
@@ -180,7 +171,6 @@ fn read_figures(sheet: Sheet, period: Size, places: Size) -> List<Figure> {
         == rules.line_of(sheet.rows[i].depth, sheet.rows[i].cells[period], places)
     }
 
-    prove 0 <= total and total + lines[done].units <= lines.sum(line => line.units)
     figure = row.cells[period].figure(places) else fail too_large(sheet, period, places, row.line)
     if figure is :locked(amount) | :unlocked(amount) {
       total = total.checked_add(amount) else fail too_large(sheet, period, places, row.line)
@@ -256,7 +246,6 @@ fn describe(sheet: Sheet, period: Size, places: Size, conflict: Conflict) -> Tex
   var report = "line {parent.line}: {sheet.periods[period]}: {parent.name} {kept} {cell.text}"
   report.add(", but {reason}")
   spec opening = report
-  prove opening.starts_with("line {parent.line}: {sheet.periods[period]}: {parent.name} ")
   for done, row in conflict.lock_rows {
     invariant report
       == opening + conflict.lock_rows[..done].flat_map(lock => lock_line(sheet, period, lock))

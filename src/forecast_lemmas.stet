@@ -71,27 +71,6 @@ spec fn are_at(amounts: [Int], rows: [Int], values: [Int]) -> Bool {
   rows.size == values.size and every i, row in rows { amounts.get(row) == values[i] }
 }
 
-proof fn are_at_join(
-  amounts: [Int],
-  rows: [Int],
-  values: [Int],
-  more_rows: [Int],
-  more_values: [Int],
-) {
-  require rows.size == values.size, more_rows.size == more_values.size
-  claim are_at(amounts, rows + more_rows, values + more_values)
-    == (are_at(amounts, rows, values) and are_at(amounts, more_rows, more_values))
-
-  prove every i, row in more_rows {
-    (rows + more_rows)[rows.size + i] == row
-      and (values + more_values)[rows.size + i] == more_values[i]
-  }
-
-  prove every i, row in rows {
-    (rows + more_rows)[i] == row and (values + more_values)[i] == values[i]
-  }
-}
-
 proof fn stored_in_order(settled: Settled, count: Int, amounts: [Int]) {
   require 0 <= count <= settled.children.size
 
@@ -106,13 +85,6 @@ proof fn stored_in_order(settled: Settled, count: Int, amounts: [Int]) {
     last = settled.children[count - 1]
     stored_in_order(settled, count - 1, amounts)
     stored_in_order(last, last.children.size, amounts)
-    are_at_join(
-      amounts,
-      [settled.row] + settled.children[..count - 1].flat_map(child => settled_rows(child)),
-      [settled.amount] + settled.children[..count - 1].flat_map(child => amounts_in(child)),
-      settled_rows(last),
-      amounts_in(last),
-    )
   }
 }
 
@@ -131,18 +103,11 @@ proof fn tree_follows_rules(lines: [Line], node: Node, settled: Settled, amounts
     or (lines[node.row].depth == 0 and settled.amount == hierarchy.size_of(node))
   claim every row in rows_in(node) { follows_rules_at(lines, amounts, row) }
 
-  prove every i, child in node.children {
-    rules.children(lines, node.row)[i] == child.row
-      and amounts.get(child.row) == settled.children[i].amount
-  }
-
   prove rules.child_amounts(lines, amounts, node.row) == settled.children.map(child => child.amount)
-  prove rules.is_fair_at(lines, amounts, node.row)
   prove follows_rules_at(lines, amounts, node.row)
   prove every i, child in node.children {
     every row in rows_in(child) { follows_rules_at(lines, amounts, row) }
   } by {
-    prove rules.is_child(lines, node.row, child.row)
     tree_follows_rules(lines, child, settled.children[i], amounts)
   }
 }
@@ -198,8 +163,6 @@ proof fn one_more_tree(lines: [Line], amounts: [Int], root: Node, settled: Settl
 
   after = amounts + amounts_in(settled)
   same_rows(root, settled)
-  stored_in_order(settled, settled.children.size, after)
-  prove after.size == end
   prove every whole: List<Amount> {
     if after.is_prefix_of(whole) {
       every row in 0..end { follows_rules_at(lines, whole, row) }
@@ -208,7 +171,6 @@ proof fn one_more_tree(lines: [Line], amounts: [Int], root: Node, settled: Settl
     stored_in_order(settled, settled.children.size, whole)
     prove are_at(whole, settled_rows(settled), amounts_in(settled))
     tree_follows_rules(lines, root, settled, whole)
-    prove amounts.is_prefix_of(whole)
     prove every row in amounts.size..end {
       rows_in(root)[row - amounts.size] == row and follows_rules_at(lines, whole, row)
     }
@@ -220,11 +182,6 @@ proof fn one_more_tree(lines: [Line], amounts: [Int], root: Node, settled: Settl
     tree_is_as_written(lines, root, written)
     unchanged_is_stored(lines, root, settled, written)
     stored_in_order(settled, settled.children.size, written)
-    prove are_at(written, settled_rows(settled), amounts_in(settled))
-    prove amounts.is_prefix_of(written)
-    prove every row in amounts.size..end {
-      settled_rows(settled)[row - amounts.size] == row and written.get(row) == after[row]
-    }
   }
 }
 

@@ -279,7 +279,6 @@ fn add_spare_units(edit amounts: List<Amount>, remainders: [Amount], spare: Int)
   }
 
   for place in 0..spare {
-    invariant amounts.size == remainders.size and amounts.sum() == (old amounts).sum() + place
     invariant every k, index in order {
       amounts[index] == (old amounts)[index] + if k < place { 1 } else { 0 }
     }

@@ -36,8 +36,5 @@ proof fn zeros_come_last(remainders: [Int], order: [Int], place: Int) {
 
   sorted = order.map(index => remainders.get(index) else 0)
   permutation_map(order, range_list(0, remainders.size), index => remainders.get(index) else 0)
-  prove range_list(0, remainders.size).map(index => remainders.get(index) else 0) == remainders
-  prove sorted.count(remainder => remainder > 0) == remainders.count(remainder => remainder > 0)
   prove if sorted[place] <= 0 { sorted[place..].count(remainder => remainder > 0) == 0 }
-  prove sorted[..place].count(remainder => remainder > 0) <= place
 }
