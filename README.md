@@ -71,22 +71,45 @@ figures has.
 
 ## What's proved, and what's only tested
 
-Proved, for the figures of any one period under any top-level line, whenever reconciling them
-finishes:
+Proved, for every sheet and each of its periods, whenever the work finishes:
 
-- Every locked figure, and the top-level figure, keeps its value.
-- Every parent is exactly the sum of its children, and no figure is negative.
-- The locks are only called impossible if no figures at all could meet those two rules.
-- Among siblings with written figures, none gets more for its size than one that's free to move,
-  give or take a unit of rounding each, unless locks force it.
-- Figures with no blanks that already add up keep their values.
+- **Reading.** After the header, each line that isn't blank or a comment becomes one line of the
+  sheet, with its own name and cells. It's deeper than another exactly if it's indented further.
+- **Rows.** A row is made for each line and period, in order, with the names of the lines that it's
+  under. It's a `total` exactly if there are lines under it. None is printed until the whole sheet
+  has been reconciled.
+- **Locks.** A locked figure is spelled as it was typed, and a top-level figure keeps its value.
+- **Sums.** As the rows spell them, every parent is exactly the sum of its children, and no figure
+  is negative.
+- **Shares.** Each child gets its exact share, rounded, by the rules above. That covers blanks,
+  zeros, buried locks, who gets a spare unit, ties, and what a blank top-level line comes to. So
+  give or take a unit each, no line gets more for its size than a sibling that's free to move,
+  unless locks force it.
+- **No needless change.** A period that already adds up keeps its values, even if it has blanks.
+- **Conflicts.** The locks are only called impossible if some period has no figures at all that add
+  up and keep the locked and top-level ones. There's then at least one report. Each names a locked
+  or top-level line, and real locks under it, each once. Those locks are enough by themselves to
+  make that line's figure impossible.
+- **Size.** Reconciling only fails in one other way, when a period's figures are too large.
 
-It's also proved that converting a sheet prints no row until reconciling it has succeeded.
+src/rules.stet states the rules for figures and conflicts. The proofs rely on the claims of Stet's
+own libraries.
 
-Only tested: reading the sheet, turning its lines into trees and back into rows, printing a locked
-figure as it was typed, which lines a conflict names, how blanks and zeros share, and who gets a
-spare unit. The whole command is compared with a plain model on generated sheets, and is run on one
-of 300,000 lines and one of 2,000 levels.
+The proofs begin at the input's bytes, and stop where a row's cells are handed to the CSV library,
+or where the reports are handed to `main`. These are only tested:
+
+- The header, both read and written. Quoting cells, and sending the rows and reports to the right
+  stream with the right exit code.
+- Which sheets are refused as mistaken, such as those with two lines of the same path or with
+  hidden indentation, and that the others are accepted.
+- That every conflict is reported, and that it names just the first lock on each way down. Both are
+  proved of one top-level line in one period, but gathering them all is only tested. So are the
+  figures and the reason in a report's first line.
+- That the work finishes, without overflowing or running out of stack.
+
+The rows and the reports are compared with a plain model's, on generated sheets of up to three
+periods with mixed decimal places. The built program is run on a sheet of 300,000 lines and one of
+2,000 levels, each with and without a conflict.
 
 Checked at run time: a period's figures, with their decimal points left out, must add up to no more
 than about 9.2 × 10¹⁸. A sheet that goes over is refused.
