@@ -50,6 +50,21 @@ test "an invisible character can't hide a line's indentation" {
   expect parse("{header}A|1\n  {hidden}B|1").rows[1].depth == 1
 }
 
+test "a comment behind an invisible character isn't counted as a line" {
+  expect problem("{header}A|10\n  B|10\n  \u{200b}// C|10")
+    == "4: there's an invisible character in or before the //; retype it to make this a comment"
+}
+
+test "a blank character that isn't a space can't pass for indentation" {
+  blank = each("\u{3164}", "\u{2800}\u{2800}")
+  expect problem("{header}A|10\n  B|5\n{blank}C|5!") == "4: indent with plain spaces or tabs only"
+}
+
+test "an invisible character isn't a name" {
+  expect problem("{header}A|10\n  \u{200b}|10") == "3: this line has no name"
+  expect problem("Product / \u{200b} | Jan") == "1: a level in the header has no name"
+}
+
 test "a bad row is refused" {
   expect problem("{header}A|1\n B|1\n  C|1\n B|1") == "5: \"B\" has the same path as line 3"
   expect problem("{header} |1") == "2: this line has no name"
