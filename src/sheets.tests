@@ -65,6 +65,50 @@ test "an invisible character isn't a name" {
   expect problem("Product / \u{200b} | Jan") == "1: a level in the header has no name"
 }
 
+// These come along with text that's pasted from web pages, documents and other files.
+const invisible_chars = "\u{ad}\u{34f}\u{61c}\u{180e}\u{200b}\u{200c}\u{200d}\u{200e}\u{200f}"
+  + "\u{202a}\u{202c}\u{2060}\u{2066}\u{fe0f}\u{feff}\u{fff9}\u{e0001}"
+
+const blank_chars = "\u{a0}\u{115f}\u{1160}\u{2003}\u{202f}\u{2800}\u{3000}\u{3164}\u{ffa0}"
+
+// The first sheet is sound, and each of the others has one mistake.
+const samples: List<Text> = [
+  "// a | 1\nL / M | 2027\nA b | 10\n  C | 6!\n  // D | 1\n\n  E | \n// F | 2\nG | 1.5",
+  "L / M | Jan\nA | 1\n  | 1",
+  "L / | Jan",
+  "L | Jan |",
+]
+
+// All that the figures depend on, or none if the sheet is refused.
+fn reading(text: Str) -> Text? {
+  sheet = parse(text) catch _ { return none }
+  rows = sheet.rows.map(row => "{row.line}:{row.depth}:{row.cells}")
+  "{sheet.header_line} {sheet.levels.size} {sheet.periods.size} {rows}"
+}
+
+test "a sheet is read as it looks or is refused, wherever an invisible character is" {
+  sample = samples[each(0..samples.size)]
+  char = each(invisible_chars.char_list())
+  for at in 0..=sample.size {
+    if reading("{sample[..at]}{char}{sample[at..]}") is some(found) {
+      expect reading(sample) == found
+    }
+  }
+}
+
+test "a sheet is read as it looks or is refused, whatever stands in for its spaces" {
+  sample = samples[each(0..samples.size)]
+  char = each(blank_chars.char_list())
+  for at in 0..=sample.size {
+    (before, after) = (sample[..at], sample[at..])
+    for count in 1..=2 {
+      if reading("{before}{"{char}".repeat(count)}{after}") is some(found) {
+        expect reading("{before}{" ".repeat(count)}{after}") == found
+      }
+    }
+  }
+}
+
 test "a bad row is refused" {
   expect problem("{header}A|1\n B|1\n  C|1\n B|1") == "5: \"B\" has the same path as line 3"
   expect problem("{header} |1") == "2: this line has no name"
