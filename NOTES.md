@@ -31,8 +31,10 @@
 - A conflict names the line that can't be met, and the first lock on each way down from it. Locks of
   0 are left out when the locks come to too much.
 - All conflicts are reported, period by period, but only the first mistake in a sheet's syntax is.
-- A locked blank (`!` alone) and a control character are refused. So is a no-break space in the
-  indentation, or an invisible character that has more indentation after it.
+- A locked blank (`!` alone) and a control character are refused.
+- A line is refused if it isn't what it looks like: if it's indented with a no-break space or
+  another blank character, or if an invisible character hides its indentation, breaks its `//` or is
+  its whole name.
 - Two levels or two periods can't share a name, and a level can't take the name of one of the
   output's own columns.
 - A name that a spreadsheet would run as a formula, such as `=A1`, is written with a `'` before it.

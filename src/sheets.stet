@@ -1,6 +1,7 @@
 // Parses the text of a sheet: a header, and then an indented line for each row.
 import unicode
 import ./cells { Cell }
+import ./looks
 
 pub type Sheet {
   pub readonly header_line: Size,
@@ -158,7 +159,7 @@ fn parse_names(line: Size, text: Str, separator: u8, kind: Str) -> List<Str> {
   var names = List<Str>(), seen = Set<Text>()
   for field in text.split(separator) {
     name = unicode.trim(field)
-    if name.is_empty() {
+    if looks.as_seen(name).is_blank() {
       fail BadSheet { line, message: "a {kind} in the header has no name" }
     }
 
@@ -182,13 +183,7 @@ fn parse_fields(line: Size, text: Str, periods: [Str]) -> (Str, List<Cell>) {
   }
 
   fields = text.split('|').list()
-  name = unicode.trim(fields[0])
-  if name.is_empty() { fail BadSheet { line, message: "this line has no name" } }
-
-  if looks_indented(text) {
-    fail BadSheet { line, message: "indent with plain spaces or tabs only" }
-  }
-
+  check_name(line, fields[0])
   if fields.size - 1 != periods.size {
     expected = periods.size.with_noun("cell", "cells")
     fail BadSheet {
@@ -206,17 +201,24 @@ fn parse_fields(line: Size, text: Str, periods: [Str]) -> (Str, List<Cell>) {
     row_cells.push(cell)
   }
 
-  (name, row_cells)
+  (unicode.trim(fields[0]), row_cells)
 }
 
-// A no-break space looks like indentation, and so does a space after an invisible character.
-// Ignoring either would put the line under the wrong parent.
-fn looks_indented(text: Str) -> Bool {
-  for char in text.chars {
-    if not unicode.is_default_ignorable(char) { return char.is_space() }
+// Refuses a name that a person would take for nothing at all, for more indentation or for a
+// comment.
+fn check_name(line: Size, typed: Str) {
+  seen = looks.as_seen(typed)
+  if seen.is_blank() { fail BadSheet { line, message: "this line has no name" } }
+  if seen.starts_with(" ") {
+    fail BadSheet { line, message: "indent with plain spaces or tabs only" }
   }
 
-  false
+  if seen.starts_with("//") {
+    fail BadSheet {
+      line,
+      message: "there's an invisible character in or before the //; retype it to make this a comment",
+    }
+  }
 }
 
 // Works out each line's depth from the lines above it.
