@@ -70,6 +70,16 @@ test "a sheet that can't be read exits with 2" with scenarios {
   })
 }
 
+test "a line that's there twice is refused, though its accent is typed in two ways" with scenarios {
+  input = "L / M | Jan\nRoad | 10\n  Qu\u{e9}bec | 10\n  Que\u{301}bec | 10"
+  with_tool(() => {
+    expect run_command("", input: input) == CommandResult {
+      exit_code: 2,
+      stderr: "reconcile: line 4: \"Que\u{301}bec\" has the same path as line 3\n",
+    }
+  })
+}
+
 test "a name can't break out of its cell, or run as a formula" with scenarios {
   with_tool(() => {
     expect run_command("", input: "L | Jan\n26\" wheel, red | 1\n=A1 | 2").stdout.lines()[1..]
