@@ -37,5 +37,7 @@
   its whole name.
 - Two levels or two periods can't share a name, and a level can't take the name of one of the
   output's own columns.
+- Names that look the same are the same, whatever invisible characters they have and however their
+  spaces and accents were typed. Each is still written as it was typed.
 - A name that a spreadsheet would run as a formula, such as `=A1`, is written with a `'` before it.
 - A sheet with just a header gives just a header. One with no header is refused.

@@ -2,6 +2,7 @@
 import csv
 import ./cells
 import ./forecast { Column }
+import ./looks
 import ./rules
 import ./sheets { BadSheet, Sheet }
 
@@ -10,7 +11,7 @@ const figure_columns: List<Text> = ["period", "kind", "figure", "original", "loc
 
 // Whatever reads the rows by column name would lose one of two columns that shared a name.
 pub fn check_levels(sheet: Sheet) fails BadSheet {
-  if sheet.levels.first_where(level => figure_columns.has(level)) is some(level) {
+  if sheet.levels.first_where(level => figure_columns.has(looks.name_key(level))) is some(level) {
     fail BadSheet {
       line: sheet.header_line,
       message: "a level can't be called \"{level}\", since the output has a column of that name",

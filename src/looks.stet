@@ -1,6 +1,9 @@
 // What a person sees of a text. Pasting brings in characters that an editor doesn't show.
 import unicode
 
+// Names that look the same have the same key. Capitals and accents still tell names apart.
+pub fn name_key(name: Str) -> Text { unicode.nfc(as_seen(name).trim()) }
+
 // Leaves out the invisible characters, and puts a plain space for each blank one.
 pub fn as_seen(text: Str) -> Text {
   var seen = ""

@@ -159,15 +159,16 @@ fn parse_names(line: Size, text: Str, separator: u8, kind: Str) -> List<Str> {
   var names = List<Str>(), seen = Set<Text>()
   for field in text.split(separator) {
     name = unicode.trim(field)
-    if looks.as_seen(name).is_blank() {
+    key = looks.name_key(name)
+    if key.is_empty() {
       fail BadSheet { line, message: "a {kind} in the header has no name" }
     }
 
-    if seen.has(name) {
+    if seen.has(key) {
       fail BadSheet { line, message: "there are two {kind}s called \"{name}\"" }
     }
 
-    seen.add(name)
+    seen.add(key)
     names.push(name)
   }
 
@@ -225,7 +226,7 @@ fn check_name(line: Size, typed: Str) {
 type Outline {
   // How each level is indented. That's the same all through a sheet, so a stray space is noticed.
   indents: List<Text> = [""],
-  // For each level down to the last line's, the names under the current parent and their lines.
+  // For each level down to the last line's, the line of each name's key under the current parent.
   siblings: List<Map<Text, Size>> = [],
 }
   claim every deeper in 0..@indents.size {
@@ -251,10 +252,11 @@ fn Outline.place(edit self, line: Size, indent: Str, name: Str) -> Size {
 
   @siblings.truncate(depth + 1)
   if depth == @siblings.size { @siblings.push(Map()) }
-  if @siblings[depth].get(name) is some(earlier) {
+  key = looks.name_key(name)
+  if @siblings[depth].get(key) is some(earlier) {
     fail BadSheet { line, message: "\"{name}\" has the same path as line {earlier}" }
   }
 
-  @siblings[depth][name] = line
+  @siblings[depth][key] = line
   depth
 }
