@@ -119,6 +119,11 @@ test "a bad row is refused" {
   expect problem("{header}A| -1") == "2: Jan: \"-1\" is negative, and a forecast can't be"
 }
 
+test "a second header isn't read as a line, though its periods are years" {
+  expect problem("L / M | 2027\nRoad | 10\n  North | 9\nL / M | 2028\nKids | 5")
+    == "4: this repeats the header on line 1, and a sheet can only have one"
+}
+
 test "a bad header is refused" {
   expect problem("// nothing\n").starts_with("1: the sheet is empty")
   expect problem("\nProduct Jan")
