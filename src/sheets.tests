@@ -124,6 +124,29 @@ test "a second header isn't read as a line, though its periods are years" {
     == "4: this repeats the header on line 1, and a sheet can only have one"
 }
 
+const period_names: List<Text> = ["Jan | Feb", "2027 | 2028", "1 | 2", "2027.1 | 2027.2", "2029"]
+
+test "a sheet that's pasted into another is refused at its header" {
+  levels = each("Product", "Product / Region", "Family/Product/Region")
+  outer = "{levels} | {period_names[each(0..period_names.size)]}"
+  cells_typed = "| 1".repeat(outer.count("|"))
+  lines: List<Text> = [outer, "A {cells_typed}", "B {cells_typed}"]
+  for periods in period_names {
+    for respelled in [copy levels, levels.replace("/", " /  "), "\u{feff}{levels}", "  {levels}"] {
+      for at in 1..=lines.size {
+        var joined = copy lines
+        joined.insert(at, "{respelled} | {periods}")
+        expect problem(joined.join("\n")).starts_with("{at + 1}: ")
+      }
+    }
+  }
+}
+
+test "a line may share part of the header" {
+  expect shape("L / M | 1 | 2\nL | 1 | 2\n  M | 1 | 2\nL / N | 1 | 2\nL / M / N | 1 | 2")
+    == "2:0:L 3:1:M 4:0:L / N 5:0:L / M / N"
+}
+
 test "a bad header is refused" {
   expect problem("// nothing\n").starts_with("1: the sheet is empty")
   expect problem("\nProduct Jan")
