@@ -39,5 +39,6 @@
   output's own columns.
 - Names that look the same are the same, whatever invisible characters they have and however their
   spaces and accents were typed. Each is still written as it was typed.
+- A line whose name is the header's levels, such as `Product / Region`, is refused as a second header.
 - A name that a spreadsheet would run as a formula, such as `=A1`, is written with a `'` before it.
 - A sheet with just a header gives just a header. One with no header is refused.

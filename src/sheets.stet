@@ -89,6 +89,13 @@ pub fn parse(bytes: [u8]) -> Sheet fails BadSheet {
         and outline.indents[row.depth].size == indent_of(typed)
     }
 
+    if names_levels(text.cut('|').0, levels) {
+      fail BadSheet {
+        line,
+        message: "this repeats the header on line {header_line}, and a sheet can only have one",
+      }
+    }
+
     indent_size = text.bytes.skip(0, indent_bytes)
     (name, row_cells) = parse_fields(line, text[indent_size..], periods)
     depth = outline.place(line, text[..indent_size], name)
@@ -173,6 +180,13 @@ fn parse_names(line: Size, text: Str, separator: u8, kind: Str) -> List<Str> {
   }
 
   names
+}
+
+// Periods such as 2027 look like figures, so it's only by its levels that a second header shows.
+fn names_levels(text: Str, levels: [Str]) -> Bool {
+  text.count("/") + 1 == levels.size
+    and text.split('/').map(name => looks.name_key(name))
+      == levels.map(level => looks.name_key(level))
 }
 
 // Parses what follows a line's indentation into its name and its cells.
