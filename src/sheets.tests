@@ -147,6 +147,11 @@ test "a line may share part of the header" {
     == "2:0:L 3:1:M 4:0:L / N 5:0:L / M / N"
 }
 
+test "a first line that has a lock isn't taken for the header" {
+  expect problem("Bikes | 90 | 100!\nHelmets | 50 | 60")
+    == "1: \"100!\" is a locked figure, but the sheet should begin with a header that names the periods"
+}
+
 test "a bad header is refused" {
   expect problem("// nothing\n").starts_with("1: the sheet is empty")
   expect problem("\nProduct Jan")
