@@ -180,6 +180,21 @@ test "a sheet that already adds up comes out unchanged" (
   }
 }
 
+test "any excerpt of a sheet is refused, or is read with all of its locks" (
+  lines: Lines,
+  periods: Periods,
+) {
+  whole = Plan(lines, periods).sheet()
+  typed = whole.lines()
+  for start in 0..typed.size {
+    for end in start + 1..=typed.size {
+      text = typed[start..end].join("\n")
+      sheet = sheets.parse(text) catch _ { continue }
+      expect sheet.rows.sum(row => row.cells.count(cell => cell.is_locked)) == text.count("!")
+    }
+  }
+}
+
 // Changes one byte of a valid input, or truncates the input there.
 test "damaged input doesn't hang or crash the program" (position: u16, new_byte: u8?) {
   var input = copy plan.bytes
