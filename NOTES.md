@@ -41,4 +41,5 @@
   spaces and accents were typed. Each is still written as it was typed.
 - A line whose name is the header's levels, such as `Product / Region`, is refused as a second header.
 - A name that a spreadsheet would run as a formula, such as `=A1`, is written with a `'` before it.
-- A sheet with just a header gives just a header. One with no header is refused.
+- A sheet with just a header gives just a header. An empty one is refused, and so is a header that
+  has a locked figure for a period.

@@ -157,6 +157,19 @@ fn parse_header(line: Size, text: Str) -> (List<Str>, List<Str>) {
     message: "the header should name the levels and the periods, as in Product / Region | Jan | Feb",
   }
 
+  // A plain figure may be a period, such as 2027, but a locked one shows that the header is
+  // missing.
+  for period in periods.split('|') {
+    cell = cells.parse(period) catch _ { continue }
+    if cell.is_locked {
+      fail BadSheet {
+        line,
+        message: "\"{cell.text}!\" is a locked figure, but the sheet should begin with a header that "
+          + "names the periods",
+      }
+    }
+  }
+
   (parse_names(line, levels, '/', "level"), parse_names(line, periods, '|', "period"))
 }
 
