@@ -6,7 +6,24 @@
   a parent gives way, so a top-level figure is kept even when it isn't locked. If everything under
   it is locked to another total, that's a conflict. Leave it blank to have it added up instead.
 - **Is a line's "size" its whole figure, or only the part that isn't locked further down?** It's
-  taken to be the whole figure, as written.
+  taken to be the whole figure, as written. So if a product of 50 holds `49!` and `1`, and its family
+  grows by a tenth, that 1 becomes 6. Going by the unlocked part would leave it at 1.
+- **Should a blank region take up the difference?** It counts as 0, so under a parent of 100, `60`
+  and a blank become 100 and 0. If a blank means "the rest", they'd be 60 and 40.
+- **Should a large difference be refused, or warned of?** Any difference is shared in silence, though
+  it may come from a slip and not from rounding. One stray space can put a line under its sibling,
+  commenting out a parent gives its children to the line above, and `1.200` is read as 1.2. A limit
+  would catch most of these, but would also refuse a total that was changed on purpose.
+- **May a period be a bare number?** It may, for the sake of years. So if the header is left off and
+  the first line is `Bikes | 100`, with nothing under it, that's taken for the header, and Bikes
+  gets no rows. Likewise, a second header with other levels is taken for a line. Requiring a name
+  such as `FY2027` would rule out both.
+- **Are `North` and `north` the same name?** They're taken to differ, as are the level `Kind` and the
+  column `kind`. A spreadsheet or a database that ignores case may merge them. They could be refused.
+- **Will the rows be opened straight in Excel?** They have no byte-order mark, which suits other
+  programs, but Excel needs one to show `Québec` properly. Nor is a code such as `007` marked as text.
+- **Should a figure with very many decimal places be rounded?** It's kept exactly, so one pasted
+  `0.30000000000000004` gets a period refused as too large once its figures pass 92.
 
 ## Rules that must always hold
 

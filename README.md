@@ -42,17 +42,19 @@ line 2: Jan: Bikes has a top-level figure of 100, but the locks under it already
 ```
 
 It exits with 0 if it wrote the rows, 1 if locks conflict, 2 if the sheet can't be read or has a
-mistake in it, and 3 if the rows couldn't be written.
+mistake in it, and 3 if the rows couldn't be written. A closed pipe, as with `| head`, ends it with
+141.
 
 ## The sheet
 
 - The header names the levels, separated by `/`, and then each period after a `|`. There can be any
-  number of each, as in `Product / Region | Jan | Feb | Mar`.
+  number of each, as in `Product / Region | Jan | Feb | Mar`. It has to come first, and only once.
 - Every other line is a name, and then a cell for each period after a `|`.
 - Top-level lines aren't indented. Indent the others with spaces or tabs, in the same way for each
   level all through the sheet. Lines under the same parent need different names.
 - A cell is a figure such as `1200` or `12.5`, a locked figure such as `1200!`, or blank. Negative
-  figures and thousands separators are refused.
+  figures and thousands separators are refused, but a point is always a decimal point, so `1.200`
+  is 1.2.
 - Blank lines and lines that begin with `//` are passed over. The text is UTF-8.
 
 ## How figures are reconciled
@@ -100,8 +102,10 @@ or where the reports are handed to `main`. These are only tested:
 
 - The header, both read and written. Quoting cells, and sending the rows and reports to the right
   stream with the right exit code.
-- Which sheets are refused as mistaken, such as those with two lines of the same path or with
-  hidden indentation, and that the others are accepted.
+- Which sheets are refused as mistaken, such as those with two lines of the same path or with a
+  second header, and that the others are accepted. The proofs take the first line that isn't blank
+  or a comment to be the header, whatever it says.
+- That a sheet is read as it looks, or else refused, if it has invisible characters or odd spaces.
 - That every conflict is reported, and that it names just the first lock on each way down. Both are
   proved of one top-level line in one period, but gathering them all is only tested. So are the
   figures and the reason in a report's first line.
@@ -112,4 +116,5 @@ periods with mixed decimal places. The built program is run on a sheet of 300,00
 2,000 levels, each with and without a conflict.
 
 Checked at run time: a period's figures, with their decimal points left out, must add up to no more
-than about 9.2 × 10¹⁸. A sheet that goes over is refused.
+than about 9.2 × 10¹⁸, counting the totals as well as the lines under them. A sheet that goes over is
+refused.
