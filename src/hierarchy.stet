@@ -58,16 +58,21 @@ pub spec fn is_fair(node: Node, settled: Settled) -> Bool {
     and every i, child in node.children { is_fair(child, settled.children[i]) }
 }
 
-// Give or take a unit of rounding each, no line gets more for its size than a sibling that's free
-// to move, unless the locks in it force that. This is the harm that a fair split has to rule out.
+// What's free to move in a line: its figure less the locks in it, however deep they are.
+spec fn free_part(node: Node) -> Int {
+  if is_pinned(node) { 0 } else { max(size_of(node) - least(node), 0) }
+}
+
+// Each line gets the locks in it. Beyond those, and give or take a unit of rounding each, none gets
+// more for its free part than a sibling does. So no line pays for the locks that are beside it.
 spec fn is_proportional(node: Node, settled: Settled) -> Bool {
   settled.children.size == node.children.size and every i, child in node.children {
-    is_proportional(child, settled.children[i]) and every j, other in node.children {
-      if settled.children[i].amount > least(child) and not is_pinned(other) {
-        (settled.children[i].amount - 1) * size_of(other)
-          <= (settled.children[j].amount + 1) * size_of(child)
+    is_proportional(child, settled.children[i])
+      and settled.children[i].amount >= least(child)
+      and every j, other in node.children {
+        (settled.children[i].amount - least(child) - 1) * free_part(other)
+          <= (settled.children[j].amount - least(other) + 1) * free_part(child)
       }
-    }
   }
 }
 

@@ -44,6 +44,35 @@ test "a blank top-level line becomes the sum of what's under it" {
   expect outline(reconcile(root)) == "58(47(20 27) 8(8 0) 3)"
 }
 
+// The lines that a lock is buried in, from the bottom up. Each has an unlocked line beside it.
+data Layer { figure: u8?, beside: u8 }
+type Layers = List<Layer> where 1 <= it.size <= 5
+
+// The amounts of those unlocked lines, if every figure above the lock is raised by as much as it.
+fn amounts_beside(lock: Amount, layers: Layers) -> List<Amount> {
+  var root = locked(lock)
+  for layer in layers {
+    children: List<Node> = [root, free(layer.beside)]
+    root = if layer.figure is some(figure) {
+      free(lock + figure, children)
+    } else {
+      blank(children)
+    }
+  }
+
+  var amounts = List<Amount>(), settled = reconcile(root)
+  while settled.children.size == 2 {
+    amounts.push(settled.children[1].amount)
+    settled = copy settled.children[0]
+  }
+
+  amounts
+}
+
+test "how much is locked has no bearing on the lines that are free" (lock: u32, layers: Layers) {
+  expect amounts_beside(lock, layers) == amounts_beside(0, layers)
+}
+
 // Numbers the rows from the top down, as a sheet does.
 fn number_rows(edit node: Node, edit next: Size) {
   node.row = next
