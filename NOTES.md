@@ -5,9 +5,6 @@
 - **May a top-level figure move?** The spec shares a difference among children and never says that
   a parent gives way, so a top-level figure is kept even when it isn't locked. If everything under
   it is locked to another total, that's a conflict. Leave it blank to have it added up instead.
-- **Is a line's "size" its whole figure, or only the part that isn't locked further down?** It's
-  taken to be the whole figure, as written. So if a product of 50 holds `49!` and `1`, and its family
-  grows by a tenth, that 1 becomes 6. Going by the unlocked part would leave it at 1.
 - **Should a blank region take up the difference?** It counts as 0, so under a parent of 100, `60`
   and a blank become 100 and 0. If a blank means "the rest", they'd be 60 and 40.
 - **Should a large difference be refused, or warned of?** Any difference is shared in silence, though
@@ -29,8 +26,8 @@
 
 1. A figure that I locked comes out exactly as I typed it.
 2. In every period, the lines under a parent add up to that parent exactly.
-3. A difference is shared among the unlocked lines in proportion to their size, and never drives
-   one below zero.
+3. A difference is shared in proportion to what's free to move, however deep the locks are, and
+   never drives a line below zero.
 4. A sheet that already adds up comes out unchanged.
 5. The same sheet always gives the same rows: of two lines that tie for a spare unit, the earlier
    one gets it.

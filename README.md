@@ -63,12 +63,14 @@ Each period is reconciled by itself, from the top down, to the most decimal plac
 figures has.
 
 - Locked figures and top-level figures are kept. Leave a top-level cell blank to have it added up.
-- The difference between a parent and its children is shared among the unlocked children, in
-  proportion to their figures. If those are all 0, they share equally.
+- Each unlocked child first gets the locks under it, however deep they are. What's then left of the
+  parent, after its locked children too, is shared in proportion to the children's free parts, or
+  equally if those are all 0.
+- A line's free part is its figure less the locks under it, or 0 if those come to more.
 - Each child's exact share is rounded down. The spare units go to those that lost the most by that,
   and on a tie to the earlier line.
 - No line goes below zero, or below the sum of the locks under it. If everything under an unlocked
-  line is locked, it becomes that sum. Either way its siblings make up the difference.
+  line is locked, it becomes that sum and takes no share.
 - A blank is unlocked. It counts as the sum of the lines under it, or as 0 if there are none.
 
 ## What's proved, and what's only tested
@@ -85,8 +87,8 @@ Proved, for every sheet and each of its periods, whenever the work finishes:
   is negative.
 - **Shares.** Each child gets its exact share, rounded, by the rules above. That covers blanks,
   zeros, buried locks, who gets a spare unit, ties, and what a blank top-level line comes to. So
-  give or take a unit each, no line gets more for its size than a sibling that's free to move,
-  unless locks force it.
+  beyond its locks, and give or take a unit each, no line gets more for its free part than a
+  sibling does.
 - **No needless change.** A period that already adds up keeps its values, even if it has blanks.
 - **Conflicts.** The locks are only called impossible if some period has no figures at all that add
   up and keep the locked and top-level ones. There's then at least one report. Each names a locked

@@ -100,7 +100,7 @@ proof fn tree_follows_rules(lines: [Line], node: Node, settled: Settled, amounts
   require rules.is_tree_of(lines, node), is_stored(settled, amounts)
   require hierarchy.is_reconciled(node, settled), hierarchy.is_fair(node, settled)
   require lines[node.row].depth > 0
-    or (lines[node.row].depth == 0 and settled.amount == hierarchy.size_of(node))
+    or (lines[node.row].depth == 0 and settled.amount == hierarchy.figure_of(node))
   claim every row in rows_in(node) { follows_rules_at(lines, amounts, row) }
 
   prove rules.child_amounts(lines, amounts, node.row) == settled.children.map(child => child.amount)
@@ -156,7 +156,7 @@ proof fn one_more_tree(lines: [Line], amounts: [Int], root: Node, settled: Settl
     amounts.size < end,
     rows_in(root) == range_list(amounts.size, end)
   require hierarchy.is_reconciled(root, settled), hierarchy.is_fair(root, settled)
-  require settled.amount == hierarchy.size_of(root)
+  require settled.amount == hierarchy.figure_of(root)
   require not hierarchy.adds_up(root) or hierarchy.is_unchanged(root, settled)
   claim amounts.size + amounts_in(settled).size == end
   claim is_settled_so_far(lines, amounts + amounts_in(settled))

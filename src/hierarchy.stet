@@ -31,19 +31,24 @@ pub spec fn is_answer(root: Node, settled: Settled) -> Bool {
     and if root.figure is :unlocked(amount) { settled.amount == amount } else { true }
 }
 
-// What a line's share goes by. A blank adds up the lines under it, each of which counts as no less
-// than its locks, and as exactly those if it holds nothing else.
-pub spec fn size_of(node: Node) -> Int {
+// A blank adds up the lines under it, each of which counts as no less than its locks, and as
+// exactly those if it holds nothing else.
+pub spec fn figure_of(node: Node) -> Int {
   if node.figure is :locked(amount) | :unlocked(amount) { return amount }
   node.children.sum(child => if is_pinned(child) {
     least(child)
   } else {
-    max(size_of(child), least(child))
+    max(figure_of(child), least(child))
   })
 }
 
+// What's free to move in a line: its figure less the locks in it, however deep they are.
+spec fn free_part(node: Node) -> Int {
+  if is_pinned(node) { 0 } else { max(figure_of(node) - least(node), 0) }
+}
+
 spec fn part_of(node: Node) -> ExactPart {
-  ExactPart { size: size_of(node), least: least(node), is_pinned: is_pinned(node) }
+  ExactPart { size: free_part(node), least: least(node), is_pinned: is_pinned(node) }
 }
 
 // These are the fair shares of a total among a line's children, to the unit.
@@ -56,11 +61,6 @@ pub spec fn is_fair(node: Node, settled: Settled) -> Bool {
   settled.children.size == node.children.size
     and is_fair_split(node, settled.amount, settled.children.map(child => child.amount))
     and every i, child in node.children { is_fair(child, settled.children[i]) }
-}
-
-// What's free to move in a line: its figure less the locks in it, however deep they are.
-spec fn free_part(node: Node) -> Int {
-  if is_pinned(node) { 0 } else { max(size_of(node) - least(node), 0) }
 }
 
 // Each line gets the locks in it. Beyond those, and give or take a unit of rounding each, none gets
@@ -138,7 +138,7 @@ spec fn unmet_lines(root: Node) -> [Int] {
 
 pub fn reconcile(root: Node) -> Settled fails Impossible {
   claim if succeeds { is_answer(root, result) and is_proportional(root, result) }
-  claim if succeeds { result.amount == size_of(root) and is_fair(root, result) }
+  claim if succeeds { result.amount == figure_of(root) and is_fair(root, result) }
   claim if succeeds and adds_up(root) { is_unchanged(root, result) }
 
   // It only gives up if there's no answer at all, however the figures might be shared.
@@ -167,7 +167,8 @@ pub fn reconcile(root: Node) -> Settled fails Impossible {
   }
 
   proof written_covers_locks(root)
-  settle(root, measure(root).size)
+  part = measure(root)
+  settle(root, part.least + part.size)
 }
 
 // The least that a line can come to, given the locks on and under it.
@@ -198,12 +199,15 @@ spec fn locks_agree(node: Node) -> Bool {
 
 fn measure(node: Node) -> Part {
   claim result.least == least(node) and result.is_pinned == is_pinned(node)
-  claim result.size == size_of(node)
-  claim if node.figure is :blank { children_can_total(node, result.size) }
+  claim result.size == free_part(node)
+  claim if node.figure is :blank { result.least + result.size == figure_of(node) }
 
   match node.figure {
-    :locked(amount) => Part { size: amount, least: amount, is_pinned: true }
-    :unlocked(amount) => Part { ..measure_children(node), size: amount }
+    :locked(amount) => Part { size: 0, least: amount, is_pinned: true }
+    :unlocked(amount) => {
+      below = measure_children(node)
+      Part { ..below, size: if below.is_pinned { 0 } else { max(amount - below.least, 0) } }
+    }
     :blank => measure_children(node)
   }
 }
@@ -213,13 +217,13 @@ fn measure_children(node: Node) -> Part {
   claim result.least == node.children.sum(child => least(child))
   claim result.is_pinned
     == (node.children.size > 0 and every child in node.children { is_pinned(child) })
-  claim if node.figure is :blank { result.size == size_of(node) }
-  claim result.size >= result.least and (not result.is_pinned or result.size == result.least)
+  claim if node.figure is :blank { result.least + result.size == figure_of(node) }
+  claim not result.is_pinned or result.size == 0
 
   var together = Part { size: 0, least: 0, is_pinned: not node.children.is_empty() }
   for child in node.children {
     part = measure(child)
-    together.size += if part.is_pinned { part.least } else { max(part.size, part.least) }
+    together.size += part.size
     together.least += part.least
     together.is_pinned = together.is_pinned and part.is_pinned
   }
@@ -292,7 +296,7 @@ fn settle(node: Node, amount: Amount) -> Settled {
     parts = node.children.map(child => measure(child))
     prove every child in node.children {
       if adds_up(child) {
-        size_of(child) == written(child)
+        figure_of(child) == written(child)
           and written(child) >= least(child)
           and (not is_pinned(child) or written(child) == least(child))
       }

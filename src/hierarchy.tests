@@ -31,10 +31,11 @@ test "an unlocked line that holds only locks becomes their sum, and its siblings
 
 test "a line is never given less than the locks buried in it" {
   root = free(80, [free(50, [free(50, [locked(48), free(2)])]), free(50)])
-  expect outline(reconcile(root)) == "80(48(48(48 0)) 32)"
+  expect outline(reconcile(root)) == "80(49(49(48 1)) 31)"
+  expect outline(reconcile(Node { ..root, figure: :unlocked(48) })) == "48(48(48(48 0)) 0)"
 }
 
-test "a blank line's size is the sum of what's under it" {
+test "a blank line's figure is the sum of what's under it" {
   root = free(120, [blank([free(10), free(30)]), free(20), blank()])
   expect outline(reconcile(root)) == "120(80(20 60) 40 0)"
 }

@@ -24,14 +24,14 @@ proof fn answer_respects_locks(node: Node, settled: Settled) {
 // So do the written figures, if they already add up.
 proof fn written_covers_locks(node: Node) {
   claim if adds_up(node) {
-    size_of(node) == written(node)
+    figure_of(node) == written(node)
       and written(node) >= least(node)
       and (not is_pinned(node) or written(node) == least(node))
   }
 
   prove every child in node.children {
     if adds_up(child) {
-      size_of(child) == written(child)
+      figure_of(child) == written(child)
         and written(child) >= least(child)
         and (not is_pinned(child) or written(child) == least(child))
     }

@@ -105,10 +105,10 @@ fn Model.options(self, row: Int) -> List<Int> {
   if @locks[row] and @figures[row] is some(n) { [n] } else { @totals_under(row) }
 }
 
-fn Model.size(self, row: Int) -> Int {
+fn Model.figure(self, row: Int) -> Int {
   @figures[row] else @children(row).sum(child => {
     options = @options(child)
-    if options.size == 1 { options[0] } else { max(options[0], @size(child)) }
+    if options.size == 1 { options[0] } else { max(options[0], @figure(child)) }
   })
 }
 
@@ -144,41 +144,35 @@ fn Model.report(self) -> Text {
 
 pub fn Plan.report(self) -> Text { @periods.map(model => model.report()).join("") }
 
+fn Model.free_part(self, row: Int) -> Int { max(@figure(row) - @options(row)[0], 0) }
+
 fn Model.share_out(self, row: Int, edit amounts: List<Int>) {
   children = @children(row)
   for child in children { amounts[child] = @options(child)[0] }
-  var free = children.filter(child => @options(child).size > 1)
-  are_all_zero = free.all(child => @size(child) == 0)
-  weights = List.filled_by(@depths.size, i => if are_all_zero { 1 } else { @size(i) })
+  free = children.filter(child => @options(child).size > 1)
+  if free.is_empty() { return }
 
-  while not free.is_empty() {
-    rest = amounts[row] - children.filter(child => not free.has(child)).sum(child => amounts[child])
-    whole = free.sum(child => weights[child])
-    if free.find_where(child => rest * weights[child] < amounts[child] * whole) is some(short) {
-      _ = free.remove(short)
-      continue
+  are_all_zero = free.all(child => @free_part(child) == 0)
+  weights = free.map(child => if are_all_zero { 1 } else { @free_part(child) })
+  rest = amounts[row] - children.sum(child => amounts[child])
+
+  // Hands out a unit at a time, to the first of those that are furthest below their exact share.
+  var owed = weights.map(weight => rest * weight)
+  for _ in 0..rest {
+    var best = 0
+    for i in 0..free.size {
+      if owed[i] > owed[best] { best = i }
     }
 
-    // Hands out a unit at a time, to the first of those that are furthest below their exact share.
-    for child in free { amounts[child] = 0 }
-    for _ in 0..rest {
-      var best = free[0]
-      for child in free {
-        owed = rest * weights[child] - amounts[child] * whole
-        if owed > rest * weights[best] - amounts[best] * whole { best = child }
-      }
-
-      amounts[best] += 1
-    }
-
-    return
+    amounts[free[best]] += 1
+    owed[best] -= weights.sum()
   }
 }
 
 fn Model.amounts(self) -> List<Int> {
   var amounts = List.filled(@depths.size, 0)
   for row, depth in @depths {
-    if depth == 0 { amounts[row] = @size(row) }
+    if depth == 0 { amounts[row] = @figure(row) }
     @share_out(row, edit amounts)
   }
 

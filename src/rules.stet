@@ -95,13 +95,13 @@ pub spec fn is_tree_of(lines: [Line], node: Node) -> Bool {
     and every child in node.children { is_tree_of(lines, child) }
 }
 
-// A line's amount is fairly split among its children, and a top-level line comes to its size.
+// A line's amount is fairly split among its children, and a top-level line comes to its figure.
 pub spec fn is_fair_at(lines: [Line], amounts: [Int], row: Int) -> Bool {
   0 <= row < amounts.size and any node: Node {
     node.row == row
       and is_tree_of(lines, node)
       and hierarchy.is_fair_split(node, amounts[row], child_amounts(lines, amounts, row))
-      and (lines[row].depth > 0 or amounts[row] == hierarchy.size_of(node))
+      and (lines[row].depth > 0 or amounts[row] == hierarchy.figure_of(node))
   }
 }
 

@@ -1,7 +1,7 @@
 import decimal
 
 fn free(size: Amount, least: Amount = 0) -> Part { Part { size, least, is_pinned: false } }
-fn pinned(amount: Amount) -> Part { Part { size: amount, least: amount, is_pinned: true } }
+fn pinned(amount: Amount) -> Part { Part { size: 0, least: amount, is_pinned: true } }
 
 test "a difference is shared in proportion to size" {
   expect share(110, [free(70), free(20), free(10)]) == [77, 22, 11]
@@ -29,12 +29,13 @@ test "a pinned part takes no share" {
 test "a part of 0 stays 0, unless all the free parts are 0" {
   expect share(15, [free(0), free(10)]) == [0, 15]
   expect share(15, [pinned(10), free(0), free(0)]) == [10, 3, 2]
-  expect share(15, [free(0, least: 10), free(0), free(0)]) == [10, 3, 2]
+  expect share(15, [free(0, least: 10), free(0), free(0)]) == [12, 2, 1]
 }
 
-test "a part is held at what its locks need, even if that only shows once another is held" {
-  expect share(80, [free(50, least: 48), free(50)]) == [48, 32]
-  expect share(90, [free(50, least: 28), free(50), free(50, least: 45)]) == [28, 17, 45]
+test "each part gets its locks first, and only what's left is shared by size" {
+  expect share(80, [free(2, least: 48), free(50)]) == [49, 31]
+  expect share(90, [free(22, least: 28), free(50), free(5, least: 45)]) == [33, 11, 46]
+  expect share(48, [free(2, least: 48), free(50)]) == [48, 0]
 }
 
 test "the largest amounts are shared exactly" {

@@ -1,21 +1,6 @@
 // Facts that the proofs in shares.stet use.
 part of shares
 
-// Holding a stake back lowers what a unit of weight earns, so those held earlier still fall short.
-proof fn rate_falls(
-  rest: Int,
-  whole: Int,
-  least: Int,
-  weight: Int,
-  other_least: Int,
-  other_weight: Int,
-) {
-  require 0 < weight < whole, other_weight >= 0, rest * weight < least * whole
-  claim if rest * other_weight <= other_least * whole {
-    (rest - least) * other_weight <= other_least * (whole - weight)
-  }
-}
-
 // Each remainder is less than a unit, so there are at least as many as there are spare units.
 proof fn enough_remainders(remainders: [Int], whole: Int) {
   require whole > 0, every remainder in remainders { 0 <= remainder < whole }

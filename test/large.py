@@ -67,7 +67,7 @@ for family in range(20):
         large += [((*path, f"R{n}"), [region_cell() for _ in months]) for n in range(40)]
 check(["Family", "Product", "Region"], months, large)
 
-# Most of these products have to be held at their locks, and holding some uncovers others.
+# These products' locks take nearly all of the total, and their free parts run from 1 to 1,000.
 wide = [(("All",), [str(100_000 * 510)])]
 for product in range(100_000):
     path = ("All", f"P{product}")
