@@ -133,6 +133,53 @@ test "a blank has a free part, and a line that holds only locks has none" with s
   expect_run(input, CommandResult { stdout })
 }
 
+test "a stray space is warned of, and the rows are still written" with scenarios {
+  input = """
+    Family / Product / Region | Jan
+    Bikes | 100
+      Road | 60
+       Gravel | 40
+    """
+  stdout = """
+    Family,Product,Region,period,kind,figure,original,locked
+    Bikes,,,Jan,total,100,100,no
+    Bikes,Road,,Jan,total,100,60,no
+    Bikes,Road,Gravel,Jan,detail,100,40,no
+
+    """
+  stderr = """
+    reconcile: warning: line 2: Jan: Bikes is 100, but the lines under it come to 60
+    reconcile: warning: line 3: Jan: Road is 60, but the lines under it come to 40
+
+    """
+  expect_run(input, CommandResult { stdout, stderr })
+}
+
+test "a difference of just a tenth, or of just a unit for each child, isn't warned of"
+    with scenarios {
+  input = """
+    Product / Region | 2027 | 2028 | 2029
+    Road | 100 | 100 | 4
+      North | 60 | 60 | 1
+      South | 30 | 29 | 1
+    """
+  stdout = """
+    Product,Region,period,kind,figure,original,locked
+    Road,,2027,total,100,100,no
+    Road,,2028,total,100,100,no
+    Road,,2029,total,4,4,no
+    Road,North,2027,detail,67,60,no
+    Road,North,2028,detail,67,60,no
+    Road,North,2029,detail,2,1,no
+    Road,South,2027,detail,33,30,no
+    Road,South,2028,detail,33,29,no
+    Road,South,2029,detail,2,1,no
+
+    """
+  stderr = "reconcile: warning: line 2: 2028: Road is 100, but the lines under it come to 89\n"
+  expect_run(input, CommandResult { stdout, stderr })
+}
+
 test "a conflict in a later period names its lines, and no period gets rows" with scenarios {
   stderr = """
     reconcile: the locks can't all be kept, so there are no rows
