@@ -274,21 +274,58 @@ fn expect_as_modeled(model: Plan) {
   run = run_command("", input: model.sheet())
   report = model.report()
   if report.is_empty() {
-    expect run == CommandResult { stdout: model.rows() }
+    expect run == CommandResult { stdout: model.rows(), stderr: model.warnings() }
   } else {
     stderr = "reconcile: the locks can't all be kept, so there are no rows\n{report}"
     expect run == CommandResult { exit_code: 1, stderr }
   }
 }
 
-test "the rows or the conflicts match a plain model's" (lines: Lines, periods: Periods)
-    with scenarios {
+test "the rows and warnings, or the conflicts, match a plain model's" (
+  lines: Lines,
+  periods: Periods,
+) with scenarios {
   with_tool(() => {
     expect_as_modeled(Plan(lines, periods))
 
     // One conflict hides every period's rows, so each period is tried alone too.
     for period in Plan(lines, periods).periods { expect_as_modeled(Plan { periods: [period] }) }
   })
+}
+
+// Whichever limit is the larger, this is the most that a parent may be from its children.
+data Leeway { parent: Int, children: Int, units: Int }
+
+const leeways: List<Leeway> = [
+  Leeway { parent: 0, children: 1, units: 1 },
+  Leeway { parent: 4, children: 2, units: 2 },
+  Leeway { parent: 29, children: 3, units: 3 },
+  Leeway { parent: 39, children: 2, units: 3 },
+  Leeway { parent: 40, children: 2, units: 4 },
+  Leeway { parent: 4_000_000_000_000_000_009, children: 2, units: 400_000_000_000_000_000 },
+]
+
+test "a warning begins one unit past the limit, above or below it" with scenarios {
+  Leeway { parent, children, units } = leeways[each(0..leeways.size)]
+  lock = each("", "!")
+  with_tool(
+    () => for difference in [-units - 1, -units, units, units + 1] {
+      total = parent + difference
+      if total < 0 { continue }
+
+      // A blank with nothing under it is a child too.
+      var input = "L / M | Jan\nA | {parent}{lock}\n  B | {total}\n"
+      for child in 1..children { input.add("  C{child} |\n") }
+      run = run_command("", input: input)
+      expect run.exit_code == 0
+      expect run.stderr
+        == if difference.abs() > units {
+          "reconcile: warning: line 2: Jan: A is {parent}, but the lines under it come to {total}\n"
+        } else {
+          ""
+        }
+    }
+  )
 }
 
 test "a sheet that already adds up comes out unchanged" (

@@ -144,6 +144,27 @@ fn Model.report(self) -> Text {
 
 pub fn Plan.report(self) -> Text { @periods.map(model => model.report()).join("") }
 
+fn Model.typed_under(self, row: Int) -> Int {
+  @children(row).sum(child => @figures[child] else @typed_under(child))
+}
+
+fn Model.warnings(self) -> Text {
+  var text = ""
+  for row, figure in @figures {
+    some(amount) = figure else continue
+    count = @children(row).size
+    difference = (amount - @typed_under(row)).abs()
+    if count > 0 and difference * 10 > amount and difference > count {
+      text.add("reconcile: warning: line {row + 2}: {@name}: r{row} is {@texts[row]}, ")
+      text.add("but the lines under it come to {with_point(@typed_under(row), @places)}\n")
+    }
+  }
+
+  text
+}
+
+pub fn Plan.warnings(self) -> Text { @periods.map(model => model.warnings()).join("") }
+
 fn Model.free_part(self, row: Int) -> Int { max(@figure(row) - @options(row)[0], 0) }
 
 fn Model.share_out(self, row: Int, edit amounts: List<Int>) {
