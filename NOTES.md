@@ -7,10 +7,6 @@
   it is locked to another total, that's a conflict. Leave it blank to have it added up instead.
 - **Should a blank region take up the difference?** It counts as 0, so under a parent of 100, `60`
   and a blank become 100 and 0. If a blank means "the rest", they'd be 60 and 40.
-- **Should a large difference be refused, or warned of?** Any difference is shared in silence, though
-  it may come from a slip and not from rounding. One stray space can put a line under its sibling,
-  commenting out a parent gives its children to the line above, and `1.200` is read as 1.2. A limit
-  would catch most of these, but would also refuse a total that was changed on purpose.
 - **May a period be a bare number?** It may, for the sake of years. So if the header is left off and
   the first line is `Bikes | 100`, with nothing under it, that's taken for the header, and Bikes
   gets no rows. Likewise, a second header with other levels is taken for a line. Requiring a name
@@ -35,6 +31,8 @@
    If they can be kept, the sheet is never called impossible.
 7. Every line of my sheet comes out under its own full path. None is dropped or given to the wrong
    parent.
+8. I'm warned of every parent that's far from its children, as README.md measures that, and of no
+   other. A warning never changes a row.
 
 ## Other rules that a user would notice
 
@@ -45,6 +43,9 @@
 - A conflict names the line that can't be met, and the first lock on each way down from it. Locks of
   0 are left out when the locks come to too much.
 - All conflicts are reported, period by period, but only the first mistake in a sheet's syntax is.
+- A locked parent is warned of like any other. Its figure is given as typed, without the `!`.
+- The warnings are printed before the rows, so they're given even if the rows are cut short. If they
+  can't be printed, the rows are still written.
 - A locked blank (`!` alone) and a control character are refused.
 - A line is refused if it isn't what it looks like: if it's indented with a no-break space or
   another blank character, or if an invisible character hides its indentation, breaks its `//` or is

@@ -30,6 +30,16 @@ There's a row for each line and period, in the sheet's order. `figure` is the re
 `original` is what the sheet had. A line with others under it is a `total`, so sum only the `detail`
 rows.
 
+A parent that's far from its children gets a warning on standard error, since a slip such as a stray
+space may be the cause. The rows are still written, as the total may have been changed on purpose:
+
+```sh
+sed 's/100/150/' plan.txt | tmp/main > rows.csv
+```
+```
+reconcile: warning: line 2: Jan: Bikes is 150, but the lines under it come to 99
+```
+
 If the locks can't all be kept, there are no rows, and each conflict is named on standard error:
 
 ```sh
@@ -41,9 +51,9 @@ line 2: Jan: Bikes has a top-level figure of 100, but the locks under it already
   line 4: North is locked at 133
 ```
 
-It exits with 0 if it wrote the rows, 1 if locks conflict, 2 if the sheet can't be read or has a
-mistake in it, and 3 if the rows couldn't be written. A closed pipe, as with `| head`, ends it with
-141.
+It exits with 0 if it wrote the rows, with or without warnings, 1 if locks conflict, 2 if the sheet
+can't be read or has a mistake in it, and 3 if the rows couldn't be written. A closed pipe, as with
+`| head`, ends it with 141.
 
 ## The sheet
 
@@ -73,6 +83,17 @@ figures has.
   line is locked, it becomes that sum and takes no share.
 - A blank is unlocked. It counts as the sum of the lines under it, or as 0 if there are none.
 
+## When it warns
+
+In each period, each parent that has a figure is compared with the sum of its children as typed. A
+blank child counts as the sum of the lines under it as typed, or as 0 if it has none.
+
+- There's a warning if they differ by more than a tenth of the parent's figure, and also by more
+  than one of the period's smallest units for each child. So 100 over 60 and 30 gets none, and nor
+  does 4 over 1 and 1.
+- Warnings come period by period, in the sheet's order. They never change a row.
+- A sheet that conflicts or is refused gets no warnings.
+
 ## What's proved, and what's only tested
 
 Proved, for every sheet and each of its periods, whenever the work finishes:
@@ -90,20 +111,24 @@ Proved, for every sheet and each of its periods, whenever the work finishes:
   beyond its locks, and give or take a unit each, no line gets more for its free part than a
   sibling does.
 - **No needless change.** A period that already adds up keeps its values, even if it has blanks.
+- **Warnings.** The parents that are found for a warning are exactly those that are that far from
+  their children, each once, in the sheet's order, and with the right sum. No warning is printed
+  until the whole sheet has been reconciled.
 - **Conflicts.** The locks are only called impossible if some period has no figures at all that add
   up and keep the locked and top-level ones. There's then at least one report. Each names a locked
   or top-level line, and real locks under it, each once. Those locks are enough by themselves to
   make that line's figure impossible.
 - **Size.** Reconciling only fails in one other way, when a period's figures are too large.
 
-src/rules.stet states the rules for figures and conflicts. The proofs rely on the claims of Stet's
-own libraries.
+src/rules.stet states the rules for figures, warnings and conflicts. The proofs rely on the claims
+of Stet's own libraries.
 
 The proofs begin at the input's bytes, and stop where a row's cells are handed to the CSV library,
-or where the reports are handed to `main`. These are only tested:
+or where the reports and the parents to warn of are handed to `main`. These are only tested:
 
 - The header, both read and written. Quoting cells, and sending the rows and reports to the right
   stream with the right exit code.
+- That each parent that was found gets its warning printed, and what the warning says.
 - Which sheets are refused as mistaken, such as those with two lines of the same path or with a
   second header, and that the others are accepted. The proofs take the first line that isn't blank
   or a comment to be the header, whatever it says.
@@ -113,9 +138,9 @@ or where the reports are handed to `main`. These are only tested:
   figures and the reason in a report's first line.
 - That the work finishes, without overflowing or running out of stack.
 
-The rows and the reports are compared with a plain model's, on generated sheets of up to three
-periods with mixed decimal places. The built program is run on a sheet of 300,000 lines and one of
-2,000 levels, each with and without a conflict.
+The rows, the warnings and the reports are compared with a plain model's, on generated sheets of up
+to three periods with mixed decimal places. The built program is run on a sheet of 300,000 lines and
+one of 2,000 levels, each with and without a conflict.
 
 Checked at run time: a period's figures, with their decimal points left out, must add up to no more
 than about 9.2 × 10¹⁸, counting the totals as well as the lines under them. A sheet that goes over is

@@ -2,20 +2,27 @@
 part forecast_lemmas, conflict_lemmas
 
 import ./cells
+import ./gaps { Gap }
 import ./hierarchy { Conflict, Figure, Impossible, Node, Settled }
 import ./rules { Line }
 import ./shares { Amount }
 import ./sheets { BadSheet, Row, Sheet }
 
-// One period's reconciled figures, by row, in units of that many decimal places.
-pub data Column { places: Size, amounts: List<Amount> }
+// One period's reconciled figures, by row, in units of that many decimal places. Its gaps are the
+// parents to warn of.
+pub data Column { places: Size, amounts: List<Amount>, gaps: List<Gap> }
 
 // Holds a report on each conflict in the sheet.
 pub data Irreconcilable { reports: List<Text> }
 
+spec fn are_gaps_of(lines: [Line], found: [Gap]) -> Bool {
+  gaps.listed(found) == rules.gaps_among(lines, range_list(0, lines.size))
+}
+
 spec fn is_column_of(sheet: Sheet, period: Int, column: Column) -> Bool {
   rules.is_finest(sheet, period, column.places)
     and rules.is_reconciled(rules.lines_of(sheet, period, column.places), column.amounts)
+    and are_gaps_of(rules.lines_of(sheet, period, column.places), column.gaps)
 }
 
 pub spec fn are_columns_of(sheet: Sheet, columns: [Column]) -> Bool {
@@ -91,13 +98,13 @@ pub fn reconcile(sheet: Sheet) -> List<Column> fails BadSheet | Irreconcilable u
 
     places = finest_places(sheet, period)
     figures = read_figures(sheet, period, places)
-    amounts = reconcile_period(sheet.rows, figures) catch e {
+    (amounts, found) = reconcile_period(sheet.rows, figures) catch e {
       proof conflict_is_fatal(sheet, period, places, e.conflicts[0])
       for conflict in e.conflicts { reports.push(describe(sheet, period, places, conflict)) }
       continue
     }
 
-    columns.push(Column { places, amounts })
+    columns.push(Column { places, amounts, gaps: found })
   }
 
   if not reports.is_empty() { fail Irreconcilable { reports } }
@@ -111,23 +118,32 @@ fn finest_places(sheet: Sheet, period: Size) -> Size {
   sheet.rows.map(row => row.cells[period].places()).max() else 0
 }
 
-fn reconcile_period(rows: [Row], figures: [Figure]) -> List<Amount> fails Impossible {
+fn reconcile_period(rows: [Row], figures: [Figure]) -> (List<Amount>, List<Gap>) fails Impossible {
   proved require figures.size == rows.size and sheets.is_outline(rows)
-  claim if succeeds { rules.is_reconciled(lines_with(rows, figures), result) }
+  claim if succeeds { rules.is_reconciled(lines_with(rows, figures), result.0) }
+  claim if succeeds { are_gaps_of(lines_with(rows, figures), result.1) }
   claim if fails Impossible { conflicts: reported } {
     reported.size > 0
       and every conflict in reported { rules.is_real_conflict(lines_with(rows, figures), conflict) }
   }
 
   spec lines = lines_with(rows, figures)
-  var amounts = List<Amount>(), conflicts = List<Conflict>(), next_row: Size = 0
+  var amounts = List<Amount>()
+  var found = List<Gap>()
+  var conflicts = List<Conflict>()
+  var next_row: Size = 0
   while next_row < rows.size {
     invariant next_row <= rows.size and (next_row == rows.size or rows[next_row].depth == 0)
     invariant if conflicts.is_empty() {
       amounts.size == next_row and is_settled_so_far(lines, amounts)
     }
 
+    invariant gaps.listed(found) == rules.gaps_among(lines, range_list(0, next_row))
+
     root = build_tree(rows, figures, edit next_row)
+    gaps.find(root, edit found)
+    proof gaps_are_real(lines, root, root.children.size)
+    prove range_list(0, next_row) == range_list(0, root.row) + rows_in(root)
     settled = hierarchy.reconcile(root) catch e {
       prove every conflict in e.conflicts { rules.is_real_conflict(lines, conflict) } by {
         conflict_is_real(lines, root, conflict)
@@ -146,7 +162,7 @@ fn reconcile_period(rows: [Row], figures: [Figure]) -> List<Amount> fails Imposs
 
   if not conflicts.is_empty() { fail Impossible { conflicts } }
   proof all_settled(lines, amounts)
-  amounts
+  (amounts, found)
 }
 
 // Checks that all of the period's figures add up within an Int, so that no later sum can overflow.
@@ -228,6 +244,12 @@ fn store_amounts(settled: Settled, edit amounts: List<Amount>) {
 
   amounts.push(settled.amount)
   for child in settled.children { store_amounts(child, edit amounts) }
+}
+
+pub fn describe_gap(sheet: Sheet, period: Size, places: Size, gap: Gap) -> Text {
+  parent = sheet.rows[gap.row]
+  "line {parent.line}: {sheet.periods[period]}: {parent.name} is {parent.cells[period].text}, "
+    + "but the lines under it come to {cells.format(gap.typed_total, places)}"
 }
 
 fn describe(sheet: Sheet, period: Size, places: Size, conflict: Conflict) -> Text {

@@ -21,8 +21,8 @@ test "each period and each top-level line is reconciled alone, to the period's f
       Kids   | 4  | 4
     """
   expect reconcile_rows(rows) == [
-    Column { places: 0, amounts: [10, 3, 7, 5, 5] },
-    Column { places: 2, amounts: [1000, 325, 675, 400, 400] },
+    Column { places: 0, amounts: [10, 3, 7, 5, 5], gaps: [] },
+    Column { places: 2, amounts: [1000, 325, 675, 400, 400], gaps: [] },
   ]
 }
 

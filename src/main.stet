@@ -21,6 +21,9 @@ fn convert(input: [u8]) {
   claim before io.with_stdout(_) { forecast.reconcile returned _ }
   claim never uses Stdout except [io.with_stdout]
 
+  // Nor is a warning.
+  claim before io.print_error(_) { forecast.reconcile returned _ }
+
   // The rows are those of the sheet that was read, and its figures follow the rules.
   claim before flat_rows.write(written, figures, _) { forecast.are_columns_of(written, figures) }
   claim before flat_rows.write(written, _, _) {
@@ -34,7 +37,20 @@ fn convert(input: [u8]) {
   sheet = sheets.parse(input)
   flat_rows.check_levels(sheet)
   columns = forecast.reconcile(sheet)
+
+  // The warnings come first, so that they're still given if the rows' reader stops early.
+  warn(sheet, columns)
   io.with_stdout(add => flat_rows.write(sheet, columns, add))
+}
+
+fn warn(sheet: sheets.Sheet, columns: [forecast.Column]) {
+  for period, column in columns {
+    for gap in column.gaps {
+      io.print_error(
+        "reconcile: warning: {forecast.describe_gap(sheet, period, column.places, gap)}"
+      )
+    }
+  }
 }
 
 fn report_error(exit_code: u8, message: Str) -> u8 {

@@ -180,6 +180,26 @@ test "a difference of just a tenth, or of just a unit for each child, isn't warn
   expect_run(input, CommandResult { stdout, stderr })
 }
 
+test "a warning spells the parent as typed, and the sum to its period's places" with scenarios {
+  input =
+    "L / M / N | Jan | Feb\nA | 010! | 9\n B | | 1\n  C | 2.50 | 1\n  D | 3 |\nE | 7.5 |\n F | 1 |"
+  with_tool(() => {
+    expect run_command("", input: input).stderr.lines() == [
+      "reconcile: warning: line 2: Jan: A is 010, but the lines under it come to 5.50",
+      "reconcile: warning: line 6: Jan: E is 7.5, but the lines under it come to 1.00",
+      "reconcile: warning: line 2: Feb: A is 9, but the lines under it come to 1",
+    ]
+  })
+}
+
+test "a sheet that conflicts or is refused in a later period gets no warnings" with scenarios {
+  (cell, exit_code) = each(("11!", 1), ("-1", 2), ("{Int.max_value()}", 2))
+  with_tool(() => {
+    run = run_command("", input: "L / M | Jan | Feb\nA | 100 | 10\n  B | 5 | {cell}")
+    expect run.exit_code == exit_code and run.stdout == "" and not run.stderr.contains("warning")
+  })
+}
+
 test "a conflict in a later period names its lines, and no period gets rows" with scenarios {
   stderr = """
     reconcile: the locks can't all be kept, so there are no rows

@@ -113,6 +113,37 @@ pub spec fn is_reconciled(lines: [Line], amounts: [Int]) -> Bool {
     }
 }
 
+// The sum of a line's children as they were typed.
+pub spec fn typed_under(lines: [Line], parent: Int) -> Int {
+  typed_before(lines, parent, lines.size)
+}
+
+// Adds up the children that come before `end`. A blank one counts as the lines under it.
+pub spec fn typed_before(lines: [Line], parent: Int, end: Int) -> Int {
+  decreases (lines.size - parent, end)
+
+  if not 0 <= parent < end <= lines.size { return 0 }
+  last = end - 1
+  earlier = typed_before(lines, parent, last)
+  if not is_child(lines, parent, last) { return earlier }
+  earlier
+    + if lines[last].is_blank { typed_before(lines, last, lines.size) } else { lines[last].units }
+}
+
+// A parent differs from that sum by more than a tenth of its own figure, and by more than a unit
+// for each child.
+pub spec fn needs_warning(lines: [Line], row: Int) -> Bool {
+  some(line) = lines.get(row) else return false
+  difference = (line.units - typed_under(lines, row)).abs()
+  count = children(lines, row).size
+  not line.is_blank and count > 0 and difference * 10 > line.units and difference > count
+}
+
+// Those of the rows that need a warning, each with the sum of its children.
+pub spec fn gaps_among(lines: [Line], rows: [Int]) -> [(Int, Int)] {
+  rows.filter(row => needs_warning(lines, row)).map(row => (row, typed_under(lines, row)))
+}
+
 // The conflict is at a line that has to keep its figure, and names locks under it, each once.
 // Those locks are enough by themselves to make that figure impossible.
 pub spec fn is_real_conflict(lines: [Line], conflict: Conflict) -> Bool {

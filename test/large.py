@@ -24,15 +24,33 @@ def check_conflict(levels, lines, blamed):
     assert [int(n) for n in re.findall(r"^ *line (\d+):", run.stderr, re.M)] == blamed
 
 
+def warnings(periods, lines):
+    """The number and period of each line that's far from its children. No cell is blank here."""
+    for index, period in enumerate(periods):
+        figures = [Decimal(cells[index].rstrip("!")) for _, cells in lines]
+        unit = Decimal(10) ** min(figure.as_tuple().exponent for figure in figures)
+        sums, counts = Counter(), Counter()
+        for (path, _), figure in zip(lines, figures):
+            sums[path[:-1]] += figure
+            counts[path[:-1]] += 1
+        for number, ((path, _), figure) in enumerate(zip(lines, figures), 2):
+            if counts[path] and abs(figure - sums[path]) > max(figure / 10, counts[path] * unit):
+                yield str(number), period
+
+
 def check(levels, periods, lines):
     write_sheet(levels, periods, lines)
 
     def run():
         command = [os.environ["PROGRAM"], "sheet"]
-        return subprocess.run(command, stdout=subprocess.PIPE, check=True, timeout=50).stdout
+        done = subprocess.run(command, capture_output=True, check=True, timeout=50)
+        return done.stdout, done.stderr
 
-    output = run()
-    assert run() == output, "two runs differ"
+    output, errors = run()
+    assert run() == (output, errors), "two runs differ"
+
+    warned = re.findall(r"^reconcile: warning: line (\d+): (\w+):", errors.decode(), re.M)
+    assert warned == list(warnings(periods, lines))
 
     rows = csv.reader(output.decode().splitlines()[1:])
     totals, sums = {}, Counter()

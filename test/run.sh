@@ -33,9 +33,21 @@ expect_exit 1 "$PROGRAM" conflict
 expect_text err 'line 4: South is locked at 66'
 diff /dev/null out
 
+sed 's/66/6/' in > slip
+sed 's/67,66/67,6/' expected > expected_slip
+expect_exit 0 "$PROGRAM" slip
+expect_text err 'warning: line 2: Jan: Road is 100, but the lines under it come to 39'
+diff expected_slip out
+
 if [ -w /dev/full ]; then
   expect_exit 3 sh -c '"$PROGRAM" in > /dev/full'
   expect_text err 'the output is incomplete'
+
+  # Losing the rows doesn't lose a warning, and losing a warning doesn't lose the rows.
+  expect_exit 3 sh -c '"$PROGRAM" slip > /dev/full'
+  expect_text err 'warning: line 2'
+  expect_exit 0 sh -c '"$PROGRAM" slip 2> /dev/full'
+  diff expected_slip out
 fi
 
 expect_exit 2 "$PROGRAM" missing

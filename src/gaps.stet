@@ -1,0 +1,50 @@
+// Finds the parents that are further from their children than rounding would explain. That may come
+// from a slip, such as a stray space, or from a total that was changed on purpose.
+import ./hierarchy { Node }
+import ./shares { Amount }
+
+// A parent, and what its children come to as they were typed.
+pub data Gap { row: Size, typed_total: Amount }
+
+pub spec fn listed(gaps: [Gap]) -> [(Int, Int)] { gaps.map(gap => (gap.row, gap.typed_total)) }
+
+pub spec fn gaps_in(node: Node) -> [(Int, Int)] {
+  total = node.children.sum(child => hierarchy.written(child))
+  is_gap = node.figure is :locked(amount) | :unlocked(amount)
+    and node.children.size > 0
+    and is_far(amount, total, node.children.size)
+  (if is_gap { [(node.row, total)] } else { [] }) + node.children.flat_map(child => gaps_in(child))
+}
+
+pub spec fn is_far(amount: Int, total: Int, child_count: Int) -> Bool {
+  (amount - total).abs() * 10 > amount and (amount - total).abs() > child_count
+}
+
+// Adds the tree's gaps from the top down, which is the order of the sheet's rows.
+pub fn find(node: Node, edit gaps: List<Gap>) {
+  claim listed(gaps) == listed(old gaps) + gaps_in(node)
+
+  if node.figure is :locked(amount) | :unlocked(amount) and not node.children.is_empty() {
+    typed_total = typed_under(node)
+    difference = (amount - typed_total).abs()
+    if difference > amount / 10 and difference > node.children.size {
+      gaps.push(Gap { row: node.row, typed_total })
+    }
+  }
+
+  for child in node.children { find(child, edit gaps) }
+}
+
+fn typed_under(node: Node) -> Amount {
+  claim result == node.children.sum(child => hierarchy.written(child))
+
+  var total: Amount = 0
+  for child in node.children {
+    total += match child.figure {
+      :locked(amount) | :unlocked(amount) => amount
+      :blank => typed_under(child)
+    }
+  }
+
+  total
+}
