@@ -231,6 +231,12 @@ test "a sheet that can't be read exits with 2" with scenarios {
   })
 }
 
+test "a sheet with no header is refused, and doesn't lose its first line" with scenarios {
+  stderr = "reconcile: line 1: the header seems to be missing, since \"100\" reads as a figure; "
+    + "begin with one such as Product | Jan, or Product / Region | 2027\n"
+  expect_run("Bikes | 100\nCars | 5\n", CommandResult { exit_code: 2, stderr })
+}
+
 test "a line that's there twice is refused, though its accent is typed in two ways" with scenarios {
   input = "L / M | Jan\nRoad | 10\n  Qu\u{e9}bec | 10\n  Que\u{301}bec | 10"
   with_tool(() => {
