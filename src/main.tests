@@ -384,7 +384,7 @@ test "a sheet that already adds up comes out unchanged" (
   }
 }
 
-test "any excerpt of a sheet is refused, or is read with all of its locks" (
+test "any excerpt of a sheet is refused, or is read with all of its lines and locks" (
   lines: Lines,
   periods: Periods,
 ) {
@@ -394,6 +394,7 @@ test "any excerpt of a sheet is refused, or is read with all of its locks" (
     for end in start + 1..=typed.size {
       text = typed[start..end].join("\n")
       sheet = sheets.parse(text) catch _ { continue }
+      expect sheet.rows.size == end - max(start, 1)
       expect sheet.rows.sum(row => row.cells.count(cell => cell.is_locked)) == text.count("!")
     }
   }

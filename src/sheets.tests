@@ -77,6 +77,8 @@ const samples: List<Text> = [
   "L / M | Jan\nA | 1\n  | 1",
   "L / | Jan",
   "L | Jan |",
+  "A b | 1.5\nC | 5",
+  "L / M | 10!\nC | 5",
 ]
 
 // All that the figures depend on, or none if the sheet is refused.
@@ -150,6 +152,19 @@ test "a line may share part of the header" {
 test "a first line that has a lock isn't taken for the header" {
   expect problem("Bikes | 90 | 100!\nHelmets | 50 | 60")
     == "1: \"100!\" is a locked figure, but the sheet should begin with a header that names the periods"
+}
+
+test "a header of one level is refused if any period reads as a figure" {
+  figure = each("100", "0", "007", "12.5", "100!", "1 !", "9".repeat(30))
+  periods =
+    each("{figure}", "Jan | {figure}", "{figure} | Feb", "| {figure}", "{figure} | {figure}")
+  expect problem("// plan\nBikes | {periods}").starts_with("2: the header seems to be missing")
+}
+
+test "a header is accepted if it has more levels, or if no period reads as a figure" {
+  expect problem(each("Product / Region | 2027", "Nuts / Bolts | 100 | 12.5")) == "none"
+  expect problem("Product | {each("FY2027", "2027-01", "2027/01", "1.1.2027", "Q1 | Q2")}")
+    == "none"
 }
 
 test "a bad header is refused" {
