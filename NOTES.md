@@ -7,10 +7,6 @@
   it is locked to another total, that's a conflict. Leave it blank to have it added up instead.
 - **Should a blank region take up the difference?** It counts as 0, so under a parent of 100, `60`
   and a blank become 100 and 0. If a blank means "the rest", they'd be 60 and 40.
-- **May a period be a bare number?** It may, for the sake of years. So if the header is left off and
-  the first line is `Bikes | 100`, with nothing under it, that's taken for the header, and Bikes
-  gets no rows. Likewise, a second header with other levels is taken for a line. Requiring a name
-  such as `FY2027` would rule out both.
 - **Are `North` and `north` the same name?** They're taken to differ, as are the level `Kind` and the
   column `kind`. A spreadsheet or a database that ignores case may merge them. They could be refused.
 - **Will the rows be opened straight in Excel?** They have no byte-order mark, which suits other
@@ -55,6 +51,7 @@
 - Names that look the same are the same, whatever invisible characters they have and however their
   spaces and accents were typed. Each is still written as it was typed.
 - A line whose name is the header's levels, such as `Product / Region`, is refused as a second header.
+  A second header with other levels is taken for a line, if its periods read as figures.
 - A name that a spreadsheet would run as a formula, such as `=A1`, is written with a `'` before it.
 - A sheet with just a header gives just a header. An empty one is refused, and so is a header that
   has a locked figure for a period.

@@ -59,6 +59,10 @@ can't be read or has a mistake in it, and 3 if the rows couldn't be written. A c
 
 - The header names the levels, separated by `/`, and then each period after a `|`. There can be any
   number of each, as in `Product / Region | Jan | Feb | Mar`. It has to come first, and only once.
+- A header with just one level can't have a period that reads as a figure, so `Bikes | 100` and
+  `Product | 2027` are refused as a missing header. `Product | FY2027` and `Product / Region | 2027`
+  are fine. That has a limit: a first line such as `Nuts / Bolts | 100` still passes for a header, and
+  gets no rows. So does one such as `Bikes | 1,200` or `Bikes | -5`, whose cells would all be refused.
 - Every other line is a name, and then a cell for each period after a `|`.
 - Top-level lines aren't indented. Indent the others with spaces or tabs, in the same way for each
   level all through the sheet. Lines under the same parent need different names.
@@ -130,8 +134,8 @@ or where the reports and the parents to warn of are handed to `main`. These are 
   stream with the right exit code.
 - That each parent that was found gets its warning printed, and what the warning says.
 - Which sheets are refused as mistaken, such as those with two lines of the same path or with a
-  second header, and that the others are accepted. The proofs take the first line that isn't blank
-  or a comment to be the header, whatever it says.
+  missing or second header, and that the others are accepted. The proofs take the first line that
+  isn't blank or a comment to be the header, whatever it says.
 - That a sheet is read as it looks, or else refused, if it has invisible characters or odd spaces.
 - That every conflict is reported, and that it names just the first lock on each way down. Both are
   proved of one top-level line in one period, but gathering them all is only tested. So are the

@@ -157,10 +157,19 @@ fn parse_header(line: Size, text: Str) -> (List<Str>, List<Str>) {
     message: "the header should name the levels and the periods, as in Product / Region | Jan | Feb",
   }
 
-  // A plain figure may be a period, such as 2027, but a locked one shows that the header is
-  // missing.
-  for period in periods.split('|') {
+  // A plain figure may be a period, such as 2027, but only after several levels, since one level
+  // looks just like a line's name. A locked figure never may.
+  has_one_level = not levels.contains("/")
+  for period in looks.as_seen(periods).split('|') {
     cell = cells.parse(period) catch _ { continue }
+    if has_one_level and not cell.text.is_empty() {
+      fail BadSheet {
+        line,
+        message: "the header seems to be missing, since \"{cell.text}\" reads as a figure; begin with "
+          + "one such as Product | Jan, or Product / Region | 2027",
+      }
+    }
+
     if cell.is_locked {
       fail BadSheet {
         line,

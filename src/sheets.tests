@@ -131,6 +131,7 @@ const period_names: List<Text> = ["Jan | Feb", "2027 | 2028", "1 | 2", "2027.1 |
 test "a sheet that's pasted into another is refused at its header" {
   levels = each("Product", "Product / Region", "Family/Product/Region")
   outer = "{levels} | {period_names[each(0..period_names.size)]}"
+  is_header = levels != "Product" or outer.contains("Jan")
   cells_typed = "| 1".repeat(outer.count("|"))
   lines: List<Text> = [outer, "A {cells_typed}", "B {cells_typed}"]
   for periods in period_names {
@@ -138,7 +139,7 @@ test "a sheet that's pasted into another is refused at its header" {
       for at in 1..=lines.size {
         var joined = copy lines
         joined.insert(at, "{respelled} | {periods}")
-        expect problem(joined.join("\n")).starts_with("{at + 1}: ")
+        expect problem(joined.join("\n")).starts_with("{if is_header { at + 1 } else { 1 }}: ")
       }
     }
   }
@@ -151,6 +152,8 @@ test "a line may share part of the header" {
 
 test "a first line that has a lock isn't taken for the header" {
   expect problem("Bikes | 90 | 100!\nHelmets | 50 | 60")
+    .starts_with("1: the header seems to be missing")
+  expect problem("Nuts / Bolts | 90 | 100!\nHelmets | 50 | 60")
     == "1: \"100!\" is a locked figure, but the sheet should begin with a header that names the periods"
 }
 
