@@ -237,6 +237,14 @@ test "a sheet with no header is refused, and doesn't lose its first line" with s
   expect_run("Bikes | 100\nCars | 5\n", CommandResult { exit_code: 2, stderr })
 }
 
+test "a period that a pasted figure makes too large is refused with that line" with scenarios {
+  input = "Product / Region | Jan\nRoad | 100\n  North | 0.30000000000000004\n  South | 99.7\n"
+  stderr = "reconcile: line 2: Jan: the figures down to here come to more than "
+    + "92.23372036854775807, the most that a period with 17 decimal places can hold; "
+    + "the first figure with that many is on line 3, North\n"
+  expect_run(input, CommandResult { exit_code: 2, stderr })
+}
+
 test "a line that's there twice is refused, though its accent is typed in two ways" with scenarios {
   input = "L / M | Jan\nRoad | 10\n  Qu\u{e9}bec | 10\n  Que\u{301}bec | 10"
   with_tool(() => {
