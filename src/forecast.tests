@@ -61,3 +61,44 @@ test "a period's figures may come to the largest Int, and no more" {
     message: "Feb: the figures down to here come to more than 9.223372036854775807, the most that a period with 18 decimal places can hold",
   }
 }
+
+// A line's decimal places in each period. With few to choose from, lines often tie for the most.
+table Precision | places: Int {
+  whole         | 0
+  tenths        | 1
+  pasted        | 17
+  endless       | 40
+}
+
+test "a period that's too large is refused with the first line that has its most decimal places" (
+  precisions: List<(Precision, Precision)>,
+  position: u8,
+) {
+  var rows = List<Text>()
+  for index, (jan, feb) in precisions {
+    jan_cell = if jan is :whole { "" } else { "0.{"0".repeat(jan.places)}" }
+    feb_cell = if feb is :whole { "1" } else { "0.{"3".repeat(feb.places)}!" }
+    rows.push("r{index} | {jan_cell} | {feb_cell}")
+  }
+
+  // Wherever this is, Feb overflows: by its sum, or by one figure alone.
+  rows.insert(Int(position) % (rows.size + 1), "Big | | {Int.max_value()}\n// a comment\nOne | | 1")
+  text = rows.join("\n")
+  message = {
+    _ = reconcile_rows(text)
+    "none"
+  } catch BadSheet(e) {
+    copy e.message
+  }
+
+  expect message.starts_with("Feb: the figures down to here")
+
+  most = precisions.map(each => each.1.places).max() else 0
+  if most > 0 and precisions.find_where(each => each.1.places == most) is some(first) {
+    line =
+      text.lines().find_where(typed => typed.starts_with("r{first} ")) else panic("it was added")
+    expect message.ends_with("is on line {line + 2}, r{first}")
+  } else {
+    expect message.ends_with("0 decimal places can hold")
+  }
+}
