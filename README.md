@@ -148,4 +148,5 @@ one of 2,000 levels, each with and without a conflict.
 
 Checked at run time: a period's figures, with their decimal points left out, must add up to no more
 than about 9.2 × 10¹⁸, counting the totals as well as the lines under them. A sheet that goes over is
-refused.
+refused. If the period has decimals, the message also names the first line that has the most decimal
+places, such as a pasted `0.30000000000000004`. Which lines it names is only tested.

@@ -200,11 +200,18 @@ fn read_figures(sheet: Sheet, period: Size, places: Size) -> List<Figure> {
 
 fn too_large(sheet: Sheet, period: Size, places: Size, line: Size) -> BadSheet {
   limit = cells.format(Int.max_value(), places)
-  BadSheet {
-    line,
-    message: "{sheet.periods[period]}: the figures down to here come to more than {limit}, the most "
-      + "that a period with {places.with_noun("decimal place", "decimal places")} can hold",
+  var message =
+    "{sheet.periods[period]}: the figures down to here come to more than {limit}, the most "
+      + "that a period with {places.with_noun("decimal place", "decimal places")} can hold"
+
+  // One figure's decimal places lower the limit for them all, so it may be the one to mend.
+  if places > 0 {
+    finest = sheet.rows.first_where(row => row.cells[period].places() == places)
+      else panic("a period has the places of one of its figures")
+    message.add("; the first figure with that many is on line {finest.line}, {finest.name}")
   }
+
+  BadSheet { line, message }
 }
 
 // Takes the row at `next_row` and all that's under it.

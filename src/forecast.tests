@@ -58,7 +58,7 @@ test "a period's figures may come to the largest Int, and no more" {
 
   expect reconcile_rows("A | 1 | 10 \n B | 1 | 0.000000000000000001") fails BadSheet {
     line: 2,
-    message: "Feb: the figures down to here come to more than 9.223372036854775807, the most that a period with 18 decimal places can hold",
+    message: "Feb: the figures down to here come to more than 9.223372036854775807, the most that a period with 18 decimal places can hold; the first figure with that many is on line 3, B",
   }
 }
 
