@@ -2,17 +2,7 @@
 
 ## Open questions about the spec
 
-- **May a top-level figure move?** The spec shares a difference among children and never says that
-  a parent gives way, so a top-level figure is kept even when it isn't locked. If everything under
-  it is locked to another total, that's a conflict. Leave it blank to have it added up instead.
-- **Should a blank region take up the difference?** It counts as 0, so under a parent of 100, `60`
-  and a blank become 100 and 0. If a blank means "the rest", they'd be 60 and 40.
-- **Are `North` and `north` the same name?** They're taken to differ, as are the level `Kind` and the
-  column `kind`. A spreadsheet or a database that ignores case may merge them. They could be refused.
-- **Will the rows be opened straight in Excel?** They have no byte-order mark, which suits other
-  programs, but Excel needs one to show `Québec` properly. Nor is a code such as `007` marked as text.
-- **Should a figure with very many decimal places be rounded?** It's kept exactly, so one pasted
-  `0.30000000000000004` gets a period refused as too large once its figures pass 92.
+None.
 
 ## Rules that must always hold
 
@@ -34,6 +24,7 @@
 
 - An unlocked figure is printed with all of its period's decimal places, so one `3.25!` makes the
   whole period work in hundredths.
+- Figures are never rounded on the way in, however many decimal places they have.
 - When a blank is added up, each line under it counts as no less than the locks in that line, and as
   exactly those if it holds nothing else.
 - A conflict names the line that can't be met, and the first lock on each way down from it. Locks of
@@ -50,8 +41,10 @@
   output's own columns.
 - Names that look the same are the same, whatever invisible characters they have and however their
   spaces and accents were typed. Each is still written as it was typed.
+- `North` and `north` are different names, as are the level `Kind` and the column `kind`.
 - A line whose name is the header's levels, such as `Product / Region`, is refused as a second header.
   A second header with other levels is taken for a line, if its periods read as figures.
+- The rows have no byte-order mark.
 - A name that a spreadsheet would run as a formula, such as `=A1`, is written with a `'` before it.
 - A sheet with just a header gives just a header. An empty one is refused, and so is a header that
   has a locked figure for a period.
