@@ -92,6 +92,8 @@ pub fn reconcile(sheet: Sheet) -> List<Column> fails BadSheet | Irreconcilable u
   var columns = List<Column>(), reports = List<Text>()
   for period in 0..sheet.periods.size {
     invariant every report in reports { is_true_report(sheet, report) }
+
+    // A period that conflicts gets no column, so they only line up while there are no reports.
     invariant if reports.is_empty() {
       columns.size == period and every done, column in columns { is_column_of(sheet, done, column) }
     }

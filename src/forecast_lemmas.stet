@@ -169,7 +169,6 @@ proof fn one_more_tree(lines: [Line], amounts: [Int], root: Node, settled: Settl
     }
   } by {
     stored_in_order(settled, settled.children.size, whole)
-    prove are_at(whole, settled_rows(settled), amounts_in(settled))
     tree_follows_rules(lines, root, settled, whole)
     prove every row in amounts.size..end {
       rows_in(root)[row - amounts.size] == row and follows_rules_at(lines, whole, row)

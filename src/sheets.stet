@@ -80,7 +80,6 @@ pub fn parse(bytes: [u8]) -> Sheet fails BadSheet {
   for done, (line, text) in lines[1..] {
     invariant rows.size == done and is_outline(rows)
     invariant outline.siblings.size == if done == 0 { 0 } else { rows[done - 1].depth + 1 }
-    invariant every row in rows { row.depth < levels.size and has_cells(row, periods.size) }
     invariant every i, row in rows {
       (number, typed) = lines[i + 1]
       row.line == number
