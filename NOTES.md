@@ -2,7 +2,9 @@
 
 ## Open questions about the spec
 
-None.
+- **Should a first line such as `Bikes | 1,200` or `Bikes | -5` be refused as a missing header?** A
+  period is taken to read as a figure only if a cell could hold it, so these still pass for headers,
+  and Bikes gets no rows. Refusing them would also rule out periods such as `-1`.
 
 ## Rules that must always hold
 
@@ -42,8 +44,8 @@ None.
 - Names that look the same are the same, whatever invisible characters they have and however their
   spaces and accents were typed. Each is still written as it was typed.
 - `North` and `north` are different names, as are the level `Kind` and the column `kind`.
-- A line whose name is the header's levels, such as `Product / Region`, is refused as a second header.
-  A second header with other levels is taken for a line, if its periods read as figures.
+- A line whose name is the header's levels, such as `Product / Region`, is refused as a second
+  header. A second header with other levels is taken for a line, if its periods read as figures.
 - The rows have no byte-order mark.
 - A name that a spreadsheet would run as a formula, such as `=A1`, is written with a `'` before it.
 - A sheet with just a header gives just a header. An empty one is refused, and so is a header that

@@ -61,8 +61,8 @@ can't be read or has a mistake in it, and 3 if the rows couldn't be written. A c
   number of each, as in `Product / Region | Jan | Feb | Mar`. It has to come first, and only once.
 - A header with just one level can't have a period that reads as a figure, so `Bikes | 100` and
   `Product | 2027` are refused as a missing header. `Product | FY2027` and `Product / Region | 2027`
-  are fine. That has a limit: a first line such as `Nuts / Bolts | 100` still passes for a header, and
-  gets no rows. So does one such as `Bikes | 1,200` or `Bikes | -5`, whose cells would all be refused.
+  are fine. That has a limit: a first line such as `Nuts / Bolts | 100` still passes for a header,
+  and gets no rows. So does one such as `Bikes | 1,200`, where no cell is a valid figure.
 - Every other line is a name, and then a cell for each period after a `|`.
 - Top-level lines aren't indented. Indent the others with spaces or tabs, in the same way for each
   level all through the sheet. Lines under the same parent need different names.

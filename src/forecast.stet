@@ -102,7 +102,10 @@ pub fn reconcile(sheet: Sheet) -> List<Column> fails BadSheet | Irreconcilable u
     figures = read_figures(sheet, period, places)
     (amounts, found) = reconcile_period(sheet.rows, figures) catch e {
       proof conflict_is_fatal(sheet, period, places, e.conflicts[0])
-      for conflict in e.conflicts { reports.push(describe(sheet, period, places, conflict)) }
+      for conflict in e.conflicts {
+        reports.push(describe_conflict(sheet, period, places, conflict))
+      }
+
       continue
     }
 
@@ -261,7 +264,7 @@ pub fn describe_gap(sheet: Sheet, period: Size, places: Size, gap: Gap) -> Text 
     + "but the lines under it come to {cells.format(gap.typed_total, places)}"
 }
 
-fn describe(sheet: Sheet, period: Size, places: Size, conflict: Conflict) -> Text {
+fn describe_conflict(sheet: Sheet, period: Size, places: Size, conflict: Conflict) -> Text {
   claim names_lines(result, sheet, period, conflict)
 
   parent = sheet.rows[conflict.row]

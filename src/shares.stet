@@ -6,7 +6,7 @@ pub type Amount = Int where it >= 0
 
 // What sharing needs to know about one child.
 pub data Part {
-  size: Amount,     // What's free to move in it, apart from its locks. Its share goes by this.
+  size: Amount,     // Its free part, which leaves out its locks. Its share goes by this.
   least: Amount,    // The locks in it add up to this, so it can't be given less.
   is_pinned: Bool,  // Nothing in it is free to move, so it can't be given more either.
 }
@@ -41,7 +41,7 @@ spec fn exact_shares(rate: Rate, parts: [ExactPart]) -> [Int] {
   parts.map(part => part.least * rate.per + rate.amount * weight_among(parts, part))
 }
 
-// A free part weighs its size, but if the free parts are all 0, they weigh the same.
+// A part that isn't pinned weighs its size, but if all such sizes are 0, they weigh the same.
 spec fn weight_among(parts: [ExactPart], part: ExactPart) -> Int {
   if part.is_pinned { return 0 }
   if any other in parts { not other.is_pinned and other.size > 0 } { part.size } else { 1 }
@@ -123,7 +123,7 @@ pub fn share(total: Amount, parts: [Part]) -> List<Amount> {
   amounts
 }
 
-// If every free part is 0, there's no proportion to go by, so they weigh the same.
+// If every size is 0, there's no proportion to go by, so they weigh the same.
 fn stakes_of(parts: [Part]) -> List<Stake> {
   has_sizes = parts.any(part => not part.is_pinned and part.size > 0)
   parts.map(part => Stake {
