@@ -2,36 +2,49 @@
 
 ## Open questions about the spec
 
-- **Should a first line such as `Bikes | 1,200` or `Bikes | -5` be refused as a missing header?** A
-  period is taken to read as a figure only if a cell could hold it, so these still pass for headers,
-  and Bikes gets no rows. Refusing them would also rule out periods such as `-1`.
+- **Should a clash that counts only some of a locked total's shares be a conflict, if no spread at
+  all would fit?** Say Road is `40!` in Jan, over a South of `45!` and a share of North's locked Q1.
+  That exits with 2, as the rule is worded, and names all three lines. It only becomes a conflict
+  once North's Jan is locked by hand.
+- **Should a total be warned of when its parts are all blank?** They count as 0, so a line that has
+  only a yearly target, and no months on or under it, gets a warning.
 
 ## Rules that must always hold
 
-1. A figure that I locked comes out exactly as I typed it.
-2. In every period, the lines under a parent add up to that parent exactly.
+1. A figure that I locked comes out exactly as I typed it, in a total too.
+2. In every period, totals included, the lines under a parent add up to that parent exactly.
 3. A difference is shared in proportion to what's free to move, however deep the locks are, and
    never drives a line below zero.
-4. A sheet that already adds up comes out unchanged.
-5. The same sheet always gives the same rows: of two lines that tie for a spare unit, the earlier
-   one gets it.
+4. A sheet that already adds up both ways comes out unchanged.
+5. The same sheet always gives the same rows: of two lines or columns that tie for a spare unit, the
+   earlier one gets it.
 6. If my locks can't all be kept, however deep they are, I'm told which lines clash and get no rows.
    If they can be kept, the sheet is never called impossible.
 7. Every line of my sheet comes out under its own full path. None is dropped or given to the wrong
    parent.
-8. I'm warned of every parent that's far from its children, as README.md measures that, and of no
-   other. A warning never changes a row.
+8. I'm warned of every parent that's far from its children in a plain period, and of every total
+   that's far from its parts, as README.md measures that, and of no other. A warning never changes a
+   row.
+9. On every line, each total is exactly the sum of its parts.
 
 ## Other rules that a user would notice
 
 - An unlocked figure is printed with all of its period's decimal places, so one `3.25!` makes the
-  whole period work in hundredths.
+  whole period work in hundredths, and every period that's joined to it by totals.
 - Figures are never rounded on the way in, however many decimal places they have.
 - When a blank is added up, each line under it counts as no less than the locks in that line, and as
   exactly those if it holds nothing else.
 - A conflict names the line that can't be met, and the first lock on each way down from it. Locks of
   0 are left out when the locks come to too much.
-- All conflicts are reported, period by period, but only the first mistake in a sheet's syntax is.
+- All conflicts are reported, period by period, but only the first mistake in a sheet's syntax is. A
+  locked total that can't be met is taken as unlocked while the others are looked for.
+- A clash that counts all of a locked total names that total, and not the locks inside it. A report
+  that involves no total doesn't repeat the period for each lock.
+- A part that holds only locks isn't one of a locked total's shares. So with Jan and Feb locked, a
+  clash with Mar counts all of Q1's shares. It's a conflict, and names the locks in Jan and Feb too.
+- A share of 0 isn't counted when the locks come to too much, just as a lock of 0 isn't.
+- If a sheet has a conflict, it exits with 1, and any clash that another spread might mend is left
+  for later.
 - A locked parent is warned of like any other. Its figure is given as typed, without the `!`.
 - The warnings are printed before the rows, so they're given even if the rows are cut short. If they
   can't be printed, the rows are still written.
@@ -41,6 +54,8 @@
   its whole name.
 - Two levels or two periods can't share a name, and a level can't take the name of one of the
   output's own columns.
+- Any period with an `=` in it is a total, and one with a `+` in its name can't be a part. A total
+  may be called `2027` even in a header of one level, since no cell looks like `2027 = H1 + H2`.
 - Names that look the same are the same, whatever invisible characters they have and however their
   spaces and accents were typed. Each is still written as it was typed.
 - `North` and `north` are different names, as are the level `Kind` and the column `kind`.
