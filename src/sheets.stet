@@ -2,11 +2,13 @@
 import unicode
 import ./cells { Cell }
 import ./looks
+import ./totals { Totals }
 
 pub type Sheet {
   pub readonly header_line: Size,
   pub readonly levels: List<Str>,
   pub readonly periods: List<Str>,
+  pub readonly totals: Totals,
   pub readonly rows: List<Row>,
 }
   claim is_outline(@rows)
@@ -75,7 +77,7 @@ pub fn parse(bytes: [u8]) -> Sheet fails BadSheet {
     message: "the sheet is empty; it should begin with a header such as Product / Region | Jan | Feb",
   }
 
-  (levels, periods) = parse_header(header_line, header)
+  (levels, periods, sums) = parse_header(header_line, header)
   var rows = List<Row>(), outline = Outline {}
   for done, (line, text) in lines[1..] {
     invariant rows.size == done and is_outline(rows)
@@ -109,7 +111,7 @@ pub fn parse(bytes: [u8]) -> Sheet fails BadSheet {
   }
 
   prove [header_line] + rows.map(row => row.line) == lines.map(line => line.0)
-  Sheet { header_line, levels, periods, rows }
+  Sheet { header_line, levels, periods, totals: sums, rows }
 }
 
 // Returns each line that isn't blank or a comment, with its number.
@@ -149,8 +151,8 @@ fn content_lines(bytes: [u8]) -> List<(Size, Str)> {
   lines
 }
 
-// Returns the names of the levels and of the periods.
-fn parse_header(line: Size, text: Str) -> (List<Str>, List<Str>) {
+// Returns the names of the levels and of the periods, and which periods are totals.
+fn parse_header(line: Size, text: Str) -> (List<Str>, List<Str>, Totals) {
   (levels, some(periods)) = text.cut('|') else fail BadSheet {
     line,
     message: "the header should name the levels and the periods, as in Product / Region | Jan | Feb",
@@ -178,14 +180,21 @@ fn parse_header(line: Size, text: Str) -> (List<Str>, List<Str>) {
     }
   }
 
-  (parse_names(line, levels, '/', "level"), parse_names(line, periods, '|', "period"))
+  level_names = parse_names(line, levels.split('/').list(), "level")
+  fields = periods.split('|').list()
+  period_names = parse_names(line, fields.map(field => field.cut('=').0), "period")
+  sums = totals.parse(period_names, fields.map(field => field.cut('=').1)) catch e {
+    fail BadSheet { line, message: e.message }
+  }
+
+  (level_names, period_names, sums)
 }
 
-fn parse_names(line: Size, text: Str, separator: u8, kind: Str) -> List<Str> {
-  from text
+fn parse_names(line: Size, fields: [Str], kind: Str) -> List<Str> {
+  from fields
 
   var names = List<Str>(), seen = Set<Text>()
-  for field in text.split(separator) {
+  for field in fields {
     name = unicode.trim(field)
     key = looks.name_key(name)
     if key.is_empty() {
