@@ -202,13 +202,20 @@ fn measure(node: Node) -> Part {
   claim result.size == free_part(node)
   claim if node.figure is :blank { result.least + result.size == figure_of(node) }
 
-  match node.figure {
-    :locked(amount) => Part { size: 0, least: amount, is_pinned: true }
-    :unlocked(amount) => {
-      below = measure_children(node)
-      Part { ..below, size: if below.is_pinned { 0 } else { max(amount - below.least, 0) } }
+  // What's under a lock has no bearing, so it isn't worth measuring.
+  below = if node.figure is :locked(_) { shares.nothing } else { measure_children(node) }
+  measure_figure(node.figure, below)
+}
+
+// Measures a figure, given all that it's shared among.
+pub fn measure_figure(figure: Figure, below: Part) -> Part {
+  match figure {
+    :locked(amount) => shares.locked_at(amount)
+    :unlocked(amount) => Part {
+      ..below,
+      size: if below.is_pinned { 0 } else { max(amount - below.least, 0) },
     }
-    :blank => measure_children(node)
+    :blank => below
   }
 }
 
@@ -220,14 +227,8 @@ fn measure_children(node: Node) -> Part {
   claim if node.figure is :blank { result.least + result.size == figure_of(node) }
   claim not result.is_pinned or result.size == 0
 
-  var together = Part { size: 0, least: 0, is_pinned: not node.children.is_empty() }
-  for child in node.children {
-    part = measure(child)
-    together.size += part.size
-    together.least += part.least
-    together.is_pinned = together.is_pinned and part.is_pinned
-  }
-
+  var together = if node.children.is_empty() { shares.nothing } else { shares.locked_at(0) }
+  for child in node.children { together.add(measure(child)) }
   together
 }
 
@@ -260,10 +261,9 @@ fn check_line(node: Node, amount: Amount, edit conflicts: List<Conflict>) {
   }
 
   below = measure_children(node)
-  is_over = below.least > amount
-  if is_over or (below.is_pinned and below.least < amount) {
+  if not below.allows(amount) {
     // A lock of 0 can't help to overshoot a figure, though it can help to fall short of one.
-    lock_rows = nearest_locks(node, at_least: if is_over { 1 } else { 0 })
+    lock_rows = nearest_locks(node, at_least: if below.least > amount { 1 } else { 0 })
     conflicts.push(Conflict { row: node.row, amount, lock_rows, locked_total: below.least })
   }
 }

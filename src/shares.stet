@@ -11,6 +11,23 @@ pub data Part {
   is_pinned: Bool,  // Nothing in it is free to move, so it can't be given more either.
 }
 
+// What's under a line that has no children.
+pub const nothing = Part { size: 0, least: 0, is_pinned: false }
+
+pub fn locked_at(amount: Amount) -> Part { Part { size: 0, least: amount, is_pinned: true } }
+
+// Takes two parts together. To add up several, begin with `locked_at(0)`.
+pub fn Part.add(edit self, other: Part) {
+  @size += other.size
+  @least += other.least
+  @is_pinned = @is_pinned and other.is_pinned
+}
+
+// Whether its locks let it come to that amount.
+pub fn Part.allows(self, amount: Amount) -> Bool {
+  amount == @least or (amount > @least and not @is_pinned)
+}
+
 // A part while it's being shared out. It gets what its locks need, and a share by weight.
 data Stake { weight: Amount, least: Amount }
 
