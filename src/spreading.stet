@@ -100,3 +100,9 @@ fn Spread.share_out(edit self, total: Size, parts: [Size], measured: [Part]) {
     if not measured[part].is_pinned { @holders[part] = @holders[total] }
   }
 }
+
+// The amount of a period that's locked or held.
+pub fn Spread.amount(self, period: Size) -> Amount {
+  :locked(amount) = @figures[period] else panic("only a locked or held period is asked for")
+  amount
+}

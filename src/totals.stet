@@ -91,3 +91,19 @@ fn circle_above(part_of: [Size?], period: Size) -> Size {
 }
 
 pub fn Totals.is_total(self, period: Size) -> Bool { not @parts[period].is_empty() }
+
+// The period and all that's inside it. Each total comes before its parts.
+pub fn Totals.with_all_inside(self, period: Size) -> List<Size> {
+  var found: List<Size> = [period], done: Size = 0
+  while done < found.size {
+    found.extend(@parts[found[done]])
+    done += 1
+  }
+
+  found
+}
+
+// The plain periods that add up to a period.
+pub fn Totals.plain_periods(self, period: Size) -> List<Size> {
+  @with_all_inside(period).filter(each => not @is_total(each))
+}
