@@ -40,7 +40,8 @@ spec fn is_row_of(sheet: Sheet, columns: [Column], index: Int, period: Int, flat
     and sheet.periods.get(period) == flat.period
     and row.cells.get(period) == flat.cell
     and flat.is_total
-      == (rules.children(rules.lines_of(sheet, period, column.places), index).size > 0)
+      == (rules.children(rules.lines_of(sheet, period, column.places), index).size > 0
+        or sheet.totals.is_total(period))
     and cells.is_figure(flat.figure)
     and column.amounts.get(index) == cells.units_in(flat.figure, column.places)
     and cells.places_in(flat.figure) <= column.places
@@ -84,7 +85,7 @@ pub fn write<E>(sheet: Sheet, columns: [Column], add: fn([u8]) fails E) {
 
     path.truncate(row.depth)
     path.push(row.name)
-    is_total = sheet.rows.get(index + 1) is some(next) and next.depth > row.depth
+    is_parent = sheet.rows.get(index + 1) is some(next) and next.depth > row.depth
     for period, cell in row.cells {
       invariant write_row.calls.size == index * periods + period
 
@@ -93,10 +94,11 @@ pub fn write<E>(sheet: Sheet, columns: [Column], add: fn([u8]) fails E) {
 
       // A locked figure keeps its spelling as well as its value.
       figure = if cell.is_locked { cell.text } else { formatted[..] }
+      is_total = is_parent or sheet.totals.is_total(period)
       flat = FlatRow { path, period: sheet.periods[period], is_total, figure, cell }
       spec lines = rules.lines_of(sheet, period, column.places)
       prove is_path_of(sheet, lines, index, path)
-      prove is_total == rules.is_child(lines, index, index + 1)
+      prove is_parent == rules.is_child(lines, index, index + 1)
       proof first_child_comes_next(lines, index)
       prove if is_reconciled { is_row_of(sheet, columns, index, period, flat) } by {
         prove rules.is_answer(lines, column.amounts)

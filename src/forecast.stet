@@ -1,12 +1,14 @@
 // Reconciles a whole sheet, a period at a time.
-part forecast_lemmas, conflict_lemmas
+part forecast_totals, forecast_lemmas, conflict_lemmas
 
+import ./blame { Lock }
 import ./cells
 import ./gaps { Gap }
 import ./hierarchy { Conflict, Figure, Impossible, Node, Settled }
 import ./rules { Line }
 import ./shares { Amount }
 import ./sheets { BadSheet, Row, Sheet }
+import ./spreading { Clash, Spread }
 
 // One period's reconciled figures, by row, in units of that many decimal places. Its gaps are the
 // parents to warn of.
@@ -14,6 +16,10 @@ pub data Column { places: Size, amounts: List<Amount>, gaps: List<Gap> }
 
 // Holds a report on each conflict in the sheet.
 pub data Irreconcilable { reports: List<Text> }
+
+// The sheet has no conflict, but a locked total's shares clash with other figures. Another spread
+// might have fitted. Holds a report on each clash.
+pub data Misfit { reports: List<Text> }
 
 spec fn are_gaps_of(lines: [Line], found: [Gap]) -> Bool {
   gaps.listed(found) == rules.gaps_among(lines, range_list(0, lines.size))
@@ -79,7 +85,8 @@ pub spec fn is_too_large(sheet: Sheet) -> Bool {
   }
 }
 
-pub fn reconcile(sheet: Sheet) -> List<Column> fails BadSheet | Irreconcilable uses nothing {
+pub fn reconcile(sheet: Sheet) -> List<Column> fails BadSheet | Irreconcilable | Misfit
+    uses nothing {
   claim if succeeds { are_columns_of(sheet, result) }
   claim if fails Irreconcilable { reports: told } {
     is_impossible(sheet)
@@ -89,13 +96,33 @@ pub fn reconcile(sheet: Sheet) -> List<Column> fails BadSheet | Irreconcilable u
 
   claim if fails BadSheet { .. } { is_too_large(sheet) }
 
-  var columns = List<Column>(), reports = List<Text>()
+  joined = spread_totals(sheet)
+  var columns = List<Column>(), reports = List<Text>(), misfits = List<Text>()
   for period in 0..sheet.periods.size {
     invariant every report in reports { is_true_report(sheet, report) }
 
     // A period that conflicts gets no column, so they only line up while there are no reports.
     invariant if reports.is_empty() {
       columns.size == period and every done, column in columns { is_column_of(sheet, done, column) }
+    }
+
+    if sheet.totals.is_joined(period) {
+      column = reconcile_joined(sheet, joined, period) catch e {
+        for clash in e.clashes {
+          locks = blame.locks_behind(sheet, joined.lines, clash)
+          report = describe_clash(sheet, joined, clash, locks)
+          if locks.all(lock => lock.some_shares.is_empty()) {
+            reports.push(report)
+          } else {
+            misfits.push(report)
+          }
+        }
+
+        continue
+      }
+
+      columns.push(column)
+      continue
     }
 
     places = finest_places(sheet, period)
@@ -113,6 +140,8 @@ pub fn reconcile(sheet: Sheet) -> List<Column> fails BadSheet | Irreconcilable u
   }
 
   if not reports.is_empty() { fail Irreconcilable { reports } }
+  if not misfits.is_empty() { fail Misfit { reports: misfits } }
+  add_up_totals(sheet, edit columns)
   columns
 }
 
@@ -203,17 +232,24 @@ fn read_figures(sheet: Sheet, period: Size, places: Size) -> List<Figure> {
   figures
 }
 
+// The period is a plain one that's in no total, or else an outermost total.
 fn too_large(sheet: Sheet, period: Size, places: Size, line: Size) -> BadSheet {
   limit = cells.format(Int.max_value(), places)
+  is_total = sheet.totals.is_total(period)
+  holder = if is_total { "a total and its periods" } else { "a period" }
   var message =
     "{sheet.periods[period]}: the figures down to here come to more than {limit}, the most "
-      + "that a period with {places.with_noun("decimal place", "decimal places")} can hold"
+      + "that {holder} with {places.with_noun("decimal place", "decimal places")} can hold"
 
   // One figure's decimal places lower the limit for them all, so it may be the one to mend.
   if places > 0 {
-    finest = sheet.rows.first_where(row => row.cells[period].places() == places)
-      else panic("a period has the places of one of its figures")
-    message.add("; the first figure with that many is on line {finest.line}, {finest.name}")
+    periods = sheet.totals.with_all_inside(period).sorted()
+    for row in sheet.rows {
+      finest = periods.first_where(each => row.cells[each].places() == places) else continue
+      message.add("; the first figure with that many is on line {row.line}, {row.name}")
+      if is_total { message.add(", in {sheet.periods[finest]}") }
+      break
+    }
   }
 
   BadSheet { line, message }
@@ -264,21 +300,30 @@ pub fn describe_gap(sheet: Sheet, period: Size, places: Size, gap: Gap) -> Text 
     + "but the lines under it come to {cells.format(gap.typed_total, places)}"
 }
 
+fn clash_of(conflict: Conflict, period: Size) -> Clash {
+  Clash { row: conflict.row, period, amount: conflict.amount, locked_total: conflict.locked_total }
+}
+
+// Returns a report's first line, on the figure that can't be met.
+fn describe_figure(sheet: Sheet, places: Size, clash: Clash) -> Text {
+  parent = sheet.rows[clash.row]
+  cell = parent.cells[clash.period]
+  kept = if cell.is_locked { "is locked at" } else { "has a top-level figure of" }
+  total = cells.format(clash.locked_total, places)
+  inside = if sheet.totals.is_total(clash.period) { "in it" } else { "under it" }
+  reason = if clash.locked_total > clash.amount {
+    "the locks {inside} already come to {total}"
+  } else {
+    "everything {inside} is locked and comes to only {total}"
+  }
+
+  "line {parent.line}: {sheet.periods[clash.period]}: {parent.name} {kept} {cell.text}, but {reason}"
+}
+
 fn describe_conflict(sheet: Sheet, period: Size, places: Size, conflict: Conflict) -> Text {
   claim names_lines(result, sheet, period, conflict)
 
-  parent = sheet.rows[conflict.row]
-  cell = parent.cells[period]
-  kept = if cell.is_locked { "is locked at" } else { "has a top-level figure of" }
-  total = cells.format(conflict.locked_total, places)
-  reason = if conflict.locked_total > conflict.amount {
-    "the locks under it already come to {total}"
-  } else {
-    "everything under it is locked and comes to only {total}"
-  }
-
-  var report = "line {parent.line}: {sheet.periods[period]}: {parent.name} {kept} {cell.text}"
-  report.add(", but {reason}")
+  var report = describe_figure(sheet, places, clash_of(conflict, period))
   spec opening = report
   for done, row in conflict.lock_rows {
     invariant report

@@ -102,3 +102,60 @@ test "a period that's too large is refused with the first line that has its most
     expect message.ends_with("0 decimal places can hold")
   }
 }
+
+fn reconcile_quarter(rows: Str) -> List<Column> {
+  text = "A / B / C | Jan | Feb | Q1 = Jan + Feb | Next\n{rows}"
+  reconcile(sheets.parse(text))
+}
+
+fn clashes_in(rows: Str) -> Text {
+  _ = reconcile_quarter(rows) catch failure {
+    return match failure {
+      Irreconcilable(e) => e.reports.join("\n")
+      Misfit(e) => "misfit: {e.reports.join("\n")}"
+      BadSheet(e) => "{e.line}: {e.message}"
+    }
+  }
+
+  "none"
+}
+
+test "a top-level month is kept unless a total that it's in has a figure" {
+  expect reconcile_quarter("A | 5 | 5 | 20 |\n B | 6! | | |")[0].amounts == [6, 6]
+  expect clashes_in("A | 5 | 5 | |\n B | 6! | | |") == """
+    line 2: Jan: A has a top-level figure of 5, but the locks under it already come to 6
+      line 3: B is locked at 6
+    """
+}
+
+test "a clash with a total's only share is a conflict" {
+  expect clashes_in("A | | 40! | |\n B | 30! | | 130! |") == """
+    line 2: Feb: A is locked at 40, but the locks under it already come to 100
+      line 3: Jan: B is locked at 30
+      line 3: Q1: B is locked at 130
+    """
+}
+
+test "conflicts come period by period, and a spread that doesn't fit waits for them" {
+  rows = "A | 1! | | | 1\n B | | | 10! | 2!\nC | 1! | 1! | 3! |\nD | | 1 | |\n E | | 2! | |"
+  expect clashes_in(rows) == """
+    line 5: Feb: D has a top-level figure of 1, but the locks under it already come to 2
+      line 6: E is locked at 2
+    line 4: Q1: C is locked at 3, but everything in it is locked and comes to only 2
+      line 4: Jan: C is locked at 1
+      line 4: Feb: C is locked at 1
+    line 2: Next: A has a top-level figure of 1, but the locks under it already come to 2
+      line 3: B is locked at 2
+    """
+}
+
+test "a total and its periods may come to the largest Int, and no more" {
+  half = Int.max_value() / 2
+  expect reconcile_quarter("A | | | | 9\n B | {half}! | | |\n C | | {half + 1} | |")[2].amounts
+    == [Int.max_value(), half, half + 1]
+  expect clashes_in("A | {half + 1} | {half + 1} | |").starts_with("2: Q1: the figures down to")
+  expect clashes_in("A | 1 | | |\nB | 10 | 0.000000000000000001 | |")
+    == "3: Q1: the figures down to here come to more than 9.223372036854775807, the most that a total "
+      + "and its periods with 18 decimal places can hold; the first figure with that many is on line 3, "
+      + "B, in Feb"
+}

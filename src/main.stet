@@ -1,6 +1,7 @@
 // reconcile [SHEET]
 //
-// Exits with 1 if the locks conflict, 2 if the sheet can't be read, and 3 if output was lost.
+// Exits with 1 if the locks conflict, 2 if the sheet can't be read or a locked total's spread
+// doesn't fit, and 3 if output was lost.
 import cli
 import io
 import ./flat_rows
@@ -10,6 +11,7 @@ import ./sheets
 // Turns an indented forecast sheet into flat CSV rows that add up. The sheet begins with a header
 // such as "Product / Region | Jan | Feb". Each later line is a name and a figure for each period,
 // such as "North | 33 | 50!", indented under the line that it belongs to. A ! locks a figure.
+// A period such as "Q1 = Jan + Feb + Mar" is a total, and is made to add up to its parts.
 data Options {
   sheet: cli.FileOrDash?,  // the sheet to read; standard input if it's left out or is -
 }
@@ -68,6 +70,13 @@ fn main() -> u8 {
     return match failure {
       forecast.Irreconcilable(e) => {
         report_error(1, "the locks can't all be kept, so there are no rows\n{e.reports.join("\n")}")
+      }
+      forecast.Misfit(e) => {
+        report_error(
+          2,
+          "a locked total's spread doesn't fit, so there are no rows\n{e.reports.join("\n")}\n"
+            + "another spread might fit, so lock those periods yourself",
+        )
       }
       sheets.BadSheet(e) => report_error(2, "line {e.line}: {e.message}")
       io.Error(e) => report_error(3, "the output is incomplete: {e}")

@@ -302,6 +302,195 @@ test "a header alone gives a header alone" with scenarios {
   })
 }
 
+test "a top-level total moves the months, and the other totals become their sums" with scenarios {
+  input = """
+    Product / Region | Jan | Feb | Mar | Q1 = Jan + Feb + Mar
+    Road | 100 | 100 | 100 | 400
+      North | 60 | 60! | 50 |
+      South | 40 | 40 | 50 | 130
+    """
+  stdout = """
+    Product,Region,period,kind,figure,original,locked
+    Road,,Jan,total,142,100,no
+    Road,,Feb,total,117,100,no
+    Road,,Mar,total,141,100,no
+    Road,,Q1,total,400,400,no
+    Road,North,Jan,detail,85,60,no
+    Road,North,Feb,detail,60,60,yes
+    Road,North,Mar,detail,71,50,no
+    Road,North,Q1,total,216,,no
+    Road,South,Jan,detail,57,40,no
+    Road,South,Feb,detail,57,40,no
+    Road,South,Mar,detail,70,50,no
+    Road,South,Q1,total,184,130,no
+
+    """
+  expect_run(input, CommandResult { stdout })
+}
+
+test "a locked total is kept, and the lines beside it give way" with scenarios {
+  input = """
+    Product / Region | Jan | Feb | Mar | Q1 = Jan + Feb + Mar
+    Road | 100 | 110 | 120 |
+      North | 30! | 40 | 50 | 130!
+      South | 70 | 70 | 70 | 210
+    """
+  stdout = """
+    Product,Region,period,kind,figure,original,locked
+    Road,,Jan,total,100,100,no
+    Road,,Feb,total,110,110,no
+    Road,,Mar,total,120,120,no
+    Road,,Q1,total,330,,no
+    Road,North,Jan,detail,30,30,yes
+    Road,North,Feb,detail,44,40,no
+    Road,North,Mar,detail,56,50,no
+    Road,North,Q1,total,130,130,yes
+    Road,South,Jan,detail,70,70,no
+    Road,South,Feb,detail,66,70,no
+    Road,South,Mar,detail,64,70,no
+    Road,South,Q1,total,200,210,no
+
+    """
+  expect_run(input, CommandResult { stdout })
+}
+
+test "totals may be nested and in any order, and share their decimal places" with scenarios {
+  input = """
+    Product / Region | Year = H2 + H1 | Q1 | Q2 | H1 = Q2 + Q1 | Q3 | Q4 | H2 = Q3 + Q4 | Next
+    Road | 10.1 | | | | | | | 7
+      North | | 1 | 1 | | 1 | 1 | | 3
+      South | | 1 | 1 | 3! | | | 2 | 3
+    """
+  stdout = """
+    Product,Region,period,kind,figure,original,locked
+    Road,,Year,total,10.1,10.1,no
+    Road,,Q1,total,2.7,,no
+    Road,,Q2,total,2.7,,no
+    Road,,H1,total,5.4,,no
+    Road,,Q3,total,2.4,,no
+    Road,,Q4,total,2.3,,no
+    Road,,H2,total,4.7,,no
+    Road,,Next,total,7,7,no
+    Road,North,Year,total,4.8,,no
+    Road,North,Q1,detail,1.2,1,no
+    Road,North,Q2,detail,1.2,1,no
+    Road,North,H1,total,2.4,,no
+    Road,North,Q3,detail,1.2,1,no
+    Road,North,Q4,detail,1.2,1,no
+    Road,North,H2,total,2.4,,no
+    Road,North,Next,detail,4,3,no
+    Road,South,Year,total,5.3,,no
+    Road,South,Q1,detail,1.5,1,no
+    Road,South,Q2,detail,1.5,1,no
+    Road,South,H1,total,3,3,yes
+    Road,South,Q3,detail,1.2,,no
+    Road,South,Q4,detail,1.1,,no
+    Road,South,H2,total,2.3,2,no
+    Road,South,Next,detail,3,3,no
+
+    """
+  expect_run(input, CommandResult { stdout })
+}
+
+test "a month that holds only locks takes no share of a total" with scenarios {
+  input = """
+    Family / Product / Region | Jan | Feb | Mar | Q1 = Jan + Feb + Mar
+    Bikes | 100 | 100 | 100 | 320
+      Road | 59 | 60 | 60 |
+        North | 35! | 30 | 30 |
+        South | 26! | 30 | 30 | 90!
+      Gravel | 41! | 40 | 40 |
+    """
+  stdout = """
+    Family,Product,Region,period,kind,figure,original,locked
+    Bikes,,,Jan,total,102,100,no
+    Bikes,,,Feb,total,109,100,no
+    Bikes,,,Mar,total,109,100,no
+    Bikes,,,Q1,total,320,320,no
+    Bikes,Road,,Jan,total,61,59,no
+    Bikes,Road,,Feb,total,64,60,no
+    Bikes,Road,,Mar,total,64,60,no
+    Bikes,Road,,Q1,total,189,,no
+    Bikes,Road,North,Jan,detail,35,35,yes
+    Bikes,Road,North,Feb,detail,32,30,no
+    Bikes,Road,North,Mar,detail,32,30,no
+    Bikes,Road,North,Q1,total,99,,no
+    Bikes,Road,South,Jan,detail,26,26,yes
+    Bikes,Road,South,Feb,detail,32,30,no
+    Bikes,Road,South,Mar,detail,32,30,no
+    Bikes,Road,South,Q1,total,90,90,yes
+    Bikes,Gravel,,Jan,detail,41,41,yes
+    Bikes,Gravel,,Feb,detail,45,40,no
+    Bikes,Gravel,,Mar,detail,45,40,no
+    Bikes,Gravel,,Q1,total,131,,no
+
+    """
+  expect_run(input, CommandResult { stdout })
+}
+
+test "a total that its locks can't meet is a conflict, which names their lines and periods"
+    with scenarios {
+  input = """
+    Product / Region | Jan | Feb | Q1 = Jan + Feb
+    Road | 50 | 50 | 100
+      North | 60! | 10 |
+      South | 0 | 45! |
+    """
+  stderr = """
+    reconcile: the locks can't all be kept, so there are no rows
+    line 2: Q1: Road has a top-level figure of 100, but the locks in it already come to 105
+      line 3: Jan: North is locked at 60
+      line 4: Feb: South is locked at 45
+
+    """
+  expect_run(input, CommandResult { exit_code: 1, stderr })
+}
+
+test "a conflict names the locked total, and not its shares" with scenarios {
+  input = """
+    Product / Region | Jan | Feb | Q1 = Jan + Feb
+    Road | 45 | 45 | 90
+      North | 50 | 50 | 100!
+      South | 5 | 5 |
+    """
+  stderr = """
+    reconcile: the locks can't all be kept, so there are no rows
+    line 2: Q1: Road has a top-level figure of 90, but the locks in it already come to 100
+      line 3: Q1: North is locked at 100
+
+    """
+  expect_run(input, CommandResult { exit_code: 1, stderr })
+}
+
+test "a clash with only some of a locked total's shares isn't called impossible" with scenarios {
+  input = """
+    Product / Region | Jan | Feb | Q1 = Jan + Feb
+    Road | 40! | 100 |
+      North | 50 | 50 | 100!
+      South | 0 | 40 |
+    """
+  stderr = """
+    reconcile: a locked total's spread doesn't fit, so there are no rows
+    line 2: Jan: Road is locked at 40, but the locks under it already come to 50
+      line 3: Q1: North is locked at 100, and its spread holds 50 in Jan
+    another spread might fit, so lock those periods yourself
+
+    """
+  expect_run(input, CommandResult { exit_code: 2, stderr })
+}
+
+test "a total with an unknown part exits with 2" with scenarios {
+  input = """
+    Product / Region | Jan | Feb | Mar | Q1 = Jan + Feb + March
+    Road | 1 | 1 | 1 | 3
+    """
+  stderr = """
+    reconcile: line 1: Q1: there's no period called "March"
+
+    """
+  expect_run(input, CommandResult { exit_code: 2, stderr })
+}
+
 type Lines = List<Line> where it.size <= 16
 
 fn expect_as_modeled(model: Plan) {

@@ -21,14 +21,18 @@ pub data Spread {
 // Int holds, over all the lines.
 pub fn spread(sheet: Sheet, typed: [List<Figure>]) -> List<Spread> {
   width = sheet.periods.size
-  no_lines = List.filled(width, shares.nothing)
   var lines = List<Spread>()
 
   // For each depth, and then by period, the lines that are still waiting for their parent.
   var waiting = List<List<Part>>()
   for row, figures in reverse typed {
     depth = sheet.rows[row].depth
-    under = if waiting.size > depth + 1 { waiting.remove(depth + 1) } else { no_lines }
+    under = if waiting.size > depth + 1 {
+      waiting.remove(depth + 1)
+    } else {
+      List.filled(width, shares.nothing)
+    }
+
     line = spread_line(sheet.totals, row, figures, under, is_top_level: depth == 0)
     while waiting.size <= depth { waiting.push(List.filled(width, shares.locked_at(0))) }
     for period in sheet.totals.joined {

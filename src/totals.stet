@@ -92,6 +92,10 @@ fn circle_above(part_of: [Size?], period: Size) -> Size {
 
 pub fn Totals.is_total(self, period: Size) -> Bool { not @parts[period].is_empty() }
 
+pub fn Totals.is_joined(self, period: Size) -> Bool {
+  @is_total(period) or @part_of[period] is not none
+}
+
 // The period and all that's inside it. Each total comes before its parts.
 pub fn Totals.with_all_inside(self, period: Size) -> List<Size> {
   var found: List<Size> = [period], done: Size = 0
