@@ -296,8 +296,9 @@ fn store_amounts(settled: Settled, edit amounts: List<Amount>) {
 
 pub fn describe_gap(sheet: Sheet, period: Size, places: Size, gap: Gap) -> Text {
   parent = sheet.rows[gap.row]
+  children = if sheet.totals.is_total(period) { "its periods" } else { "the lines under it" }
   "line {parent.line}: {sheet.periods[period]}: {parent.name} is {parent.cells[period].text}, "
-    + "but the lines under it come to {cells.format(gap.typed_total, places)}"
+    + "but {children} come to {cells.format(gap.typed_total, places)}"
 }
 
 fn clash_of(conflict: Conflict, period: Size) -> Clash {

@@ -1,20 +1,18 @@
 // Reconciles the periods that are joined by totals.
 part of forecast
 
-// The places are by period, and the figures by line and then by period. Periods that aren't joined
-// to any other are left blank.
-data Joined { places: List<Size>, typed: List<List<Figure>>, lines: List<Spread> }
+// The places and the gaps are by period. Periods that aren't joined to any other are left blank.
+data Joined { places: List<Size>, gaps: List<List<Gap>>, lines: List<Spread> }
 
 data Clashing { clashes: List<Clash> }
 
 // The first step: reads the periods that are joined, and spreads each line's totals.
 fn spread_totals(sheet: Sheet) -> Joined {
-  if sheet.totals.joined.is_empty() { return Joined { places: [], typed: [], lines: [] } }
+  if sheet.totals.joined.is_empty() { return Joined { places: [], gaps: [], lines: [] } }
 
   places = joined_places(sheet)
   typed = read_joined(sheet, places)
-  lines = spreading.spread(sheet, typed)
-  Joined { places, typed, lines }
+  Joined { places, gaps: find_joined_gaps(sheet, typed), lines: spreading.spread(sheet, typed) }
 }
 
 fn joined_places(sheet: Sheet) -> List<Size> {
@@ -51,6 +49,31 @@ fn read_joined(sheet: Sheet, places: [Size]) -> List<List<Figure>> {
   typed
 }
 
+fn find_joined_gaps(sheet: Sheet, typed: [List<Figure>]) -> List<List<Gap>> {
+  var found = List.filled(sheet.periods.size, List<Gap>())
+
+  // What each period counts as on each line, when its total is compared with its parts.
+  var counted = List.filled(sheet.periods.size, List<Amount>())
+  for period in reverse sheet.totals.joined {
+    figures = typed.map(line => line[period])
+    parts = sheet.totals.parts[period]
+    if parts.is_empty() {
+      var next_row: Size = 0
+      while next_row < sheet.rows.size {
+        root = build_tree(sheet.rows, figures, edit next_row)
+        gaps.find(root, edit found[period])
+        gaps.list_typed(root, edit counted[period])
+      }
+    } else {
+      sums = List.filled_by(figures.size, row => Amount(parts.sum(part => counted[part][row])))
+      found[period] = gaps.find_in_total(figures, sums, parts.size)
+      counted[period] = List.filled_by(figures.size, row => figures[row].amount() else sums[row])
+    }
+  }
+
+  found
+}
+
 // The second step. A total is left without amounts, for `add_up_totals` to fill in.
 fn reconcile_joined(sheet: Sheet, joined: Joined, period: Size) -> Column fails Clashing {
   places = joined.places[period]
@@ -59,15 +82,16 @@ fn reconcile_joined(sheet: Sheet, joined: Joined, period: Size) -> Column fails 
       line => copy line.clashes.first_where(clash => clash.period == period)
     )
     if not clashes.is_empty() { fail Clashing { clashes } }
-    return Column { places, amounts: [], gaps: [] }
+    return Column { places, amounts: [], gaps: joined.gaps[period] }
   }
 
+  // The gaps that count are those between the figures as typed, and not between these.
   figures = joined.lines.map(line => line.figures[period])
   (amounts, _) = reconcile_period(sheet.rows, figures) catch e {
     fail Clashing { clashes: e.conflicts.map(conflict => clash_of(conflict, period)) }
   }
 
-  Column { places, amounts, gaps: [] }
+  Column { places, amounts, gaps: joined.gaps[period] }
 }
 
 // The third step: on every line, each total becomes the sum of its parts.

@@ -1,6 +1,7 @@
 // Finds the parents that are further from their children than rounding would explain. That may come
-// from a slip, such as a stray space, or from a total that was changed on purpose.
-import ./hierarchy { Node }
+// from a slip, such as a stray space, or from a total that was changed on purpose. In a period
+// that's a total, its parts stand for the children.
+import ./hierarchy { Figure, Node }
 import ./shares { Amount }
 
 // A parent, and what its children come to as they were typed.
@@ -26,13 +27,36 @@ pub fn find(node: Node, edit gaps: List<Gap>) {
 
   if node.figure is :locked(amount) | :unlocked(amount) and not node.children.is_empty() {
     typed_total = typed_under(node)
-    difference = (amount - typed_total).abs()
-    if difference > amount / 10 and difference > node.children.size {
+    if is_beyond_rounding(amount, typed_total, node.children.size) {
       gaps.push(Gap { row: node.row, typed_total })
     }
   }
 
   for child in node.children { find(child, edit gaps) }
+}
+
+// Takes a total's figure on each line, and what its parts come to there.
+pub fn find_in_total(figures: [Figure], typed_totals: [Amount], part_count: Size) -> List<Gap> {
+  var gaps = List<Gap>()
+  for row, figure in figures {
+    amount = figure.amount() else continue
+    if is_beyond_rounding(amount, typed_totals[row], part_count) {
+      gaps.push(Gap { row, typed_total: typed_totals[row] })
+    }
+  }
+
+  gaps
+}
+
+fn is_beyond_rounding(amount: Amount, typed_total: Amount, child_count: Size) -> Bool {
+  difference = (amount - typed_total).abs()
+  difference > amount / 10 and difference > child_count
+}
+
+// Adds each line's figure as it was typed, from the top down. A blank counts as the lines under it.
+pub fn list_typed(node: Node, edit amounts: List<Amount>) {
+  amounts.push(node.figure.amount() else typed_under(node))
+  for child in node.children { list_typed(child, edit amounts) }
 }
 
 fn typed_under(node: Node) -> Amount {

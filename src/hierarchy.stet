@@ -5,6 +5,10 @@ import ./shares { Amount, ExactPart, Part }
 
 pub type Figure = blank | unlocked(Amount) | locked(Amount)
 
+pub fn Figure.amount(self) -> Amount? {
+  if self is :locked(amount) | :unlocked(amount) { amount } else { none }
+}
+
 // A line of the sheet, in one period. The figures in a tree must add up to no more than an Int
 // holds, since any of them may be summed.
 pub data Node { row: Size, figure: Figure, children: List<Node> }

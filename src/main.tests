@@ -325,7 +325,8 @@ test "a top-level total moves the months, and the other totals become their sums
     Road,South,Q1,total,184,130,no
 
     """
-  expect_run(input, CommandResult { stdout })
+  stderr = "reconcile: warning: line 2: Q1: Road is 400, but its periods come to 300\n"
+  expect_run(input, CommandResult { stdout, stderr })
 }
 
 test "a locked total is kept, and the lines beside it give way" with scenarios {
@@ -389,7 +390,13 @@ test "totals may be nested and in any order, and share their decimal places" wit
     Road,South,Next,detail,3,3,no
 
     """
-  expect_run(input, CommandResult { stdout })
+  stderr = """
+    reconcile: warning: line 2: Year: Road is 10.1, but its periods come to 6.0
+    reconcile: warning: line 4: H1: South is 3, but its periods come to 2.0
+    reconcile: warning: line 4: H2: South is 2, but its periods come to 0.0
+
+    """
+  expect_run(input, CommandResult { stdout, stderr })
 }
 
 test "a month that holds only locks takes no share of a total" with scenarios {
@@ -489,6 +496,23 @@ test "a total with an unknown part exits with 2" with scenarios {
 
     """
   expect_run(input, CommandResult { exit_code: 2, stderr })
+}
+
+test "a total is compared with its parts, and a month with the lines under it, all as typed"
+    with scenarios {
+  input = """
+    L / M | Q1 = Jan + Feb | Jan | Feb
+    A | 100 | 50 | 50
+      B | 900 | 50 | 20
+    C | 4 | | 1
+      D | 4 | 1 | 1
+    """
+  with_tool(() => {
+    expect run_command("", input: input).stderr.lines() == [
+      "reconcile: warning: line 3: Q1: B is 900, but its periods come to 70",
+      "reconcile: warning: line 2: Feb: A is 50, but the lines under it come to 20",
+    ]
+  })
 }
 
 type Lines = List<Line> where it.size <= 16
