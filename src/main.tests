@@ -1,6 +1,7 @@
 // These tests run the real main on a simulated machine.
 import tasks
 import server/scenarios { CommandResult, run_command, start_command }
+import ./grid_model { Grid, GridLines, Layout }
 import ./model { Line, Periods, Plan, with_point }
 
 const plan = """
@@ -537,6 +538,30 @@ test "the rows and warnings, or the conflicts, match a plain model's" (
 
     // One conflict hides every period's rows, so each period is tried alone too.
     for period in Plan(lines, periods).periods { expect_as_modeled(Plan { periods: [period] }) }
+  })
+}
+
+test "with totals, the rows and warnings match a plain model's, and so does the first clash" (
+  layout: Layout,
+  lines: GridLines,
+  tenths: grid_model.Die?,
+) with scenarios {
+  typed = Grid(layout, lines, tenths)
+  var model = copy typed
+  clashes = model.reconcile()
+  with_tool(() => {
+    run = run_command("", input: typed.sheet())
+    some(clash) = clashes.first() else {
+      expect run == CommandResult { stdout: model.rows(), stderr: typed.warnings() }
+      return
+    }
+
+    // A clash that counts part of a locked total may exit with either. forecast.tests checks those.
+    expect run.stdout == "" and run.exit_code is 1 | 2
+    if clashes.size == 1 and model.counts_whole_totals(clash) {
+      expect run.exit_code == 1
+      expect run.stderr.contains("\nline {clash.row + 2}: P{clash.period}: r{clash.row} ")
+    }
   })
 }
 

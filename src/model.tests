@@ -171,23 +171,28 @@ fn Model.share_out(self, row: Int, edit amounts: List<Int>) {
   children = @children(row)
   for child in children { amounts[child] = @options(child)[0] }
   free = children.filter(child => @options(child).size > 1)
-  if free.is_empty() { return }
-
-  are_all_zero = free.all(child => @free_part(child) == 0)
-  weights = free.map(child => if are_all_zero { 1 } else { @free_part(child) })
   rest = amounts[row] - children.sum(child => amounts[child])
+  for i, extra in hand_out(rest, free.map(child => @free_part(child))) { amounts[free[i]] += extra }
+}
 
-  // Hands out a unit at a time, to the first of those that are furthest below their exact share.
-  var owed = weights.map(weight => rest * weight)
+// Hands out a unit at a time, to the first of those that are furthest below their exact share.
+pub fn hand_out(rest: Int, free_parts: [Int]) -> List<Int> {
+  if free_parts.is_empty() { return [] }
+
+  are_all_zero = free_parts.all(size => size == 0)
+  weights = free_parts.map(size => if are_all_zero { 1 } else { size })
+  var given = List.filled(weights.size, 0), owed = weights.map(weight => rest * weight)
   for _ in 0..rest {
     var best = 0
-    for i in 0..free.size {
+    for i in 0..weights.size {
       if owed[i] > owed[best] { best = i }
     }
 
-    amounts[free[best]] += 1
+    given[best] += 1
     owed[best] -= weights.sum()
   }
+
+  given
 }
 
 fn Model.amounts(self) -> List<Int> {
