@@ -1,3 +1,4 @@
+import ./grid_model { Grid, Spot }
 import ./sheets
 
 const header = "Family / Product / Region | Jan | Feb\n"
@@ -158,4 +159,86 @@ test "a total and its periods may come to the largest Int, and no more" {
     == "3: Q1: the figures down to here come to more than 9.223372036854775807, the most that a total "
       + "and its periods with 18 decimal places can hold; the first figure with that many is on line 3, "
       + "B, in Feb"
+}
+
+fn reconcile_grid(grid: Grid) -> List<Column> {
+  text = grid.sheet()
+  reconcile(sheets.parse(text))
+}
+
+test "locks that can all be kept are never called impossible, and any rows add up both ways" (
+  seed: u64,
+) {
+  for busy in grid_model.busy_grids(seed) {
+    grid = busy.added_up(spot => busy.must_keep(spot))
+    columns = reconcile_grid(grid) catch Misfit(_) { continue }
+    for spot in grid.spots() {
+      Spot { row, period } = spot
+      amount = columns[period].amounts[row]
+      (parts, children) = (grid.parts(period), grid.children(row))
+      expect parts.is_empty() or amount == parts.sum(part => columns[part].amounts[row])
+      expect children.is_empty() or amount == children.sum(child => columns[period].amounts[child])
+      expect not grid.must_keep(spot) or grid.at(spot).figure == amount
+    }
+  }
+}
+
+test "a sheet that already adds up both ways comes out unchanged, with no warnings" (seed: u64) {
+  for busy in grid_model.busy_grids(seed) {
+    columns = reconcile_grid(busy.added_up(_ => true))
+    expect columns.all(column => column.gaps.is_empty())
+    for spot in busy.spots() {
+      expect columns[spot.period].amounts[spot.row]
+        == busy.leaves(spot.row).sum(row => busy.amount(Spot { ..spot, row }))
+    }
+  }
+}
+
+// Reads back the figures that a report names. A lock's period is the first line's, if it has none.
+fn spots_in(report: Str) -> List<Spot> {
+  var spots = List<Spot>()
+  for line in report.lines() {
+    fields = line.split(':').list()
+    number = fields[0].trim().trim_prefix("line ").to_int() else panic("it begins with its line")
+    spots.push(Spot {
+      row: number - 2,
+      period: fields[1].trim_prefix(" P").to_int() else spots[0].period,
+    })
+  }
+
+  spots
+}
+
+test "a conflict names typed locks that are enough by themselves to make it impossible" (
+  seed: u64,
+) {
+  for grid in grid_model.busy_grids(seed) {
+    _ = reconcile_grid(grid) catch failure {
+      Irreconcilable(e) = failure else continue
+      for report in e.reports {
+        named = spots_in(report)
+        expect grid.must_keep(named[0]) and named[1..].all(lock => grid.at(lock).is_locked)
+        expect grid.can_keep(named[..1]) and not grid.can_keep(named)
+      }
+    }
+  }
+}
+
+test "a spread is only said not to fit if the clash counts part of a locked total" (seed: u64) {
+  for busy in grid_model.busy_grids(seed) {
+    // The lower lines can be kept, so that a clash is often higher up.
+    grid = busy.added_up(spot => spot.row > 0 and busy.must_keep(spot))
+    var model = copy grid
+    clashes = model.reconcile()
+    columns = reconcile_grid(grid) catch failure {
+      expect not clashes.is_empty()
+      expect failure is Irreconcilable(_)
+        or clashes.size > 1
+        or not model.counts_whole_totals(clashes[0])
+      continue
+    }
+
+    expect clashes.is_empty()
+    expect grid.spots().all(spot => columns[spot.period].amounts[spot.row] == model.amount(spot))
+  }
 }

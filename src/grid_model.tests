@@ -1,4 +1,5 @@
 // A slow, plain model of the README's rules for totals. It shares no code with the program.
+import random
 import ./model { hand_out, with_point }
 
 // For each period of a header, the total that it's a part of.
@@ -64,7 +65,10 @@ pub fn Grid.new(layout: Layout, lines: [GridLine], tenths: Int? = none) -> Grid 
 fn up_to(end: Int) -> List<Int> { List.filled_by(end, index => Int(index)) }
 
 pub fn Grid.periods(self) -> List<Int> { up_to(@part_of.size) }
-fn Grid.parts(self, total: Int) -> List<Int> { @periods().filter(part => @part_of[part] == total) }
+
+pub fn Grid.parts(self, total: Int) -> List<Int> {
+  @periods().filter(part => @part_of[part] == total)
+}
 
 fn Grid.outermost(self, period: Int) -> Int {
   if @part_of[period] is some(total) { @outermost(total) } else { period }
@@ -79,7 +83,7 @@ fn Grid.parent(self, row: Int) -> Int? {
   @depths[..row].find_last_where(depth => depth < @depths[row])
 }
 
-fn Grid.children(self, row: Int) -> List<Int> {
+pub fn Grid.children(self, row: Int) -> List<Int> {
   up_to(@depths.size).filter(child => @parent(child) == row)
 }
 
@@ -113,10 +117,10 @@ fn Grid.within(self, spot: Spot) -> List<Spot> {
   @parts(spot.period).map(period => Spot { ..spot, period })
 }
 
-fn Grid.at(self, spot: Spot) -> Cell { copy @cells[spot.row][spot.period] }
+pub fn Grid.at(self, spot: Spot) -> Cell { copy @cells[spot.row][spot.period] }
 
 // Period by period, in the sheet's order.
-fn Grid.spots(self) -> List<Spot> {
+pub fn Grid.spots(self) -> List<Spot> {
   @periods().flat_map(period => up_to(@depths.size).map(row => Spot { row, period }))
 }
 
@@ -266,4 +270,70 @@ pub fn Grid.rows(self) -> Text {
   }
 
   text
+}
+
+// Generated sheets tend to be small and sparse. These are full of locks, blanks and ties.
+pub fn busy_grids(seed: u64) -> List<Grid> {
+  var rng = random.new(seed), grids = List<Grid>()
+  for _ in 0..20 {
+    var lines = List<GridLine>()
+    for row in 0..2 + rng.below(4) {
+      var line = GridLine {
+        depth: if row == 0 { 0 } else { 1 + rng.below(2) },
+        entries: [Entry { units: 0, die: 0 }; 7],
+      }
+
+      for edit entry in line.entries {
+        entry = Entry { units: rng.below(4), die: 3 + rng.below(4) }
+      }
+
+      lines.push(line)
+    }
+
+    grids.push(Grid(rng.below(layouts.size), lines))
+  }
+
+  grids
+}
+
+// Makes the figures that are chosen into the sums of the plain figures on the lowest lines.
+pub fn Grid.added_up(self, is_chosen: fn(Spot) -> Bool) -> Grid {
+  var grid = copy self
+  for spot in @spots() {
+    if @at(spot).text == "" or not is_chosen(spot) { continue }
+    figure = @leaves(spot.row).sum(row => @amount(Spot { ..spot, row }))
+    grid.cells[spot.row][spot.period] = Cell { ..@at(spot), text: "{figure}", figure }
+  }
+
+  grid
+}
+
+// The plain cells on the lowest lines that a figure is the sum of, and what they have yet to reach.
+data Demand { cells: List<Spot>, left: Int }
+
+// Whether any figures at all add up both ways and keep those at these spots. It tries them all.
+pub fn Grid.can_keep(self, spots: [Spot]) -> Bool {
+  demands = spots.map(spot => Demand {
+    cells: @leaves(spot.row)
+      .flat_map(row => @plain_periods(spot.period).map(period => Spot { row, period })),
+    left: @at(spot).figure else panic("a blank isn't kept"),
+  })
+
+  // Cells that count toward the same figures may as well be one.
+  var kinds = List<List<Bool>>()
+  for cell in @spots() {
+    kinds.push_unique(demands.map(demand => demand.cells.has(cell)))
+  }
+
+  can_meet(kinds, demands.map(demand => demand.left))
+}
+
+fn can_meet(kinds: [List<Bool>], left: [Int]) -> Bool {
+  if up_to(left.size).any(i => left[i] > 0 and not kinds.any(kind => kind[i])) { return false }
+  kind = kinds.first() else return true
+  most = up_to(left.size).filter(i => kind[i]).map(i => left[i]).min() else 0
+  up_to(most + 1).any(amount => {
+    can_meet(kinds[1..], up_to(left.size)
+      .map(i => if kind[i] { left[i] - amount } else { left[i] }))
+  })
 }
