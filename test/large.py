@@ -104,3 +104,56 @@ check([f"L{depth}" for depth in range(2000)], ["Jan"], deep)
 # The lock that's to blame is 2,000 levels down.
 deep[-2] = (("x",) * 2000, ["8!"])
 check_conflict([f"L{depth}" for depth in range(2000)], deep, [2, 2001])
+
+
+def check_totals(levels, periods, totals, lines):
+    """`totals` gives each total's parts. Their cells follow those of the plain periods."""
+    names = [*periods, *totals]
+    write_sheet(levels, periods + [f"{name} = {' + '.join(totals[name])}" for name in totals], lines)
+    run = subprocess.run([os.environ["PROGRAM"], "sheet"], capture_output=True, check=True, timeout=50)
+    rows = csv.reader(run.stdout.decode().splitlines()[1:])
+    parents, sums = {}, Counter()
+    for path, cells in lines:
+        figures = {}
+        for name, typed in zip(names, cells):
+            *_, period, kind, figure, _, _ = next(rows)
+            figures[name] = Decimal(figure)
+            assert period == name and (kind == "total" or name not in totals)
+            if typed.endswith("!") or (len(path) == 1 and name == names[-1]):
+                assert figures[name] == Decimal(typed.rstrip("!")), (path, name)
+            if len(path) < len(levels):
+                parents[path, name] = figures[name]
+            if len(path) > 1:
+                sums[path[:-1], name] += figures[name]
+        assert all(figures[name] == sum(figures[part] for part in totals[name]) for name in totals)
+
+    assert next(rows, None) is None
+    assert parents == dict(sums), "a parent isn't the sum of its children"
+
+
+# Each family has a yearly target, and some regions lock a quarter that has room for its months.
+year = {f"Q{n + 1}": months[3 * n : 3 * n + 3] for n in range(4)}
+year["Year"] = list(year)
+with_year = []
+for path, cells in large:
+    quarters = [""] * 4
+    if len(path) == 3 and not cells[0].endswith("!"):
+        quarters[0] = random.choice(["", "1500", "2000!"])
+    with_year.append((path, cells + quarters + ["13000000" if len(path) == 1 else ""]))
+check_totals(["Family", "Product", "Region"], months, year, with_year)
+
+# Each running total is inside the next, 2,000 deep.
+days = [f"D{day}" for day in range(2000)]
+to_date = {f"T{day}": [f"T{day - 1}", days[day]] if day else ["D0"] for day in range(2000)}
+ones, blanks = ["1"] * 2000, [""] * 1999
+running = [(("A",), ones + blanks + ["9000"]), (("A", "B"), ones + blanks + ["5000!"])]
+check_totals(["Product", "Region"], days, to_date, running + [(("A", "C"), ones + blanks + [""])])
+
+# The locked total that's to blame is 2,000 levels down. It's a conflict if it's counted in full.
+for top, exit_code in ((["", "", "9"], 1), (["4", "", ""], 2)):
+    buried = [(("x",) * depth, top if depth == 1 else [""] * 3) for depth in range(1, 2000)]
+    buried.append((("x",) * 2000, ["1", "1", "10!"]))
+    write_sheet([f"L{depth}" for depth in range(2000)], ["Jan", "Feb", "Q1 = Jan + Feb"], buried)
+    run = subprocess.run([os.environ["PROGRAM"], "sheet"], capture_output=True, text=True, timeout=50)
+    assert (run.returncode, run.stdout) == (exit_code, "")
+    assert re.findall(r"^ *line (\d+):", run.stderr, re.M) == ["2", "2001"]
