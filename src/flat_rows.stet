@@ -41,7 +41,7 @@ spec fn is_row_of(sheet: Sheet, columns: [Column], index: Int, period: Int, flat
     and row.cells.get(period) == flat.cell
     and flat.is_total
       == (rules.children(rules.lines_of(sheet, period, column.places), index).size > 0
-        or sheet.totals.is_total(period))
+        or sheet.totals.parts[period].size > 0)
     and cells.is_figure(flat.figure)
     and column.amounts.get(index) == cells.units_in(flat.figure, column.places)
     and cells.places_in(flat.figure) <= column.places
@@ -101,8 +101,7 @@ pub fn write<E>(sheet: Sheet, columns: [Column], add: fn([u8]) fails E) {
       prove is_parent == rules.is_child(lines, index, index + 1)
       proof first_child_comes_next(lines, index)
       prove if is_reconciled { is_row_of(sheet, columns, index, period, flat) } by {
-        prove rules.is_answer(lines, column.amounts)
-          and lines[index] == rules.line_of(row.depth, cell, column.places)
+        forecast.locks_are_kept(sheet, columns, period, index)
       }
 
       prove (index * periods + period) / periods == index

@@ -1,5 +1,5 @@
 // Reconciles a whole sheet, a period at a time.
-part forecast_totals, forecast_lemmas, conflict_lemmas
+part forecast_totals, forecast_lemmas, conflict_lemmas, total_lemmas
 
 import ./blame { Lock }
 import ./cells
@@ -9,6 +9,7 @@ import ./rules { Line }
 import ./shares { Amount }
 import ./sheets { BadSheet, Row, Sheet }
 import ./spreading { Clash, Spread }
+import ./totals
 
 // One period's reconciled figures, by row, in units of that many decimal places. Its gaps are the
 // parents to warn of.
@@ -31,9 +32,49 @@ spec fn is_column_of(sheet: Sheet, period: Int, column: Column) -> Bool {
     and are_gaps_of(rules.lines_of(sheet, period, column.places), column.gaps)
 }
 
+// The lines add up, and keep the figures that they have to.
+spec fn is_joined_column_of(sheet: Sheet, period: Int, column: Column) -> Bool {
+  lines = rules.lines_of(sheet, period, column.places)
+  rules.is_finest_joined(sheet, period, column.places)
+    and rules.adds_up(lines, column.amounts)
+    and are_joined_gaps_of(sheet, period, column.places, column.gaps)
+    and every index, row in sheet.rows {
+      if rules.must_keep_joined(sheet, row, period) { column.amounts[index] == lines[index].units }
+    }
+}
+
+spec fn are_joined_gaps_of(sheet: Sheet, period: Int, places: Int, found: [Gap]) -> Bool {
+  if sheet.totals.parts.get(period) is some(parts) and parts.size > 0 {
+    gaps.listed(found) == rules.gaps_in_total(sheet, period, places)
+  } else {
+    are_gaps_of(rules.lines_of(sheet, period, places), found)
+  }
+}
+
+spec fn amount_at(columns: [Column], period: Int, row: Int) -> Int {
+  if columns.get(period) is some(column) { column.amounts.get(row) else 0 } else { 0 }
+}
+
+// If the period is a total, it's the sum of its parts on every line, and in the same units.
+spec fn is_sum_of_parts(sheet: Sheet, columns: [Column], period: Int) -> Bool {
+  some(parts) = sheet.totals.parts.get(period) else return false
+  some(column) = columns.get(period) else return false
+  parts.size == 0
+    or (column.amounts.size == sheet.rows.size
+      and (every part in parts { columns.get(part)?.places == column.places })
+      and every row, amount in column.amounts {
+        amount == parts.sum(part => amount_at(columns, part, row))
+      })
+}
+
 pub spec fn are_columns_of(sheet: Sheet, columns: [Column]) -> Bool {
-  columns.size == sheet.periods.size
-    and every period, column in columns { is_column_of(sheet, period, column) }
+  columns.size == sheet.periods.size and every period, column in columns {
+    if sheet.totals.ranks[period] is none {
+      is_column_of(sheet, period, column)
+    } else {
+      is_joined_column_of(sheet, period, column) and is_sum_of_parts(sheet, columns, period)
+    }
+  }
 }
 
 // The report begins with the line that can't be met, and ends with the locks that are to blame.
@@ -88,27 +129,35 @@ pub spec fn is_too_large(sheet: Sheet) -> Bool {
 pub fn reconcile(sheet: Sheet) -> List<Column> fails BadSheet | Irreconcilable | Misfit
     uses nothing {
   claim if succeeds { are_columns_of(sheet, result) }
+
+  // Why a sheet that has totals fails is only tested.
+  spec has_totals = sheet.totals.joined.size > 0
   claim if fails Irreconcilable { reports: told } {
-    is_impossible(sheet)
-      and told.size > 0
-      and every report in told { is_true_report(sheet, report) }
+    told.size > 0
+      and (has_totals
+        or (is_impossible(sheet) and every report in told { is_true_report(sheet, report) }))
   }
 
-  claim if fails BadSheet { .. } { is_too_large(sheet) }
+  claim if fails Misfit { reports: told } { has_totals and told.size > 0 }
+  claim if fails BadSheet { .. } { has_totals or is_too_large(sheet) }
 
   joined = spread_totals(sheet)
   var columns = List<Column>(), reports = List<Text>(), misfits = List<Text>()
   for period in 0..sheet.periods.size {
-    invariant every report in reports { is_true_report(sheet, report) }
+    invariant has_totals
+      or (misfits.is_empty() and every report in reports { is_true_report(sheet, report) })
 
     // A period that conflicts gets no column, so they only line up while there are no reports.
-    invariant if reports.is_empty() {
-      columns.size == period and every done, column in columns { is_column_of(sheet, done, column) }
+    invariant if reports.is_empty() and misfits.is_empty() {
+      columns.size == period
+        and every done, column in columns { is_ready(sheet, joined, done, column) }
     }
 
     if sheet.totals.is_joined(period) {
       column = reconcile_joined(sheet, joined, period) catch e {
-        for clash in e.clashes {
+        for done, clash in e.clashes {
+          invariant done == 0 or reports.size + misfits.size > 0
+
           locks = blame.locks_behind(sheet, joined.lines, clash)
           report = describe_clash(sheet, joined, clash, locks)
           if locks.all(lock => lock.some_shares.is_empty()) {
@@ -141,7 +190,9 @@ pub fn reconcile(sheet: Sheet) -> List<Column> fails BadSheet | Irreconcilable |
 
   if not reports.is_empty() { fail Irreconcilable { reports } }
   if not misfits.is_empty() { fail Misfit { reports: misfits } }
+  spec ready = columns
   add_up_totals(sheet, edit columns)
+  proof all_added_up(sheet, joined, ready, columns)
   columns
 }
 
@@ -307,6 +358,10 @@ fn clash_of(conflict: Conflict, period: Size) -> Clash {
 
 // Returns a report's first line, on the figure that can't be met.
 fn describe_figure(sheet: Sheet, places: Size, clash: Clash) -> Text {
+  claim sheet.rows.get(clash.row) is some(row)
+    and sheet.periods.get(clash.period) is some(name)
+    and result.starts_with("line {row.line}: {name}: {row.name} ")
+
   parent = sheet.rows[clash.row]
   cell = parent.cells[clash.period]
   kept = if cell.is_locked { "is locked at" } else { "has a top-level figure of" }

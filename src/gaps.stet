@@ -21,6 +21,21 @@ pub spec fn is_far(amount: Int, total: Int, child_count: Int) -> Bool {
   (amount - total).abs() * 10 > amount and (amount - total).abs() > child_count
 }
 
+pub spec fn is_far_at(figures: [Figure], totals: [Int], count: Int, row: Int) -> Bool {
+  figures.get(row) is some(:locked(amount)) | some(:unlocked(amount))
+    and is_far(amount, totals.get(row) else 0, count)
+}
+
+pub spec fn far_among(figures: [Figure], totals: [Int], count: Int, end: Int) -> [(Int, Int)] {
+  range_list(0, end)
+    .filter(row => is_far_at(figures, totals, count, row))
+    .map(row => (row, totals.get(row) else 0))
+}
+
+pub spec fn written_in(node: Node) -> [Int] {
+  [hierarchy.written(node)] + node.children.flat_map(child => written_in(child))
+}
+
 // Adds the tree's gaps from the top down, which is the order of the sheet's rows.
 pub fn find(node: Node, edit gaps: List<Gap>) {
   claim listed(gaps) == listed(old gaps) + gaps_in(node)
@@ -37,8 +52,12 @@ pub fn find(node: Node, edit gaps: List<Gap>) {
 
 // Takes a total's figure on each line, and what its parts come to there.
 pub fn find_in_total(figures: [Figure], typed_totals: [Amount], part_count: Size) -> List<Gap> {
+  claim listed(result) == far_among(figures, typed_totals, part_count, figures.size)
+
   var gaps = List<Gap>()
   for row, figure in figures {
+    invariant listed(gaps) == far_among(figures, typed_totals, part_count, row)
+
     amount = figure.amount() else continue
     if is_beyond_rounding(amount, typed_totals[row], part_count) {
       gaps.push(Gap { row, typed_total: typed_totals[row] })
@@ -55,6 +74,8 @@ fn is_beyond_rounding(amount: Amount, typed_total: Amount, child_count: Size) ->
 
 // Adds each line's figure as it was typed, from the top down. A blank counts as the lines under it.
 pub fn list_typed(node: Node, edit amounts: List<Amount>) {
+  claim amounts == old amounts + written_in(node)
+
   amounts.push(node.figure.amount() else typed_under(node))
   for child in node.children { list_typed(child, edit amounts) }
 }

@@ -2,7 +2,8 @@
 import ./cells
 import ./hierarchy { Conflict, Node }
 import ./shares { Amount }
-import ./sheets { Sheet }
+import ./sheets { Row, Sheet }
+import ./totals
 
 // A row of the sheet, in one period. Its figure is counted in the period's smallest unit.
 pub spec data Line { depth: Int, is_blank: Bool, is_locked: Bool, units: Int }
@@ -31,6 +32,21 @@ pub spec fn is_finest(sheet: Sheet, period: Int, places: Int) -> Bool {
   })
     and (places == 0 or any row in sheet.rows {
       row.cells.get(period) is some(cell) and cells.places_in(cell.text) == places
+    })
+}
+
+// The most decimal places that any figure has, in all the periods that are joined to this one.
+pub spec fn is_finest_joined(sheet: Sheet, period: Int, places: Int) -> Bool {
+  outermost = sheet.totals.outermost
+  (every other in sheet.totals.joined {
+    if outermost.get(other) == outermost.get(period) {
+      every row in sheet.rows {
+        row.cells.get(other) is some(cell) and cells.places_in(cell.text) <= places
+      }
+    }
+  })
+    and (places == 0 or any other in sheet.totals.joined {
+      outermost.get(other) == outermost.get(period) and is_finest(sheet, other, places)
     })
 }
 
@@ -63,6 +79,21 @@ pub spec fn adds_up_at(lines: [Line], amounts: [Int], row: Int) -> Bool {
 
 pub spec fn must_keep(line: Line) -> Bool {
   line.is_locked or (line.depth == 0 and not line.is_blank)
+}
+
+// Some total that the period is inside has a figure on this line.
+pub spec fn is_inside_figure(sheet: Sheet, row: Row, period: Int) -> Bool {
+  decreases totals.rank_of(sheet.totals, period)
+
+  some(some(total)) = sheet.totals.part_of.get(period) else return false
+  (row.cells.get(total) is some(cell) and cell.text.size > 0) or is_inside_figure(sheet, row, total)
+}
+
+// Where there are totals, only the outermost figures of a top-level line are kept, and any locks.
+pub spec fn must_keep_joined(sheet: Sheet, row: Row, period: Int) -> Bool {
+  row.cells.get(period) is some(cell)
+    and (cell.is_locked
+      or (row.depth == 0 and cell.text.size > 0 and not is_inside_figure(sheet, row, period)))
 }
 
 // The amounts add up, and keep every locked or top-level figure.
@@ -142,6 +173,47 @@ pub spec fn needs_warning(lines: [Line], row: Int) -> Bool {
 // Those of the rows that need a warning, each with the sum of its children.
 pub spec fn gaps_among(lines: [Line], rows: [Int]) -> [(Int, Int)] {
   rows.filter(row => needs_warning(lines, row)).map(row => (row, typed_under(lines, row)))
+}
+
+// Adds up a total's first `count` parts on one line, as they were typed. A blank one counts as its
+// own parts, or else as the lines under it.
+pub spec fn typed_parts(sheet: Sheet, total: Int, places: Int, row: Int, count: Int) -> Int {
+  decreases (sheet.totals.joined.size - totals.rank_of(sheet.totals, total), count)
+
+  some(parts) = sheet.totals.parts.get(total) else return 0
+  if not 0 < count <= parts.size { return 0 }
+  last = parts[count - 1]
+  earlier = typed_parts(sheet, total, places, row, count - 1)
+  lines = lines_of(sheet, last, places)
+  some(line) = lines.get(row) else return 0
+  if not line.is_blank { return earlier + line.units }
+  own_count = sheet.totals.parts[last].size
+  earlier
+    + if own_count > 0 {
+      typed_parts(sheet, last, places, row, own_count)
+    } else {
+      typed_under(lines, row)
+    }
+}
+
+// The lines whose figure in a total needs a warning, each with the sum of its parts.
+pub spec fn gaps_in_total(sheet: Sheet, total: Int, places: Int) -> [(Int, Int)] {
+  count = sheet.totals.parts.get(total)?.size else 0
+  sums = range_list(0, sheet.rows.size).map(row => typed_parts(sheet, total, places, row, count))
+  far_from(lines_of(sheet, total, places), sums, count, sheet.rows.size)
+}
+
+// Those of the lines before `end` that differ from their sum as a parent would to need a warning.
+pub spec fn far_from(lines: [Line], sums: [Int], count: Int, end: Int) -> [(Int, Int)] {
+  range_list(0, end)
+    .filter(row => is_far_at(lines, sums, count, row))
+    .map(row => (row, sums.get(row) else 0))
+}
+
+pub spec fn is_far_at(lines: [Line], sums: [Int], count: Int, row: Int) -> Bool {
+  some(line) = lines.get(row) else return false
+  difference = (line.units - (sums.get(row) else 0)).abs()
+  not line.is_blank and difference * 10 > line.units and difference > count
 }
 
 // The conflict is at a line that has to keep its figure, and names locks under it, each once.

@@ -11,7 +11,7 @@ pub type Sheet {
   pub readonly totals: Totals,
   pub readonly rows: List<Row>,
 }
-  claim is_outline(@rows)
+  claim is_outline(@rows) and @totals.parts.size == @periods.size
   claim every row in @rows { row.depth < @levels.size and has_cells(row, @periods.size) }
 
 // Rows are in the sheet's order, so a row's children follow it, one level deeper.
@@ -153,6 +153,8 @@ fn content_lines(bytes: [u8]) -> List<(Size, Str)> {
 
 // Returns the names of the levels and of the periods, and which periods are totals.
 fn parse_header(line: Size, text: Str) -> (List<Str>, List<Str>, Totals) {
+  claim if succeeds { result.2.parts.size == result.1.size }
+
   (levels, some(periods)) = text.cut('|') else fail BadSheet {
     line,
     message: "the header should name the levels and the periods, as in Product / Region | Jan | Feb",

@@ -1,4 +1,6 @@
 // Spreads each line's totals over its plain periods, which is the first step in reconciling them.
+part spreading_lemmas
+
 import ./hierarchy { Figure }
 import ./shares { Amount, Part }
 import ./sheets { Sheet }
@@ -17,15 +19,74 @@ pub data Spread {
   clashes: List<Clash>,
 }
 
+pub spec fn units(figures: [Figure], period: Int) -> Int {
+  if figures.get(period) is some(:locked(amount)) | some(:unlocked(amount)) { amount } else { 0 }
+}
+
+// Some total that the period is inside has a figure.
+pub spec fn is_inside_figure(sums: Totals, typed: [Figure], period: Int) -> Bool {
+  decreases totals.rank_of(sums, period)
+
+  some(some(total)) = sums.part_of.get(period) else return false
+  (typed.get(total) is some(figure) and figure is not :blank)
+    or is_inside_figure(sums, typed, total)
+}
+
+pub spec fn is_met(line: Spread, period: Int) -> Bool {
+  every clash in line.clashes { clash.period != period }
+}
+
+// If the period is a total with a figure, its parts add up to that, and are locked if it is.
+pub spec fn is_shared_out(sums: Totals, figures: [Figure], period: Int) -> Bool {
+  if figures.size != sums.parts.size or not 0 <= period < figures.size { return false }
+  if figures[period] is :blank or sums.parts[period].size == 0 { return true }
+  sums.parts[period].sum(part => units(figures, part)) == units(figures, period)
+    and every part in sums.parts[period] {
+      figures[part] is not :blank
+        and (figures[period] is not :locked(_) or figures[part] is :locked(_))
+    }
+}
+
+// Every total is shared out. A figure that has to be kept is as it was, unless it's a total that
+// clashes.
+pub spec fn is_spread_of(sums: Totals, typed: [Figure], is_top_level: Bool, line: Spread) -> Bool {
+  typed.size == sums.parts.size
+    and line.figures.size == typed.size
+    and every period in sums.joined {
+      is_shared_out(sums, line.figures, period)
+        and if typed[period] is :locked(_)
+            or (is_top_level and not is_inside_figure(sums, typed, period)) {
+              line.figures[period] == typed[period]
+                or (sums.parts[period].size > 0 and not is_met(line, period))
+            }
+    }
+}
+
 // Takes each line's figures by period. The periods that are joined must add up to no more than an
 // Int holds, over all the lines.
 pub fn spread(sheet: Sheet, typed: [List<Figure>]) -> List<Spread> {
+  proved require typed.size == sheet.rows.size
+    and every figures in typed { figures.size == sheet.periods.size }
+  claim result.size == typed.size and every row, line in result {
+    is_spread_of(sheet.totals, typed[row], sheet.rows[row].depth == 0, line)
+  }
+
   width = sheet.periods.size
   var lines = List<Spread>()
 
   // For each depth, and then by period, the lines that are still waiting for their parent.
   var waiting = List<List<Part>>()
   for row, figures in reverse typed {
+    invariant every parts in waiting { are_sound(parts, width) }
+    invariant lines.size == typed.size - row and every done, line in lines {
+      is_spread_of(
+        sheet.totals,
+        typed[typed.size - 1 - done],
+        sheet.rows[typed.size - 1 - done].depth == 0,
+        line,
+      )
+    }
+
     depth = sheet.rows[row].depth
     under = if waiting.size > depth + 1 {
       waiting.remove(depth + 1)
@@ -34,17 +95,29 @@ pub fn spread(sheet: Sheet, typed: [List<Figure>]) -> List<Spread> {
     }
 
     line = spread_line(sheet.totals, row, figures, under, is_top_level: depth == 0)
-    while waiting.size <= depth { waiting.push(List.filled(width, shares.locked_at(0))) }
-    for period in sheet.totals.joined {
-      if sheet.totals.is_total(period) { continue }
-      waiting[depth][period].add(hierarchy.measure_figure(line.figures[period], under[period]))
+    if waiting.size <= depth {
+      waiting.grow_to(depth + 1, List.filled(width, shares.locked_at(0)))
     }
 
+    add_line(sheet.totals, line, under, edit waiting[depth])
     lines.push(line)
   }
 
   lines.reverse()
   lines
+}
+
+// Adds a line to its siblings, in each plain period.
+fn add_line(sums: Totals, line: Spread, under: [Part], edit siblings: List<Part>) {
+  proved require are_sound(under, siblings.size) and are_sound(siblings, siblings.size)
+  claim are_sound(siblings, under.size)
+
+  for period in sums.joined {
+    invariant are_sound(siblings, under.size)
+
+    if sums.is_total(period) { continue }
+    siblings[period].add(hierarchy.measure_figure(line.figures[period], under[period]))
+  }
 }
 
 // `under` has the lines under this one, taken together in each plain period.
@@ -55,14 +128,78 @@ fn spread_line(
   under: [Part],
   is_top_level: Bool,
 ) -> Spread {
-  var line = Spread { figures: copy typed, holders: typed.map(_ => none), clashes: [] }
-  var within = copy under, measured = copy under
-  for period in reverse sums.joined {
-    if sums.is_total(period) {
-      within[period] = shares.locked_at(0)
-      for part in sums.parts[period] { within[period].add(measured[part]) }
+  proved require typed.size == sums.parts.size and are_sound(under, typed.size)
+  claim is_spread_of(sums, typed, is_top_level, result)
+
+  (unspread, within, measured) = measure_line(sums, row, typed, under)
+  spec start = unspread.figures
+  spec first_clashes = unspread.clashes
+  var line = unspread
+  for at, period in sums.joined {
+    invariant line.figures.size == typed.size and first_clashes.is_prefix_of(line.clashes)
+    invariant every each in sums.joined {
+      is_on_its_way(sums, start, measured, line.figures, at, each)
     }
 
+    invariant every each in sums.joined[..at] { is_shared_out(sums, line.figures, each) }
+    invariant every each in sums.joined[..at] {
+      if is_top_level and not has_share(sums, line.figures, each) and is_met(line, each) {
+        line.figures[each] == typed[each]
+      }
+    }
+
+    if not sums.is_total(period) { continue }
+    is_outermost = sums.part_of[period] is not some(total) or line.figures[total] is :blank
+    if line.figures[period] is :unlocked(amount) and is_outermost {
+      if is_top_level and typed[period] is :unlocked(_) and not within[period].allows(amount) {
+        line.clashes.push(Clash { row, period, amount, locked_total: within[period].least })
+      }
+
+      line.figures[period] = :unlocked(measured[period].least + measured[period].size)
+    }
+
+    line.share_out(period, sums.parts[period], measured)
+  }
+
+  prove every period in sums.joined {
+    has_share(sums, line.figures, period) == is_inside_figure(sums, typed, period)
+  } by {
+    shares_come_from_figures(sums, typed, line.figures, period)
+  }
+
+  line
+}
+
+// Measures what each period is shared among, and then the period itself, from the inside out.
+fn measure_line(
+  sums: Totals,
+  row: Size,
+  typed: [Figure],
+  under: [Part],
+) -> (Spread, List<Part>, List<Part>) {
+  proved require typed.size == sums.parts.size and are_sound(under, typed.size)
+  claim result.0.figures.size == typed.size
+    and are_sound(result.1, typed.size)
+    and are_sound(result.2, typed.size)
+  claim every period in sums.joined {
+    is_measured(sums, typed, result.0, result.1, result.2, period)
+  }
+
+  var line = Spread { figures: copy typed, holders: typed.map(_ => none), clashes: [] }
+  var within = copy under, measured = copy under
+  for at, period in reverse sums.joined {
+    invariant line.figures.size == typed.size
+      and are_sound(within, typed.size)
+      and are_sound(measured, typed.size)
+    invariant every rank, each in sums.joined {
+      if rank < at {
+        line.figures[each] == typed[each]
+      } else {
+        is_measured(sums, typed, line, within, measured, each)
+      }
+    }
+
+    if sums.is_total(period) { within[period] = together(sums.parts[period], measured) }
     if typed[period] is :locked(amount) {
       // A plain period's own conflicts are found when it's reconciled.
       if not sums.is_total(period) or within[period].allows(amount) {
@@ -76,33 +213,64 @@ fn spread_line(
     measured[period] = hierarchy.measure_figure(line.figures[period], within[period])
   }
 
-  for period in sums.joined {
-    if not sums.is_total(period) { continue }
-    has_share = sums.part_of[period] is some(total) and line.figures[total] is not :blank
-    if line.figures[period] is :unlocked(amount) and not has_share {
-      if is_top_level and typed[period] is :unlocked(_) and not within[period].allows(amount) {
-        line.clashes.push(Clash { row, period, amount, locked_total: within[period].least })
-      }
+  (line, within, measured)
+}
 
-      line.figures[period] = :unlocked(measured[period].least + measured[period].size)
-    }
+fn together(parts: [Size], measured: [Part]) -> Part {
+  proved require are_sound(measured, measured.size)
+  claim is_sum_of(result, parts, measured) and is_sound(result)
 
-    line.share_out(period, sums.parts[period], measured)
-  }
-
-  line
+  var sum = shares.locked_at(0)
+  for part in parts { sum.add(measured[part]) }
+  sum
 }
 
 // Replaces the figures of a total's parts with their shares of it, unless it's blank.
 fn Spread.share_out(edit self, total: Size, parts: [Size], measured: [Part]) {
+  proved require total < @figures.size and are_sound(measured, @figures.size)
+  proved require every later, part in parts {
+    part < @figures.size and part != total and every earlier in 0..later { parts[earlier] < part }
+  }
+
+  proved require @figures[total] is :blank
+    or shares.is_shareable(units(@figures, total), parts.map(part => part_at(measured, part)))
+
+  spec was = old @figures
+  claim @figures.size == was.size and @clashes == old @clashes
+  claim every period, figure in was {
+    if was[total] is :blank or not parts.has(period) {
+      @figures[period] == figure
+    } else {
+      @figures[period] is not :blank
+        and (@figures[period] is :locked(_)) == (figure is :locked(_) or was[total] is :locked(_))
+        and allows(measured[period], units(@figures, period))
+    }
+  }
+
+  claim was[total] is :blank or parts.sum(part => units(@figures, part)) == units(was, total)
+
   figure = @figures[total]
-  :locked(amount) | :unlocked(amount) = figure else return
+  amount = figure.amount() else return
   amounts = shares.share(amount, parts.map(part => measured[part]))
-  for i, part in parts {
+  for at, part in parts {
+    invariant @figures.size == was.size
+    invariant every period, other in was { parts.has(period) or @figures[period] == other }
+    invariant every i, each in parts {
+      if i >= at {
+        @figures[each] == was[each]
+      } else {
+        @figures[each] is not :blank
+          and units(@figures, each) == amounts[i]
+          and (@figures[each] is :locked(_)) == (was[each] is :locked(_) or figure is :locked(_))
+      }
+    }
+
     is_held = figure is :locked(_) or @figures[part] is :locked(_)
-    @figures[part] = if is_held { :locked(amounts[i]) } else { :unlocked(amounts[i]) }
+    @figures[part] = if is_held { :locked(amounts[at]) } else { :unlocked(amounts[at]) }
     if not measured[part].is_pinned { @holders[part] = @holders[total] }
   }
+
+  prove parts.map(part => units(@figures, part)) == amounts
 }
 
 // The amount of a period that's locked or held.

@@ -2,7 +2,7 @@
 import unicode
 import ./looks
 
-// A period is given by its position in the header, and the first three lists are indexed by that.
+// A period is given by its position in the header, and all but `joined` are indexed by that.
 pub type Totals {
   // A total's parts, in the header's order. A plain period has none.
   pub readonly parts: List<List<Size>>,
@@ -12,25 +12,99 @@ pub type Totals {
   pub readonly outermost: List<Size>,
   // The periods that are totals or parts. Each total comes before its parts.
   pub readonly joined: List<Size>,
+  // Where a period is in `joined`.
+  pub readonly ranks: List<Size?>,
+}
+  claim are_parts_of(@parts, @part_of)
+  claim @outermost.size == @parts.size and @ranks.size == @parts.size
+  claim are_ranks_of(@ranks, @joined)
+  claim every period, above in @part_of {
+    if above is some(total) {
+      is_before(@ranks[total], @ranks[period]) and @outermost[period] == @outermost[total]
+    } else {
+      (@ranks[period] is none) == (@parts[period].size == 0) and @outermost[period] == period
+    }
+  }
+
+  claim every period in @outermost { period < @parts.size }
+
+pub spec fn are_parts_of(parts: [List<Size>], part_of: [Size?]) -> Bool {
+  parts.size == part_of.size
+    and (every period, above in part_of {
+      if above is some(total) { total < parts.size and parts[total].has(period) }
+    })
+    and every total, listed in parts {
+      every later, part in listed {
+        part < parts.size
+          and part_of[part] == total
+          and every earlier in 0..later { listed[earlier] < part }
+      }
+    }
+}
+
+pub spec fn are_ranks_of(ranks: [Size?], joined: [Size]) -> Bool {
+  (every rank, period in joined { period < ranks.size and ranks[period] == rank })
+    and every period, found in ranks {
+      if found is some(rank) { rank < joined.size and joined[rank] == period }
+    }
+}
+
+pub spec fn is_before(rank: Size?, other: Size?) -> Bool {
+  rank is some(first) and other is some(second) and first < second
+}
+
+// A total's is lower than its parts', so a spec can go inward or outward and come to an end.
+pub spec fn rank_of(sums: Totals, period: Int) -> Int {
+  if sums.ranks.get(period) is some(some(rank)) { rank } else { 0 }
 }
 
 pub data BadTotal { message: Text }
 
 // Takes each period's name, and what follows its = if it has one.
 pub fn parse(names: [Str], sums: [Str?]) -> Totals fails BadTotal {
+  claim if succeeds { result.parts.size == names.size }
+
   part_of = find_totals_of_parts(names, sums)
-  var parts = List.filled(names.size, List<Size>())
+  parts = list_parts(part_of)
+  var joined = List<Size>(), ranks = List<Size?>()
   for period, above in part_of {
-    if above is some(total) { parts[total].push(period) }
+    invariant ranks.size == period and are_ranks_of(ranks, joined)
+    invariant every earlier, rank in ranks {
+      (rank is not none) == (part_of[earlier] is none and parts[earlier].size > 0)
+    }
+
+    is_outermost_total = above is none and not parts[period].is_empty()
+    ranks.push(if is_outermost_total { joined.size } else { none })
+    if is_outermost_total { joined.push(period) }
   }
 
   var outermost = List.filled_by(names.size, period => Size(period))
-  var joined = outermost.filter(period => part_of[period] is none and not parts[period].is_empty())
   var done: Size = 0
   while done < joined.size {
+    invariant ranks.size == names.size and outermost.size == names.size
+    invariant are_ranks_of(ranks, joined) and done <= joined.size
+    invariant every period in 0..names.size {
+      is_placed(parts, part_of, ranks, outermost, period)
+        and if part_of[period] is some(total) {
+          (ranks[period] is not none) == is_before(ranks[total], done)
+        }
+    }
+
     total = joined[done]
-    for part in parts[total] {
+    for at, part in parts[total] {
+      invariant ranks.size == names.size and outermost.size == names.size
+      invariant are_ranks_of(ranks, joined) and done < joined.size and joined[done] == total
+      invariant every period in 0..names.size {
+        is_placed(parts, part_of, ranks, outermost, period)
+          and if part_of[period] is some(other) and other != total {
+            (ranks[period] is not none) == is_before(ranks[other], done)
+          }
+      }
+
+      invariant every i, each in parts[total] { (ranks[each] is not none) == (i < at) }
+
       outermost[part] = outermost[total]
+      ranks[part] = joined.size
       joined.push(part)
     }
 
@@ -39,17 +113,63 @@ pub fn parse(names: [Str], sums: [Str?]) -> Totals fails BadTotal {
 
   // A part that wasn't reached from an outermost total is in a circle of them, or inside one.
   for period, above in part_of {
-    if above is not none and outermost[period] == period {
+    if above is not none and ranks[period] is none {
       fail BadTotal {
         message: "the total \"{names[circle_above(part_of, period)]}\" is inside itself",
       }
     }
   }
 
-  Totals { parts, part_of, outermost, joined }
+  Totals { parts, part_of, outermost, joined, ranks }
+}
+
+// If the period has been reached, it's where Totals says that it should be.
+spec fn is_placed(
+  parts: [List<Size>],
+  part_of: [Size?],
+  ranks: [Size?],
+  outermost: [Size],
+  period: Int,
+) -> Bool {
+  0 <= period < parts.size
+    and parts.size == part_of.size == ranks.size == outermost.size
+    and outermost[period] < parts.size
+    and if part_of[period] is some(total) {
+      total < parts.size
+        and (ranks[period] is none
+          or (is_before(ranks[total], ranks[period]) and outermost[period] == outermost[total]))
+    } else {
+      (ranks[period] is none) == (parts[period].size == 0) and outermost[period] == period
+    }
+}
+
+fn list_parts(part_of: [Size?]) -> List<List<Size>> {
+  claim are_parts_of(result, part_of)
+
+  var parts = List.filled(part_of.size, List<Size>())
+  for period, above in part_of {
+    invariant parts.size == part_of.size
+    invariant every earlier in 0..period {
+      if part_of[earlier] is some(total) { total < parts.size and parts[total].has(earlier) }
+    }
+
+    invariant every total, listed in parts {
+      every later, part in listed {
+        part < period
+          and part_of[part] == total
+          and every earlier in 0..later { listed[earlier] < part }
+      }
+    }
+
+    if above is some(total) { parts[total].push(period) }
+  }
+
+  parts
 }
 
 fn find_totals_of_parts(names: [Str], sums: [Str?]) -> List<Size?> {
+  claim if succeeds { result.size == names.size }
+
   var positions = Map<Text, Size>()
   for period, name in names { positions[looks.name_key(name)] = period }
 
@@ -92,9 +212,7 @@ fn circle_above(part_of: [Size?], period: Size) -> Size {
 
 pub fn Totals.is_total(self, period: Size) -> Bool { not @parts[period].is_empty() }
 
-pub fn Totals.is_joined(self, period: Size) -> Bool {
-  @is_total(period) or @part_of[period] is not none
-}
+pub fn Totals.is_joined(self, period: Size) -> Bool { @ranks[period] is not none }
 
 // The period and all that's inside it. Each total comes before its parts.
 pub fn Totals.with_all_inside(self, period: Size) -> List<Size> {

@@ -1,0 +1,83 @@
+// What holds partway through spreading a line, which the proofs in spreading.stet use.
+part of spreading
+
+spec fn is_sound(part: Part) -> Bool { not part.is_pinned or part.size == 0 }
+
+spec fn are_sound(parts: [Part], count: Int) -> Bool {
+  parts.size == count and every part in parts { is_sound(part) }
+}
+
+spec fn allows(part: Part, amount: Int) -> Bool {
+  amount == part.least or (amount > part.least and not part.is_pinned)
+}
+
+spec fn part_at(measured: [Part], period: Int) -> Part { measured.get(period) else shares.nothing }
+
+spec fn is_sum_of(sum: Part, parts: [Size], measured: [Part]) -> Bool {
+  sum.least == parts.sum(part => part_at(measured, part).least)
+    and sum.is_pinned == every part in parts { part_at(measured, part).is_pinned }
+}
+
+spec fn is_measured(
+  sums: Totals,
+  typed: [Figure],
+  line: Spread,
+  within: [Part],
+  measured: [Part],
+  period: Int,
+) -> Bool {
+  0 <= period < typed.size
+    and sums.parts.size == typed.size == line.figures.size == within.size == measured.size
+    and measured[period] == hierarchy.measure_figure(line.figures[period], within[period])
+    and (line.figures[period] is :blank) == (typed[period] is :blank)
+    and if sums.parts[period].size == 0 {
+      line.figures[period] == typed[period]
+    } else {
+      is_sum_of(within[period], sums.parts[period], measured)
+        and (line.figures[period] == typed[period] or not is_met(line, period))
+        and if line.figures[period] is :locked(amount) { allows(within[period], amount) }
+    }
+}
+
+spec fn has_share(sums: Totals, figures: [Figure], period: Int) -> Bool {
+  sums.part_of.get(period) is some(some(total))
+    and figures.get(total) is some(figure)
+    and figure is not :blank
+}
+
+// The period's figure, once the first `done` of the joined periods have been shared out.
+spec fn is_on_its_way(
+  sums: Totals,
+  start: [Figure],
+  measured: [Part],
+  figures: [Figure],
+  done: Int,
+  period: Int,
+) -> Bool {
+  0 <= period < start.size
+    and sums.parts.size == start.size == measured.size == figures.size
+    and (start[period] is not :locked(_) or figures[period] == start[period])
+    and if sums.part_of[period] is some(total)
+        and totals.rank_of(sums, total) < done
+        and figures[total] is not :blank {
+          figures[period] is not :blank and allows(measured[period], units(figures, period))
+        } else if sums.parts[period].size > 0 and totals.rank_of(sums, period) < done {
+          (figures[period] is :blank) == (start[period] is :blank)
+        } else {
+          figures[period] == start[period]
+        }
+}
+
+proof fn shares_come_from_figures(sums: Totals, typed: [Figure], figures: [Figure], period: Int) {
+  require typed.size == sums.parts.size, figures.size == typed.size
+  require every each in sums.joined {
+    (figures[each] is :blank) == (typed[each] is :blank and not has_share(sums, figures, each))
+  }
+
+  decreases totals.rank_of(sums, period)
+  claim has_share(sums, figures, period) == is_inside_figure(sums, typed, period)
+
+  if sums.part_of.get(period) is some(some(total)) {
+    shares_come_from_figures(sums, typed, figures, total)
+  }
+}

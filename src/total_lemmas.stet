@@ -1,0 +1,363 @@
+// Carries what's proved of each line's spread, and of each plain period, over to the totals.
+part of forecast
+
+spec fn are_places_of(sheet: Sheet, places: [Size]) -> Bool {
+  places.size == sheet.periods.size and every period in sheet.totals.joined {
+    rules.is_finest_joined(sheet, period, places[period])
+      and every part in sheet.totals.parts[period] { places[part] == places[period] }
+  }
+}
+
+spec fn is_figure_of(places: [Size], row: Row, figures: [Figure], period: Int) -> Bool {
+  row.cells.get(period) is some(cell)
+    and places.get(period) is some(count)
+    and figures.get(period) is some(figure)
+    and rules.has_figure(rules.line_of(row.depth, cell, count), figure)
+}
+
+spec fn are_figures_of(sheet: Sheet, places: [Size], row: Row, figures: [Figure]) -> Bool {
+  figures.size == sheet.periods.size
+    and every period in sheet.totals.joined { is_figure_of(places, row, figures, period) }
+}
+
+spec fn is_read_from(sheet: Sheet, places: [Size], typed: [List<Figure>]) -> Bool {
+  typed.size == sheet.rows.size
+    and every index, figures in typed { are_figures_of(sheet, places, sheet.rows[index], figures) }
+}
+
+// Each total is shared out, and each figure that has to be kept is there, unless it's a total that
+// clashes.
+spec fn keeps_row(sheet: Sheet, places: [Size], row: Row, line: Spread) -> Bool {
+  line.figures.size == sheet.periods.size and every period in sheet.totals.joined {
+    spreading.is_shared_out(sheet.totals, line.figures, period)
+      and if rules.must_keep_joined(sheet, row, period) {
+        is_figure_of(places, row, line.figures, period)
+          or (sheet.totals.parts[period].size > 0 and not spreading.is_met(line, period))
+      }
+  }
+}
+
+proof fn inside_alike(sheet: Sheet, places: [Size], row: Row, typed: [Figure], period: Int) {
+  require are_figures_of(sheet, places, row, typed)
+  decreases totals.rank_of(sheet.totals, period)
+  claim spreading.is_inside_figure(sheet.totals, typed, period)
+    == rules.is_inside_figure(sheet, row, period)
+
+  if sheet.totals.part_of.get(period) is some(some(total)) {
+    inside_alike(sheet, places, row, typed, total)
+  }
+}
+
+proof fn spread_keeps_row(sheet: Sheet, places: [Size], row: Row, typed: [Figure], line: Spread) {
+  require are_figures_of(sheet, places, row, typed)
+  require spreading.is_spread_of(sheet.totals, typed, row.depth == 0, line)
+  claim keeps_row(sheet, places, row, line)
+
+  prove every period in sheet.totals.joined {
+    spreading.is_inside_figure(sheet.totals, typed, period)
+      == rules.is_inside_figure(sheet, row, period)
+  } by {
+    inside_alike(sheet, places, row, typed, period)
+  }
+}
+
+spec fn is_joined_of(sheet: Sheet, joined: Joined) -> Bool {
+  opaque
+  sheet.totals.joined.size == 0
+    or (are_places_of(sheet, joined.places)
+      and joined.gaps.size == sheet.periods.size
+      and (every period in sheet.totals.joined {
+        joined.places.get(period) is some(places)
+          and joined.gaps.get(period) is some(found)
+          and are_joined_gaps_of(sheet, period, places, found)
+      })
+      and joined.lines.size == sheet.rows.size
+      and every index, line in joined.lines {
+        keeps_row(sheet, joined.places, sheet.rows[index], line)
+      })
+}
+
+// The amounts add up, and keep the locked and top-level figures that the spreads have left.
+spec fn follows_spread(sheet: Sheet, lines: [Spread], period: Int, column: Column) -> Bool {
+  rules.adds_up(rules.lines_of(sheet, period, column.places), column.amounts)
+    and lines.size == sheet.rows.size
+    and every index, line in lines {
+      if is_fixed(sheet.rows[index], line, period) {
+        column.amounts[index] == spreading.units(line.figures, period)
+      }
+    }
+}
+
+spec fn is_fixed(row: Row, line: Spread, period: Int) -> Bool {
+  line.figures.get(period) is some(figure)
+    and (figure is :locked(_) or (figure is :unlocked(_) and row.depth == 0))
+}
+
+// The column is finished, but for the amounts of a total.
+spec fn is_ready(sheet: Sheet, joined: Joined, period: Int, column: Column) -> Bool {
+  opaque
+  if not 0 <= period < sheet.periods.size { return false }
+  if sheet.totals.ranks[period] is none { return is_column_of(sheet, period, column) }
+  joined.places.get(period) == column.places
+    and joined.gaps.get(period) == column.gaps
+    and if sheet.totals.parts[period].size == 0 {
+      follows_spread(sheet, joined.lines, period, column)
+    } else {
+      every line in joined.lines { spreading.is_met(line, period) }
+    }
+}
+
+spec fn differ_only_in_totals(sheet: Sheet, ready: [Column], columns: [Column]) -> Bool {
+  ready.size == sheet.periods.size
+    and columns.size == ready.size
+    and every period, column in columns {
+      column.places == ready[period].places
+        and column.gaps == ready[period].gaps
+        and (sheet.totals.parts[period].size > 0 or column.amounts == ready[period].amounts)
+    }
+}
+
+spec fn is_added_up(sheet: Sheet, columns: [Column], period: Int) -> Bool {
+  some(parts) = sheet.totals.parts.get(period) else return false
+  some(column) = columns.get(period) else return false
+  parts.size == 0
+    or (column.amounts.size == sheet.rows.size and every row, amount in column.amounts {
+      amount == parts.sum(part => amount_at(columns, part, row))
+    })
+}
+
+// Whether amounts add up goes only by the lines' depths.
+proof fn same_outline(lines: [Line], others: [Line], amounts: [Int]) {
+  require lines.size == others.size, every i, line in lines { line.depth == others[i].depth }
+  claim rules.adds_up(lines, amounts) == rules.adds_up(others, amounts)
+
+  prove every row in 0..lines.size {
+    rules.children(lines, row) == rules.children(others, row)
+  } by {
+    filter_same(
+      range_list(0, lines.size),
+      child => rules.is_child(lines, row, child),
+      child => rules.is_child(others, row, child),
+    )
+  }
+}
+
+// If each part's lines add up, so do their sums.
+proof fn sums_add_up(lines: [Line], columns: [Column], parts: [Size], amounts: [Int], parent: Int) {
+  require amounts.size == lines.size, 0 <= parent < lines.size
+  require every row, amount in amounts {
+    amount == parts.sum(part => amount_at(columns, part, row))
+  }
+
+  require every part in parts {
+    part < columns.size and rules.adds_up(lines, columns[part].amounts)
+  }
+
+  claim rules.adds_up_at(lines, amounts, parent)
+
+  children = rules.children(lines, parent)
+  if children.size > 0 {
+    prove every part in parts {
+      amount_at(columns, part, parent) == children.sum(row => amount_at(columns, part, row))
+    } by {
+      prove rules.adds_up_at(lines, columns[part].amounts, parent)
+    }
+
+    sum_by_rows_or_columns(
+      parts,
+      children,
+      (part, row) => amount_at(columns, part, row),
+      part => amount_at(columns, part, parent),
+      row => amounts.get(row) else 0,
+    )
+    prove every row in children {
+      (amounts.get(row) else 0) == parts.sum(part => amount_at(columns, part, row))
+    }
+  }
+}
+
+proof fn total_follows_spread(sheet: Sheet, joined: Joined, columns: [Column], period: Size) {
+  require columns.size == sheet.periods.size,
+    period < columns.size,
+    sheet.totals.ranks[period] is not none
+  require joined.lines.size == sheet.rows.size
+  require every each in sheet.totals.joined {
+    is_added_up(sheet, columns, each)
+      and (sheet.totals.parts[each].size > 0
+        or follows_spread(sheet, joined.lines, each, columns[each]))
+      and every line in joined.lines { spreading.is_shared_out(sheet.totals, line.figures, each) }
+  }
+
+  decreases sheet.totals.joined.size - totals.rank_of(sheet.totals, period)
+  claim follows_spread(sheet, joined.lines, period, columns[period])
+
+  parts = sheet.totals.parts[period]
+  amounts = columns[period].amounts
+  lines = rules.lines_of(sheet, period, columns[period].places)
+  if parts.size > 0 {
+    prove every part in parts { follows_spread(sheet, joined.lines, part, columns[part]) } by {
+      total_follows_spread(sheet, joined, columns, part)
+    }
+
+    prove every part in parts { rules.adds_up(lines, columns[part].amounts) } by {
+      same_outline(rules.lines_of(sheet, part, columns[part].places), lines, columns[part].amounts)
+    }
+
+    prove every row in 0..lines.size { rules.adds_up_at(lines, amounts, row) } by {
+      sums_add_up(lines, columns, parts, amounts, row)
+    }
+
+    prove every index, line in joined.lines {
+      if is_fixed(sheet.rows[index], line, period) {
+        amounts[index] == spreading.units(line.figures, period)
+      }
+    } by {
+      prove spreading.is_shared_out(sheet.totals, line.figures, period)
+      if is_fixed(sheet.rows[index], line, period) {
+        sum_same(
+          parts,
+          part => amount_at(columns, part, index),
+          part => spreading.units(line.figures, part),
+        )
+      }
+    }
+  }
+}
+
+proof fn all_added_up(sheet: Sheet, joined: Joined, ready: [Column], columns: [Column]) {
+  require is_joined_of(sheet, joined), differ_only_in_totals(sheet, ready, columns)
+  require every period, column in ready { is_ready(sheet, joined, period, column) }
+  require every period in sheet.totals.joined { is_added_up(sheet, columns, period) }
+  claim are_columns_of(sheet, columns)
+
+  prove every period in sheet.totals.joined {
+    follows_spread(sheet, joined.lines, period, columns[period])
+  } by {
+    total_follows_spread(sheet, joined, columns, period)
+  }
+
+  prove every period in sheet.totals.joined { is_joined_column_of(sheet, period, columns[period]) }
+  prove every period in sheet.totals.joined { is_sum_of_parts(sheet, columns, period) }
+}
+
+pub proof fn locks_are_kept(sheet: Sheet, columns: [Column], period: Size, index: Size) {
+  require are_columns_of(sheet, columns), period < columns.size, index < sheet.rows.size
+
+  spec cell = sheet.rows[index].cells[period]
+  spec column = columns[period]
+  claim column.amounts.size == sheet.rows.size and cells.places_in(cell.text) <= column.places
+  claim not cell.is_locked or column.amounts[index] == cells.units_in(cell.text, column.places)
+
+  prove rules.lines_of(sheet, period, column.places)[index]
+    == rules.line_of(sheet.rows[index].depth, cell, column.places)
+}
+
+// What a figure counts as when its total is compared with its parts.
+spec fn typed_in(sheet: Sheet, period: Int, places: Int, row: Int) -> Int {
+  lines = rules.lines_of(sheet, period, places)
+  count = sheet.totals.parts.get(period)?.size else 0
+  if count > 0 and lines.get(row) is some(line) and line.is_blank {
+    rules.typed_parts(sheet, period, places, row, count)
+  } else {
+    typed_at(lines, row)
+  }
+}
+
+proof fn typed_parts_is_a_sum(sheet: Sheet, total: Size, places: Int, row: Int, count: Int) {
+  require total < sheet.periods.size,
+    0 <= row < sheet.rows.size,
+    0 <= count <= sheet.totals.parts[total].size
+  decreases count
+  claim rules.typed_parts(sheet, total, places, row, count)
+    == sheet.totals.parts[total][..count].sum(part => typed_in(sheet, part, places, row))
+
+  if count > 0 { typed_parts_is_a_sum(sheet, total, places, row, count - 1) }
+}
+
+// The period's gaps have been found, and so has what each of its lines counts as.
+spec fn is_compared(sheet: Sheet, period: Int, places: Int, found: [Gap], counted: [Int]) -> Bool {
+  opaque
+  are_joined_gaps_of(sheet, period, places, found)
+    and counted.size == sheet.rows.size
+    and every row, amount in counted { amount == typed_in(sheet, period, places, row) }
+}
+
+proof fn written_is_typed(lines: [Line], node: Node, count: Int) {
+  require rules.is_tree_of(lines, node), 0 <= count <= node.children.size
+  claim node.children[..count].flat_map(child => gaps.written_in(child))
+    == node.children[..count].flat_map(child => rows_in(child)).map(row => typed_at(lines, row))
+  claim if count == node.children.size {
+    gaps.written_in(node) == rows_in(node).map(row => typed_at(lines, row))
+  }
+
+  typed_as_written(lines, node)
+  if count > 0 {
+    last = node.children[count - 1]
+    written_is_typed(lines, node, count - 1)
+    written_is_typed(lines, last, last.children.size)
+  }
+}
+
+proof fn plain_is_compared(sheet: Sheet, period: Size, places: Size, found: [Gap], counted: [Int]) {
+  spec lines = rules.lines_of(sheet, period, places)
+
+  require period < sheet.periods.size, sheet.totals.parts[period].size == 0
+  require are_gaps_of(lines, found),
+    counted == range_list(0, lines.size).map(row => typed_at(lines, row))
+
+  claim is_compared(sheet, period, places, found, counted)
+}
+
+proof fn total_is_compared(
+  sheet: Sheet,
+  period: Size,
+  places: Size,
+  figures: [Figure],
+  counted: [List<Amount>],
+  found: [List<Gap>],
+  sums: [Int],
+  period_gaps: [Gap],
+  amounts: [Int],
+) {
+  require period < sheet.periods.size,
+    counted.size == sheet.periods.size,
+    found.size == counted.size
+
+  spec parts = sheet.totals.parts[period]
+  spec lines = rules.lines_of(sheet, period, places)
+
+  require parts.size > 0, figures.size == sheet.rows.size, lines_with(sheet.rows, figures) == lines
+  require every part in parts { is_compared(sheet, part, places, found[part], counted[part]) }
+  require sums.size == figures.size, amounts.size == figures.size
+  require every row, sum in sums { sum == parts.sum(part => counted_at(counted, part, row)) }
+  require every row, figure in figures { amounts[row] == (figure.amount() else sums[row]) }
+  require gaps.listed(period_gaps) == gaps.far_among(figures, sums, parts.size, figures.size)
+
+  claim is_compared(sheet, period, places, period_gaps, amounts)
+
+  prove every row, sum in sums { sum == parts.sum(part => typed_in(sheet, part, places, row)) } by {
+    sum_same(
+      parts,
+      part => counted_at(counted, part, row),
+      part => typed_in(sheet, part, places, row),
+    )
+  }
+
+  prove every row, sum in sums {
+    sum == rules.typed_parts(sheet, period, places, row, parts.size)
+  } by {
+    typed_parts_is_a_sum(sheet, period, places, row, parts.size)
+  }
+
+  prove sums == range_list(0, sheet.rows.size)
+    .map(row => rules.typed_parts(sheet, period, places, row, parts.size))
+  filter_same(
+    range_list(0, lines.size),
+    row => gaps.is_far_at(figures, sums, parts.size, row),
+    row => rules.is_far_at(lines, sums, parts.size, row),
+  )
+}
+
+spec fn counted_at(counted: [List<Amount>], period: Int, row: Int) -> Int {
+  if counted.get(period) is some(amounts) { amounts.get(row) else 0 } else { 0 }
+}
