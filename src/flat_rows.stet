@@ -104,8 +104,6 @@ pub fn write<E>(sheet: Sheet, columns: [Column], add: fn([u8]) fails E) {
         forecast.locks_are_kept(sheet, columns, period, index)
       }
 
-      prove (index * periods + period) / periods == index
-        and (index * periods + period) % periods == period
       add(write_row(edit writer, sheet.levels.size, flat))
     }
   }

@@ -380,11 +380,7 @@ fn describe_conflict(sheet: Sheet, period: Size, places: Size, conflict: Conflic
   claim names_lines(result, sheet, period, conflict)
 
   var report = describe_figure(sheet, places, clash_of(conflict, period))
-  spec opening = report
-  for done, row in conflict.lock_rows {
-    invariant report
-      == opening + conflict.lock_rows[..done].flat_map(lock => lock_line(sheet, period, lock))
-
+  for row in conflict.lock_rows {
     lock = sheet.rows[row]
     report.add("\n  line {lock.line}: {lock.name} is locked at {lock.cells[period].text}")
   }

@@ -28,7 +28,6 @@ fn joined_places(sheet: Sheet) -> List<Size> {
 
   var finest = List.filled(sheet.periods.size, Size(0))
   for at, period in sheet.totals.joined {
-    invariant finest.size == sheet.periods.size
     invariant every done in sheet.totals.joined[..at] {
       every row in sheet.rows {
         cells.places_in(row.cells[done].text) <= finest[sheet.totals.outermost[done]]
@@ -55,11 +54,7 @@ fn read_joined(sheet: Sheet, places: [Size]) -> List<List<Figure>> {
   claim if succeeds { is_read_from(sheet, places, result) }
 
   var typed = List<List<Figure>>(), sums = List.filled(sheet.periods.size, 0)
-  for done, row in sheet.rows {
-    invariant typed.size == done and every index, figures in typed {
-      are_figures_of(sheet, places, sheet.rows[index], figures)
-    }
-
+  for row in sheet.rows {
     var figures = List.filled(sheet.periods.size, Figure.blank)
     for at, period in sheet.totals.joined {
       invariant figures.size == sheet.periods.size

@@ -113,8 +113,6 @@ fn add_line(sums: Totals, line: Spread, under: [Part], edit siblings: List<Part>
   claim are_sound(siblings, under.size)
 
   for period in sums.joined {
-    invariant are_sound(siblings, under.size)
-
     if sums.is_total(period) { continue }
     siblings[period].add(hierarchy.measure_figure(line.figures[period], under[period]))
   }
@@ -133,10 +131,8 @@ fn spread_line(
 
   (unspread, within, measured) = measure_line(sums, row, typed, under)
   spec start = unspread.figures
-  spec first_clashes = unspread.clashes
   var line = unspread
   for at, period in sums.joined {
-    invariant line.figures.size == typed.size and first_clashes.is_prefix_of(line.clashes)
     invariant every each in sums.joined {
       is_on_its_way(sums, start, measured, line.figures, at, each)
     }
@@ -253,8 +249,6 @@ fn Spread.share_out(edit self, total: Size, parts: [Size], measured: [Part]) {
   amount = figure.amount() else return
   amounts = shares.share(amount, parts.map(part => measured[part]))
   for at, part in parts {
-    invariant @figures.size == was.size
-    invariant every period, other in was { parts.has(period) or @figures[period] == other }
     invariant every i, each in parts {
       if i >= at {
         @figures[each] == was[each]

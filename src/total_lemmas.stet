@@ -37,17 +37,6 @@ spec fn keeps_row(sheet: Sheet, places: [Size], row: Row, line: Spread) -> Bool 
   }
 }
 
-proof fn inside_alike(sheet: Sheet, places: [Size], row: Row, typed: [Figure], period: Int) {
-  require are_figures_of(sheet, places, row, typed)
-  decreases totals.rank_of(sheet.totals, period)
-  claim spreading.is_inside_figure(sheet.totals, typed, period)
-    == rules.is_inside_figure(sheet, row, period)
-
-  if sheet.totals.part_of.get(period) is some(some(total)) {
-    inside_alike(sheet, places, row, typed, total)
-  }
-}
-
 proof fn spread_keeps_row(sheet: Sheet, places: [Size], row: Row, typed: [Figure], line: Spread) {
   require are_figures_of(sheet, places, row, typed)
   require spreading.is_spread_of(sheet.totals, typed, row.depth == 0, line)
@@ -56,8 +45,6 @@ proof fn spread_keeps_row(sheet: Sheet, places: [Size], row: Row, typed: [Figure
   prove every period in sheet.totals.joined {
     spreading.is_inside_figure(sheet.totals, typed, period)
       == rules.is_inside_figure(sheet, row, period)
-  } by {
-    inside_alike(sheet, places, row, typed, period)
   }
 }
 
@@ -170,9 +157,6 @@ proof fn sums_add_up(lines: [Line], columns: [Column], parts: [Size], amounts: [
       part => amount_at(columns, part, parent),
       row => amounts.get(row) else 0,
     )
-    prove every row in children {
-      (amounts.get(row) else 0) == parts.sum(part => amount_at(columns, part, row))
-    }
   }
 }
 
@@ -247,9 +231,6 @@ pub proof fn locks_are_kept(sheet: Sheet, columns: [Column], period: Size, index
   spec column = columns[period]
   claim column.amounts.size == sheet.rows.size and cells.places_in(cell.text) <= column.places
   claim not cell.is_locked or column.amounts[index] == cells.units_in(cell.text, column.places)
-
-  prove rules.lines_of(sheet, period, column.places)[index]
-    == rules.line_of(sheet.rows[index].depth, cell, column.places)
 }
 
 // What a figure counts as when its total is compared with its parts.

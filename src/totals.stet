@@ -81,7 +81,6 @@ pub fn parse(names: [Str], sums: [Str?]) -> Totals fails BadTotal {
   var outermost = List.filled_by(names.size, period => Size(period))
   var done: Size = 0
   while done < joined.size {
-    invariant ranks.size == names.size and outermost.size == names.size
     invariant are_ranks_of(ranks, joined) and done <= joined.size
     invariant every period in 0..names.size {
       is_placed(parts, part_of, ranks, outermost, period)
@@ -91,17 +90,13 @@ pub fn parse(names: [Str], sums: [Str?]) -> Totals fails BadTotal {
     }
 
     total = joined[done]
-    for at, part in parts[total] {
-      invariant ranks.size == names.size and outermost.size == names.size
-      invariant are_ranks_of(ranks, joined) and done < joined.size and joined[done] == total
+    for part in parts[total] {
       invariant every period in 0..names.size {
         is_placed(parts, part_of, ranks, outermost, period)
           and if part_of[period] is some(other) and other != total {
             (ranks[period] is not none) == is_before(ranks[other], done)
           }
       }
-
-      invariant every i, each in parts[total] { (ranks[each] is not none) == (i < at) }
 
       outermost[part] = outermost[total]
       ranks[part] = joined.size
@@ -148,11 +143,6 @@ fn list_parts(part_of: [Size?]) -> List<List<Size>> {
 
   var parts = List.filled(part_of.size, List<Size>())
   for period, above in part_of {
-    invariant parts.size == part_of.size
-    invariant every earlier in 0..period {
-      if part_of[earlier] is some(total) { total < parts.size and parts[total].has(earlier) }
-    }
-
     invariant every total, listed in parts {
       every later, part in listed {
         part < period
