@@ -27,8 +27,8 @@ Bikes,Gravel,,Jan,detail,33,33,no
 ```
 
 There's a row for each line and period, in the sheet's order. `figure` is the reconciled figure, and
-`original` is what the sheet had. A line with others under it is a `total`, so sum only the `detail`
-rows.
+`original` is what the sheet had. A row is a `total` if its line has others under it, or if its
+period is a [total](#totals) such as a quarter. So sum only the `detail` rows.
 
 A parent that's far from its children gets a warning on standard error, since a slip such as a stray
 space may be the cause. The rows are still written, as the total may have been changed on purpose:
@@ -52,8 +52,8 @@ line 2: Jan: Bikes has a top-level figure of 100, but the locks under it already
 ```
 
 It exits with 0 if it wrote the rows, with or without warnings, 1 if locks conflict, 2 if the sheet
-can't be read or has a mistake in it, and 3 if the rows couldn't be written. A closed pipe, as with
-`| head`, ends it with 141.
+can't be read, has a mistake in it or has a locked total whose spread doesn't fit, and 3 if the rows
+couldn't be written. A closed pipe, as with `| head`, ends it with 141.
 
 ## The sheet
 
@@ -73,8 +73,8 @@ can't be read or has a mistake in it, and 3 if the rows couldn't be written. A c
 
 ## How figures are reconciled
 
-Each period is reconciled by itself, from the top down, to the most decimal places that any of its
-figures has.
+Each plain period is reconciled by itself, from the top down, to the most decimal places that any of
+its figures has. If it's in a total, that's spread first, as the next section says.
 
 - Locked figures and top-level figures are kept. Leave a top-level cell blank to have it added up.
 - Each unlocked child first gets the locks under it, however deep they are. What's then left of the
@@ -87,10 +87,81 @@ figures has.
   line is locked, it becomes that sum and takes no share.
 - A blank is unlocked. It counts as the sum of the lines under it, or as 0 if there are none.
 
+## Totals
+
+A period in the header may name its parts, which makes it a total:
+
+```sh
+cat > quarter.txt <<'END'
+Product / Region | Jan | Feb | Q1 = Jan + Feb
+Road             | 100 | 100 | 214
+  North          | 60  | 60! |
+  South          | 40  | 40  |
+END
+tmp/main quarter.txt
+```
+```
+Product,Region,period,kind,figure,original,locked
+Road,,Jan,total,110,100,no
+Road,,Feb,total,104,100,no
+Road,,Q1,total,214,214,no
+Road,North,Jan,detail,66,60,no
+Road,North,Feb,detail,60,60,yes
+Road,North,Q1,total,126,,no
+Road,South,Jan,detail,44,40,no
+Road,South,Feb,detail,44,40,no
+Road,South,Q1,total,88,,no
+```
+
+Its parts are one or more other periods, anywhere in the header, and may be totals, as in
+`Year = Q1 + Q2 + Q3 + Q4`. An empty or unknown name is refused, as is a period that's named as a
+part twice, or a total that's inside itself. Periods that are joined by totals all use the most
+decimal places that any of them has. They're reconciled in three steps:
+
+1. Each line's totals are spread, deepest lines first. A total's figure is shared among its parts
+   just as a parent's is among its children, and so on down to the plain periods. The shares replace
+   that line's figures.
+   - A part's locks include those on the lines under it. One that holds only locks takes no share.
+   - A blank total counts as the sum of its parts, and a blank plain period as the lines under it.
+   - Ties go to the earlier column.
+   - The shares of a locked total are held like locks from then on.
+2. Each plain period is reconciled as above.
+3. On every line, each total becomes the sum of its parts.
+
+A top-level figure is kept, unless a total that it's inside has a figure on that line. So a yearly
+target moves the months. Any other unlocked total gives way to the locks in it.
+
+If the locks in a total can't meet its locked or kept figure, that's a conflict. The report gives
+each lock's line and period, and names a locked total in place of its shares.
+
+**A limit.** Only one spread of a locked total is tried. If a clash counts just some of its shares,
+another spread might have fitted, so that isn't called a conflict. There are no rows, the exit code
+is 2, and you're asked to lock those periods yourself:
+
+```sh
+tmp/main <<'END'
+Product / Region | Jan | Feb | Q1 = Jan + Feb
+Road             | 40! | 100 |
+  North          | 50  | 50  | 100!
+  South          | 0   | 40  |
+END
+```
+```
+reconcile: a locked total's spread doesn't fit, so there are no rows
+line 2: Jan: Road is locked at 40, but the locks under it already come to 50
+  line 3: Q1: North is locked at 100, and its spread holds 50 in Jan
+another spread might fit, so lock those periods yourself
+```
+
+Here, locking North's Jan at `40!` or less mends it.
+
 ## When it warns
 
-In each period, each parent that has a figure is compared with the sum of its children as typed. A
-blank child counts as the sum of the lines under it as typed, or as 0 if it has none.
+In each plain period, each parent that has a figure is compared with the sum of its children as
+typed. A blank child counts as the sum of the lines under it as typed, or as 0 if it has none.
+
+In a total, each figure is compared with its parts as typed instead, and they count as its children.
+A blank part counts as its own parts, or else as the lines under it.
 
 - There's a warning if they differ by more than a tenth of the parent's figure, and also by more
   than one of the period's smallest units for each child. So 100 over 60 and 30 gets none, and nor
@@ -105,19 +176,26 @@ Proved, for every sheet and each of its periods, whenever the work finishes:
 - **Reading.** After the header, each line that isn't blank or a comment becomes one line of the
   sheet, with its own name and cells. It's deeper than another exactly if it's indented further.
 - **Rows.** A row is made for each line and period, in order, with the names of the lines that it's
-  under. It's a `total` exactly if there are lines under it. None is printed until the whole sheet
-  has been reconciled.
-- **Locks.** A locked figure is spelled as it was typed, and a top-level figure keeps its value.
-- **Sums.** As the rows spell them, every parent is exactly the sum of its children, and no figure
-  is negative.
+  under. It's a `total` exactly if there are lines under it or its period is a total. None is
+  printed until the whole sheet has been reconciled.
+- **Locks.** A locked figure is spelled as it was typed, in a total too. A top-level figure keeps
+  its value, unless it's inside a total that has a figure on that line.
+- **Sums.** As the rows spell them, every parent is exactly the sum of its children, in totals too.
+  On every line, each total is exactly the sum of its parts. No figure is negative.
+- **Warnings.** The parents and totals that are found for a warning are exactly those that are that
+  far from their children or parts, each once, in the sheet's order, and with the right sum. No
+  warning is printed until the whole sheet has been reconciled.
+
+Proved for each period that's neither a total nor in one:
+
 - **Shares.** Each child gets its exact share, rounded, by the rules above. That covers blanks,
   zeros, buried locks, who gets a spare unit, ties, and what a blank top-level line comes to. So
   beyond its locks, and give or take a unit each, no line gets more for its free part than a
   sibling does.
 - **No needless change.** A period that already adds up keeps its values, even if it has blanks.
-- **Warnings.** The parents that are found for a warning are exactly those that are that far from
-  their children, each once, in the sheet's order, and with the right sum. No warning is printed
-  until the whole sheet has been reconciled.
+
+Proved for every sheet that has no totals:
+
 - **Conflicts.** The locks are only called impossible if some period has no figures at all that add
   up and keep the locked and top-level ones. There's then at least one report. Each names a locked
   or top-level line, and real locks under it, each once. Those locks are enough by themselves to
@@ -130,8 +208,13 @@ of Stet's own libraries.
 The proofs begin at the input's bytes, and stop where a row's cells are handed to the CSV library,
 or where the reports and the parents to warn of are handed to `main`. These are only tested:
 
-- The header, both read and written. Quoting cells, and sending the rows and reports to the right
-  stream with the right exit code.
+- The header, both read and written, including which parts a total names. Quoting cells, and sending
+  the rows and reports to the right stream with the right exit code.
+- With totals: that the shares are the fair ones, and that a sheet that adds up both ways comes out
+  unchanged.
+- With totals: that locks that can all be kept are never called impossible, which locks a report
+  names, and whether a clash exits with 1 or 2. On generated sheets, a search of all possible
+  figures checks that the locks which a conflict names can't be kept.
 - That each parent that was found gets its warning printed, and what the warning says.
 - Which sheets are refused as mistaken, such as those with two lines of the same path or with a
   missing or second header, and that the others are accepted. The proofs take the first line that
@@ -143,10 +226,13 @@ or where the reports and the parents to warn of are handed to `main`. These are 
 - That the work finishes, without overflowing or running out of stack.
 
 The rows, the warnings and the reports are compared with a plain model's, on generated sheets of up
-to three periods with mixed decimal places. The built program is run on a sheet of 300,000 lines and
-one of 2,000 levels, each with and without a conflict.
+to three periods with mixed decimal places. So are the rows, the warnings and the first clash of
+sheets with totals nested up to two deep. The built program is run on a sheet of 300,000 lines and
+one of 2,000 levels, each with and without a conflict. With totals, it's run on 41,000 lines of a
+year, on 2,000 levels and on 2,000 nested totals.
 
 Checked at run time: a period's figures, with their decimal points left out, must add up to no more
-than about 9.2 × 10¹⁸, counting the totals as well as the lines under them. A sheet that goes over is
-refused. If the period has decimals, the message also names the first line that has the most decimal
-places, such as a pasted `0.30000000000000004`. Which lines it names is only tested.
+than about 9.2 × 10¹⁸, counting the parents as well as the lines under them. Periods that are joined
+by totals count as one for this. A sheet that goes over is refused. If the period has decimals, the
+message also names the first line that has the most decimal places, such as a pasted
+`0.30000000000000004`. Which lines it names is only tested.
