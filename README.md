@@ -221,13 +221,13 @@ or where the reports and the parents to warn of are handed to `main`. These are 
   isn't blank or a comment to be the header, whatever it says.
 - That a sheet is read as it looks, or else refused, if it has invisible characters or odd spaces.
 - That every conflict is reported, and that it names just the first lock on each way down. Both are
-  proved of one top-level line in one period, but gathering them all is only tested. So are the
-  figures and the reason in a report's first line.
+  proved of one top-level line in a period that's in no total, but gathering them all is only
+  tested. So are the figures and the reason in a report's first line.
 - That the work finishes, without overflowing or running out of stack.
 
 The rows, the warnings and the reports are compared with a plain model's, on generated sheets of up
-to three periods with mixed decimal places. So are the rows, the warnings and the first clash of
-sheets with totals nested up to two deep. The built program is run on a sheet of 300,000 lines and
+to three periods with mixed decimal places. With totals, nested up to two deep, so are the rows, the
+warnings and whether there's a clash. The built program is run on a sheet of 300,000 lines and
 one of 2,000 levels, each with and without a conflict. With totals, it's run on 41,000 lines of a
 year, on 2,000 levels and on 2,000 nested totals.
 
