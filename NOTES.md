@@ -2,20 +2,19 @@
 
 ## Open questions about the spec
 
-- **Should a clash that counts only some of a locked total's shares be a conflict, if no spread at
-  all would fit?** Say Road is `40!` in Jan, over a South of `45!` and a share of North's locked Q1.
-  That exits with 2, as the rule is worded, and names all three lines. It only becomes a conflict
-  once North's Jan is locked by hand.
-- **Should a total be warned of when its parts are all blank?** They count as 0, so a line that has
-  only a yearly target, and no months on or under it, gets a warning.
+- **What should `--places` do with a lock that has more decimal places, such as `33.33!` with
+  `--places 0`?** Rounding it would break rule 1, and keeping it would leave fractions in the rows.
+  So the sheet is refused with exit code 2, and each such lock is named, for you to retype or unlock.
 
 ## Rules that must always hold
 
-1. A figure that I locked comes out exactly as I typed it, in a total too.
+1. A figure that I locked comes out exactly as I typed it, in a total too. `--places` never rounds
+   one.
 2. In every period, totals included, the lines under a parent add up to that parent exactly.
 3. A difference is shared in proportion to what's free to move, however deep the locks are, and
    never drives a line below zero.
-4. A sheet that already adds up both ways comes out unchanged.
+4. A sheet that already adds up both ways comes out unchanged. With `--places`, if it adds up both
+   ways once it's rounded, nothing but the rounding changes its figures.
 5. The same sheet always gives the same rows: of two lines or columns that tie for a spare unit, the
    earlier one gets it.
 6. If my locks can't all be kept, however deep they are, I'm told which lines clash and get no rows.
@@ -29,9 +28,14 @@
 
 ## Other rules that a user would notice
 
-- An unlocked figure is printed with all of its period's decimal places, so one `3.25!` makes the
-  whole period work in hundredths, and every period that's joined to it by totals.
-- Figures are never rounded on the way in, however many decimal places they have.
+- An unlocked figure is printed with all of its period's decimal places. So without `--places`, one
+  `3.25!` makes the whole period work in hundredths, and every period that's joined to it by totals.
+- Without `--places`, figures are never rounded on the way in, however many decimal places they have.
+- With `--places`, each figure is rounded once, from all of its digits, so 1.49 never becomes 2 by
+  way of 1.5. A blank adds up the rounded figures.
+- Locks that `--places` would change are reported in the sheet's order, before any conflict or the
+  size limit is looked at.
+- A conflict quotes a top-level figure as typed, though it's the rounded one that can't be met.
 - When a blank is added up, each line under it counts as no less than the locks in that line, and as
   exactly those if it holds nothing else.
 - A conflict names the line that can't be met, and the first lock on each way down from it. Locks of
