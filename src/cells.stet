@@ -28,10 +28,26 @@ pub spec fn places_in(text: [u8]) -> Int {
   if text.cut('.').1 is some(digits) { digits.size } else { 0 }
 }
 
-// What a figure is worth in units of that many decimal places, so 12.5 is 1250 in two.
-pub spec fn units_in(text: [u8], places: Int) -> Int {
+// What a figure is worth in its own smallest unit, so 12.5 is 125.
+spec fn without_point(text: [u8]) -> Int {
   (whole, fraction) = text.cut('.')
-  value_of_digits(whole + (fraction else []), 10) * 10.power(max(places - places_in(text), 0))
+  value_of_digits(whole + (fraction else []), 10)
+}
+
+// What a figure is worth in units of that many decimal places, to the nearest, with halves going
+// up. So 12.5 is 1250 in two, and 13 in none.
+pub spec fn units_in(text: [u8], places: Int) -> Int {
+  if places >= places_in(text) {
+    return without_point(text) * 10.power(places - places_in(text))
+  }
+
+  unit = 10.power(places_in(text) - places)
+  (2 * without_point(text) + unit) / (2 * unit)
+}
+
+// The figure is a whole number of those units, so nothing is lost by counting it in them.
+pub spec fn is_exact_in(text: [u8], places: Int) -> Bool {
+  places >= places_in(text) or without_point(text) % 10.power(places_in(text) - places) == 0
 }
 
 pub spec fn is_valid(cell: Cell) -> Bool {
@@ -74,9 +90,17 @@ pub fn Cell.places(self) -> Size {
   (@text.cut('.').1 else "").size
 }
 
-// Counts the figure in units of that many decimal places. Returns none if that overflows an Int.
+// Whether rounding to that many decimal places would leave the figure's value as it is.
+pub fn Cell.fits(self, places: Size) -> Bool {
+  claim if is_valid(self) { result == is_exact_in(@text, places) }
+
+  fraction = (@text.cut('.').1 else "").bytes
+  places >= fraction.size or fraction[places..].all(digit => digit == '0')
+}
+
+// Counts the figure in units of that many decimal places, rounding halves up. Returns none if that
+// overflows an Int.
 pub fn Cell.figure(self, places: Size) -> Figure? {
-  require places >= @places()
   claim match result {
     some(:blank) => @text.size == 0
     some(:locked(amount)) => @text.size > 0 and @is_locked and amount == units_in(@text, places)
@@ -87,9 +111,18 @@ pub fn Cell.figure(self, places: Size) -> Figure? {
 
   if @text.is_empty() { return :blank }
   (whole, fraction) = @text.cut('.')
-  digits = whole + (fraction else "") + "0".repeat(places - @places())
-  proof zeros_after(whole + (fraction else ""), places - @places())
-  amount = try digits.parse_digits(10)
+  typed = fraction else ""
+
+  // The digits that are dropped are never parsed, so there can be any number of them.
+  digits = if places < typed.size {
+    whole + typed[..places]
+  } else {
+    whole + typed + "0".repeat(places - typed.size)
+  }
+
+  proof zeros_after(whole + typed, max(places - typed.size, 0))
+  var amount = try digits.parse_digits(10)
+  if typed.get(places) is some('5'..='9') { amount = try amount.checked_add(1) }
   if @is_locked { :locked(amount) } else { :unlocked(amount) }
 }
 
