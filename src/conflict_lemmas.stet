@@ -109,11 +109,17 @@ proof fn conflict_is_real(lines: [Line], node: Node, conflict: Conflict) {
   }
 }
 
-proof fn conflict_is_fatal(sheet: Sheet, period: Size, places: Size, conflict: Conflict) {
+proof fn conflict_is_fatal(
+  sheet: Sheet,
+  chosen: Size?,
+  period: Size,
+  places: Size,
+  conflict: Conflict,
+) {
   spec lines = rules.lines_of(sheet, period, places)
 
-  require period < sheet.periods.size, rules.is_finest(sheet, period, places)
+  require period < sheet.periods.size, rules.works_in(sheet, chosen, period, places)
   require rules.is_real_conflict(lines, conflict)
 
-  claim is_impossible(sheet)
+  claim is_impossible(sheet, chosen)
 }

@@ -44,7 +44,7 @@ spec fn is_row_of(sheet: Sheet, columns: [Column], index: Int, period: Int, flat
         or sheet.totals.parts[period].size > 0)
     and cells.is_figure(flat.figure)
     and column.amounts.get(index) == cells.units_in(flat.figure, column.places)
-    and cells.places_in(flat.figure) <= column.places
+    and cells.is_exact_in(flat.figure, column.places)
     and if flat.cell.is_locked {
       flat.figure == flat.cell.text
     } else {

@@ -22,12 +22,15 @@ pub data Irreconcilable { reports: List<Text> }
 // might have fitted. Holds a report on each clash.
 pub data Misfit { reports: List<Text> }
 
+// Rounding to the chosen places would change a locked figure. Holds a report on each such lock.
+pub data Unroundable { reports: List<Text> }
+
 spec fn are_gaps_of(lines: [Line], found: [Gap]) -> Bool {
   gaps.listed(found) == rules.gaps_among(lines, range_list(0, lines.size))
 }
 
 spec fn is_column_of(sheet: Sheet, period: Int, column: Column) -> Bool {
-  rules.is_finest(sheet, period, column.places)
+  rules.are_locks_exact(sheet, period, column.places)
     and rules.is_reconciled(rules.lines_of(sheet, period, column.places), column.amounts)
     and are_gaps_of(rules.lines_of(sheet, period, column.places), column.gaps)
 }
@@ -35,7 +38,7 @@ spec fn is_column_of(sheet: Sheet, period: Int, column: Column) -> Bool {
 // The lines add up, and keep the figures that they have to.
 spec fn is_joined_column_of(sheet: Sheet, period: Int, column: Column) -> Bool {
   lines = rules.lines_of(sheet, period, column.places)
-  rules.is_finest_joined(sheet, period, column.places)
+  rules.are_locks_exact(sheet, period, column.places)
     and rules.adds_up(lines, column.amounts)
     and are_joined_gaps_of(sheet, period, column.places, column.gaps)
     and every index, row in sheet.rows {
@@ -77,6 +80,10 @@ pub spec fn are_columns_of(sheet: Sheet, columns: [Column]) -> Bool {
   }
 }
 
+pub spec fn have_places(sheet: Sheet, chosen: Size?, columns: [Column]) -> Bool {
+  every period, column in columns { rules.works_in(sheet, chosen, period, column.places) }
+}
+
 // The report begins with the line that can't be met, and ends with the locks that are to blame.
 spec fn names_lines(report: [u8], sheet: Sheet, period: Int, conflict: Conflict) -> Bool {
   sheet.rows.get(conflict.row) is some(row)
@@ -93,11 +100,11 @@ spec fn lock_line(sheet: Sheet, period: Int, lock: Int) -> [u8] {
   }
 }
 
-pub spec fn is_true_report(sheet: Sheet, report: [u8]) -> Bool {
+pub spec fn is_true_report(sheet: Sheet, chosen: Size?, report: [u8]) -> Bool {
   opaque
   any period in 0..sheet.periods.size {
     any places: Size {
-      rules.is_finest(sheet, period, places) and any conflict: Conflict {
+      rules.works_in(sheet, chosen, period, places) and any conflict: Conflict {
         rules.is_real_conflict(rules.lines_of(sheet, period, places), conflict)
           and names_lines(report, sheet, period, conflict)
       }
@@ -106,50 +113,58 @@ pub spec fn is_true_report(sheet: Sheet, report: [u8]) -> Bool {
 }
 
 // Some period has no figures at all that add up and keep the locks.
-pub spec fn is_impossible(sheet: Sheet) -> Bool {
+pub spec fn is_impossible(sheet: Sheet, chosen: Size?) -> Bool {
   opaque
   any period in 0..sheet.periods.size {
     any places: Size {
-      rules.is_finest(sheet, period, places) and every amounts: List<Amount> {
+      rules.works_in(sheet, chosen, period, places) and every amounts: List<Amount> {
         not rules.is_answer(rules.lines_of(sheet, period, places), amounts)
       }
     }
   }
 }
 
-pub spec fn is_too_large(sheet: Sheet) -> Bool {
+pub spec fn is_too_large(sheet: Sheet, chosen: Size?) -> Bool {
   any period in 0..sheet.periods.size {
     any places: Size {
-      rules.is_finest(sheet, period, places)
+      rules.works_in(sheet, chosen, period, places)
         and rules.lines_of(sheet, period, places).sum(line => line.units) > Int.max_value()
     }
   }
 }
 
-pub fn reconcile(sheet: Sheet) -> List<Column> fails BadSheet | Irreconcilable | Misfit
-    uses nothing {
-  claim if succeeds { are_columns_of(sheet, result) }
+// Every period works in the chosen number of decimal places, or else in the most that it has.
+pub fn reconcile(sheet: Sheet, chosen: Size? = none) -> List<Column>
+    fails BadSheet | Irreconcilable | Misfit | Unroundable uses nothing {
+  claim if succeeds {
+    are_columns_of(sheet, result) and have_places(sheet, chosen, result)
+  }
+
+  claim (fails Unroundable { .. }) == rules.rounds_a_lock(sheet, chosen)
 
   // Why a sheet that has totals fails is only tested.
   spec has_totals = sheet.totals.joined.size > 0
   claim if fails Irreconcilable { reports: told } {
     told.size > 0
       and (has_totals
-        or (is_impossible(sheet) and every report in told { is_true_report(sheet, report) }))
+        or (is_impossible(sheet, chosen)
+          and every report in told { is_true_report(sheet, chosen, report) }))
   }
 
   claim if fails Misfit { reports: told } { has_totals and told.size > 0 }
-  claim if fails BadSheet { .. } { has_totals or is_too_large(sheet) }
+  claim if fails BadSheet { .. } { has_totals or is_too_large(sheet, chosen) }
 
-  joined = spread_totals(sheet)
+  if chosen is some(places) { check_locks(sheet, places) }
+  joined = spread_totals(sheet, chosen)
   var columns = List<Column>(), reports = List<Text>(), misfits = List<Text>()
   for period in 0..sheet.periods.size {
     invariant has_totals
-      or (misfits.is_empty() and every report in reports { is_true_report(sheet, report) })
+      or (misfits.is_empty() and every report in reports { is_true_report(sheet, chosen, report) })
 
     // A period that conflicts gets no column, so they only line up while there are no reports.
     invariant if reports.is_empty() and misfits.is_empty() {
       columns.size == period
+        and have_places(sheet, chosen, columns)
         and every done, column in columns { is_ready(sheet, joined, done, column) }
     }
 
@@ -174,10 +189,10 @@ pub fn reconcile(sheet: Sheet) -> List<Column> fails BadSheet | Irreconcilable |
       continue
     }
 
-    places = finest_places(sheet, period)
-    figures = read_figures(sheet, period, places)
+    places = chosen else finest_places(sheet, period)
+    figures = read_figures(sheet, chosen, period, places)
     (amounts, found) = reconcile_period(sheet.rows, figures) catch e {
-      proof conflict_is_fatal(sheet, period, places, e.conflicts[0])
+      proof conflict_is_fatal(sheet, chosen, period, places, e.conflicts[0])
       for conflict in e.conflicts {
         reports.push(describe_conflict(sheet, period, places, conflict))
       }
@@ -194,6 +209,24 @@ pub fn reconcile(sheet: Sheet) -> List<Column> fails BadSheet | Irreconcilable |
   add_up_totals(sheet, edit columns)
   proof all_added_up(sheet, joined, ready, columns)
   columns
+}
+
+// A locked figure has to come out as it was typed, so it can't be rounded like the others.
+fn check_locks(sheet: Sheet, places: Size) fails Unroundable {
+  claim fails == rules.rounds_a_lock(sheet, places)
+
+  var reports = List<Text>()
+  for row in sheet.rows {
+    for period, cell in row.cells {
+      if cell.is_locked and not cell.fits(places) {
+        reports.push(
+          "line {row.line}: {sheet.periods[period]}: {row.name} is locked at {cell.text}"
+        )
+      }
+    }
+  }
+
+  if not reports.is_empty() { fail Unroundable { reports } }
 }
 
 fn finest_places(sheet: Sheet, period: Size) -> Size {
@@ -251,7 +284,7 @@ fn reconcile_period(rows: [Row], figures: [Figure]) -> (List<Amount>, List<Gap>)
 }
 
 // Checks that all of the period's figures add up within an Int, so that no later sum can overflow.
-fn read_figures(sheet: Sheet, period: Size, places: Size) -> List<Figure> {
+fn read_figures(sheet: Sheet, chosen: Size?, period: Size, places: Size) -> List<Figure> {
   proved require period < sheet.periods.size
   claim if succeeds {
     result.size == sheet.rows.size
@@ -272,9 +305,10 @@ fn read_figures(sheet: Sheet, period: Size, places: Size) -> List<Figure> {
         == rules.line_of(sheet.rows[i].depth, sheet.rows[i].cells[period], places)
     }
 
-    figure = row.cells[period].figure(places) else fail too_large(sheet, period, places, row.line)
+    figure =
+      row.cells[period].figure(places) else fail too_large(sheet, chosen, period, places, row.line)
     if figure is :locked(amount) | :unlocked(amount) {
-      total = total.checked_add(amount) else fail too_large(sheet, period, places, row.line)
+      total = total.checked_add(amount) else fail too_large(sheet, chosen, period, places, row.line)
     }
 
     figures.push(figure)
@@ -284,7 +318,7 @@ fn read_figures(sheet: Sheet, period: Size, places: Size) -> List<Figure> {
 }
 
 // The period is a plain one that's in no total, or else an outermost total.
-fn too_large(sheet: Sheet, period: Size, places: Size, line: Size) -> BadSheet {
+fn too_large(sheet: Sheet, chosen: Size?, period: Size, places: Size, line: Size) -> BadSheet {
   limit = cells.format(Int.max_value(), places)
   is_total = sheet.totals.is_total(period)
   holder = if is_total { "a total and its periods" } else { "a period" }
@@ -292,8 +326,9 @@ fn too_large(sheet: Sheet, period: Size, places: Size, line: Size) -> BadSheet {
     "{sheet.periods[period]}: the figures down to here come to more than {limit}, the most "
       + "that {holder} with {places.with_noun("decimal place", "decimal places")} can hold"
 
-  // One figure's decimal places lower the limit for them all, so it may be the one to mend.
-  if places > 0 {
+  // Unless the places were chosen, one figure's lower the limit for all, so it may be the one to
+  // mend.
+  if chosen is none and places > 0 {
     periods = sheet.totals.with_all_inside(period).sorted()
     for row in sheet.rows {
       finest = periods.first_where(each => row.cells[each].places() == places) else continue

@@ -115,6 +115,7 @@ fn clashes_in(rows: Str) -> Text {
       Irreconcilable(e) => e.reports.join("\n")
       Misfit(e) => "misfit: {e.reports.join("\n")}"
       BadSheet(e) => "{e.line}: {e.message}"
+      Unroundable(_) => panic("no places were chosen")
     }
   }
 

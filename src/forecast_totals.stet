@@ -7,14 +7,15 @@ data Joined { places: List<Size>, gaps: List<List<Gap>>, lines: List<Spread> }
 data Clashing { clashes: List<Clash> }
 
 // The first step: reads the periods that are joined, and spreads each line's totals.
-fn spread_totals(sheet: Sheet) -> Joined {
+fn spread_totals(sheet: Sheet, chosen: Size?) -> Joined {
   claim if succeeds { is_joined_of(sheet, result) }
+  claim if succeeds { are_joined_places(sheet, chosen, result.places) }
   claim if fails { sheet.totals.joined.size > 0 }
 
   if sheet.totals.joined.is_empty() { return Joined { places: [], gaps: [], lines: [] } }
 
-  places = joined_places(sheet)
-  typed = read_joined(sheet, places)
+  places = joined_places(sheet, chosen)
+  typed = read_joined(sheet, chosen, places)
   lines = spreading.spread(sheet, typed)
   prove every index, line in lines { keeps_row(sheet, places, sheet.rows[index], line) } by {
     spread_keeps_row(sheet, places, sheet.rows[index], typed[index], line)
@@ -23,8 +24,10 @@ fn spread_totals(sheet: Sheet) -> Joined {
   Joined { places, gaps: find_joined_gaps(sheet, proof_only(places), typed), lines }
 }
 
-fn joined_places(sheet: Sheet) -> List<Size> {
-  claim are_places_of(sheet, result)
+fn joined_places(sheet: Sheet, chosen: Size?) -> List<Size> {
+  claim are_places_of(sheet, result) and are_joined_places(sheet, chosen, result)
+
+  if chosen is some(places) { return List.filled(sheet.periods.size, places) }
 
   var finest = List.filled(sheet.periods.size, Size(0))
   for at, period in sheet.totals.joined {
@@ -49,7 +52,7 @@ fn joined_places(sheet: Sheet) -> List<Size> {
 
 // Checks that the figures of periods that are joined add up within an Int, so that no later sum can
 // overflow.
-fn read_joined(sheet: Sheet, places: [Size]) -> List<List<Figure>> {
+fn read_joined(sheet: Sheet, chosen: Size?, places: [Size]) -> List<List<Figure>> {
   proved require places.size == sheet.periods.size
   claim if succeeds { is_read_from(sheet, places, result) }
 
@@ -62,10 +65,10 @@ fn read_joined(sheet: Sheet, places: [Size]) -> List<List<Figure>> {
 
       outermost = sheet.totals.outermost[period]
       figure = row.cells[period].figure(places[period])
-        else fail too_large(sheet, outermost, places[period], row.line)
+        else fail too_large(sheet, chosen, outermost, places[period], row.line)
       if figure is :locked(amount) | :unlocked(amount) {
         sums[outermost] = sums[outermost].checked_add(amount)
-          else fail too_large(sheet, outermost, places[period], row.line)
+          else fail too_large(sheet, chosen, outermost, places[period], row.line)
       }
 
       figures[period] = figure

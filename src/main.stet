@@ -1,7 +1,7 @@
-// reconcile [SHEET]
+// reconcile [--places N] [SHEET]
 //
-// Exits with 1 if the locks conflict, 2 if the sheet can't be read or a locked total's spread
-// doesn't fit, and 3 if output was lost.
+// Exits with 1 if the locks conflict, 2 if an option is wrong, the sheet can't be read, a lock
+// would be rounded or a locked total's spread doesn't fit, and 3 if output was lost.
 import cli
 import io
 import ./flat_rows
@@ -14,11 +14,14 @@ import ./sheets
 // A period such as "Q1 = Jan + Feb + Mar" is a total, and is made to add up to its parts.
 data Options {
   sheet: cli.FileOrDash?,  // the sheet to read; standard input if it's left out or is -
+  places: Places?,  // round all but the locks, and reconcile every period to N decimal places
 }
 
-Options is cli.Cli { sheet as "SHEET" }
+Options is cli.Cli { sheet as "SHEET", places as "--places N" }
 
-fn convert(input: [u8]) {
+type Places = Int where 0 <= it <= 9
+
+fn convert(input: [u8], places: Size?) {
   // No row is printed unless the whole sheet was reconciled.
   claim before io.with_stdout(_) { forecast.reconcile returned _ }
   claim never uses Stdout except [io.with_stdout]
@@ -27,7 +30,10 @@ fn convert(input: [u8]) {
   claim before io.print_error(_) { forecast.reconcile returned _ }
 
   // The rows are those of the sheet that was read, and its figures follow the rules.
-  claim before flat_rows.write(written, figures, _) { forecast.are_columns_of(written, figures) }
+  claim before flat_rows.write(written, figures, _) {
+    forecast.are_columns_of(written, figures) and forecast.have_places(written, places, figures)
+  }
+
   claim before flat_rows.write(written, _, _) {
     any sheets.parse(bytes) returned parsed { bytes == input and written == parsed }
   }
@@ -38,7 +44,7 @@ fn convert(input: [u8]) {
 
   sheet = sheets.parse(input)
   flat_rows.check_levels(sheet)
-  columns = forecast.reconcile(sheet)
+  columns = forecast.reconcile(sheet, places)
 
   // The warnings come first, so that they're still given if the rows' reader stops early.
   warn(sheet, columns)
@@ -66,7 +72,7 @@ fn main() -> u8 {
     return report_error(2, "{e}")
   }
 
-  convert(input) catch failure {
+  convert(input, options.places) catch failure {
     return match failure {
       forecast.Irreconcilable(e) => {
         report_error(1, "the locks can't all be kept, so there are no rows\n{e.reports.join("\n")}")
@@ -76,6 +82,13 @@ fn main() -> u8 {
           2,
           "a locked total's spread doesn't fit, so there are no rows\n{e.reports.join("\n")}\n"
             + "another spread might fit, so lock those periods yourself",
+        )
+      }
+      forecast.Unroundable(e) => {
+        report_error(
+          2,
+          "--places would change a locked figure, so there are no rows\n{e.reports.join("\n")}\n"
+            + "retype or unlock each of those, or choose more places",
         )
       }
       sheets.BadSheet(e) => report_error(2, "line {e.line}: {e.message}")

@@ -50,6 +50,29 @@ pub spec fn is_finest_joined(sheet: Sheet, period: Int, places: Int) -> Bool {
     })
 }
 
+// A period works in the places that were chosen, or else in those of its finest figure.
+pub spec fn works_in(sheet: Sheet, chosen: Size?, period: Int, places: Int) -> Bool {
+  if chosen is some(count) { return places == count }
+  if sheet.totals.ranks.get(period) is some(some(_)) {
+    is_finest_joined(sheet, period, places)
+  } else {
+    is_finest(sheet, period, places)
+  }
+}
+
+// Counting the period in that many places doesn't change any of its locks.
+pub spec fn are_locks_exact(sheet: Sheet, period: Int, places: Int) -> Bool {
+  every row in sheet.rows {
+    row.cells.get(period) is some(cell)
+      and (not cell.is_locked or cells.is_exact_in(cell.text, places))
+  }
+}
+
+pub spec fn rounds_a_lock(sheet: Sheet, chosen: Size?) -> Bool {
+  chosen is some(places)
+    and any period in 0..sheet.periods.size { not are_locks_exact(sheet, period, places) }
+}
+
 // A line holds those that follow it, for as long as they're indented further.
 pub spec fn is_under(lines: [Line], top: Int, row: Int) -> Bool {
   0 <= top < row < lines.size

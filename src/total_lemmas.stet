@@ -3,8 +3,13 @@ part of forecast
 
 spec fn are_places_of(sheet: Sheet, places: [Size]) -> Bool {
   places.size == sheet.periods.size and every period in sheet.totals.joined {
-    rules.is_finest_joined(sheet, period, places[period])
-      and every part in sheet.totals.parts[period] { places[part] == places[period] }
+    every part in sheet.totals.parts[period] { places[part] == places[period] }
+  }
+}
+
+spec fn are_joined_places(sheet: Sheet, chosen: Size?, places: [Size]) -> Bool {
+  every period in sheet.totals.joined {
+    places.get(period) is some(count) and rules.works_in(sheet, chosen, period, count)
   }
 }
 
@@ -212,6 +217,7 @@ proof fn all_added_up(sheet: Sheet, joined: Joined, ready: [Column], columns: [C
   require is_joined_of(sheet, joined), differ_only_in_totals(sheet, ready, columns)
   require every period, column in ready { is_ready(sheet, joined, period, column) }
   require every period in sheet.totals.joined { is_added_up(sheet, columns, period) }
+  require every period, column in ready { rules.are_locks_exact(sheet, period, column.places) }
   claim are_columns_of(sheet, columns)
 
   prove every period in sheet.totals.joined {
@@ -229,8 +235,11 @@ pub proof fn locks_are_kept(sheet: Sheet, columns: [Column], period: Size, index
 
   spec cell = sheet.rows[index].cells[period]
   spec column = columns[period]
-  claim column.amounts.size == sheet.rows.size and cells.places_in(cell.text) <= column.places
-  claim not cell.is_locked or column.amounts[index] == cells.units_in(cell.text, column.places)
+  claim column.amounts.size == sheet.rows.size
+  claim if cell.is_locked {
+    cells.is_exact_in(cell.text, column.places)
+      and column.amounts[index] == cells.units_in(cell.text, column.places)
+  }
 }
 
 // What a figure counts as when its total is compared with its parts.
