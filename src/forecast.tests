@@ -162,9 +162,9 @@ test "a total and its periods may come to the largest Int, and no more" {
       + "B, in Feb"
 }
 
-fn reconcile_grid(grid: Grid) -> List<Column> {
+fn reconcile_grid(grid: Grid, chosen: Size? = none) -> List<Column> {
   text = grid.sheet()
-  reconcile(sheets.parse(text))
+  reconcile(sheets.parse(text), chosen)
 }
 
 test "locks that can all be kept are never called impossible, and any rows add up both ways" (
@@ -188,6 +188,18 @@ test "a sheet that already adds up both ways comes out unchanged, with no warnin
   for busy in grid_model.busy_grids(seed) {
     columns = reconcile_grid(busy.added_up(_ => true))
     expect columns.all(column => column.gaps.is_empty())
+    for spot in busy.spots() {
+      expect columns[spot.period].amounts[spot.row]
+        == busy.leaves(spot.row).sum(row => busy.amount(Spot { ..spot, row }))
+    }
+  }
+}
+
+test "a sheet that adds up both ways once it's rounded is changed by nothing else" (seed: u64) {
+  for i, busy in grid_model.busy_grids(seed) {
+    places = i % 10
+    columns = reconcile_grid(busy.added_up(_ => true).blurred(places, seed), places)
+    expect columns.all(column => column.places == places and column.gaps.is_empty())
     for spot in busy.spots() {
       expect columns[spot.period].amounts[spot.row]
         == busy.leaves(spot.row).sum(row => busy.amount(Spot { ..spot, row }))

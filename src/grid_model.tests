@@ -308,6 +308,22 @@ pub fn Grid.added_up(self, is_chosen: fn(Spot) -> Bool) -> Grid {
   grid
 }
 
+// Takes the figures to be in units of that many places, and retypes each with up to two more, as
+// anything from half a unit below it to just under half a unit above. A lock only gains zeros.
+pub fn Grid.blurred(self, places: Int, seed: u64) -> Grid {
+  var rng = random.new(seed), grid = Grid { ..self, places: @places.map(_ => places) }
+  for spot in @spots() {
+    edit cell = grid.cells[spot.row][spot.period]
+    figure = cell.figure else continue
+    extra = rng.below(3)
+    unit = 10.pow(extra)
+    error = if cell.is_locked { 0 } else { rng.below(unit) - unit / 2 }
+    cell.text = with_point(max(figure * unit + error, 0), places + extra)
+  }
+
+  grid
+}
+
 // The plain cells on the lowest lines that a figure is the sum of, and what they have yet to reach.
 data Demand { cells: List<Spot>, left: Int }
 

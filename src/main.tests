@@ -733,8 +733,8 @@ test "the size limit goes by the chosen places, and then no figure is blamed for
 
 type Lines = List<Line> where it.size <= 16
 
-fn expect_as_modeled(model: Plan) {
-  run = run_command("", input: model.sheet())
+fn expect_as_modeled(model: Plan, args: Str = "") {
+  run = run_command(args, input: model.sheet())
   report = model.report()
   if report.is_empty() {
     expect run == CommandResult { stdout: model.rows(), stderr: model.warnings() }
@@ -756,16 +756,35 @@ test "the rows and warnings, or the conflicts, match a plain model's" (
   })
 }
 
-test "with totals, the rows and warnings match a plain model's, and so does the first clash" (
-  layout: Layout,
-  lines: GridLines,
-  tenths: grid_model.Die?,
+test "with --places, they match the model's for the rounded figures, unless a lock would change" (
+  lines: Lines,
+  periods: Periods,
 ) with scenarios {
-  typed = Grid(layout, lines, tenths)
+  with_tool(
+    () => for i, typed in Plan(lines, periods).periods {
+      // With more places than these, the figures would outgrow the model's search.
+      for places in 0..=periods[i] {
+        plan_of_one = Plan { periods: [typed.rounded(places)] }
+        locks = typed.rounded_locks(places)
+        if locks.is_empty() {
+          expect_as_modeled(plan_of_one, args: "--places {places}")
+        } else {
+          expect run_command("--places {places}", input: plan_of_one.sheet()) == CommandResult {
+            exit_code: 2,
+            stderr: "reconcile: --places would change a locked figure, so there are no rows\n{locks}"
+              + "retype or unlock each of those, or choose more places\n",
+          }
+        }
+      }
+    }
+  )
+}
+
+fn expect_grid_as_modeled(typed: Grid, args: Str = "") {
   var model = copy typed
   clashes = model.reconcile()
   with_tool(() => {
-    run = run_command("", input: typed.sheet())
+    run = run_command(args, input: typed.sheet())
     some(clash) = clashes.first() else {
       expect run == CommandResult { stdout: model.rows(), stderr: typed.warnings() }
       return
@@ -778,6 +797,23 @@ test "with totals, the rows and warnings match a plain model's, and so does the 
       expect run.stderr.contains("\nline {clash.row + 2}: P{clash.period}: r{clash.row} ")
     }
   })
+}
+
+test "with totals, the rows and warnings match a plain model's, and so does the first clash" (
+  layout: Layout,
+  lines: GridLines,
+  tenths: grid_model.Die?,
+) with scenarios {
+  expect_grid_as_modeled(Grid(layout, lines, tenths))
+}
+
+test "with totals and --places, they match the model's for the rounded figures" (
+  layout: Layout,
+  lines: GridLines,
+  places: Places,
+  seed: u64,
+) with scenarios {
+  expect_grid_as_modeled(Grid(layout, lines).blurred(places, seed), args: "--places {places}")
 }
 
 // Whichever limit is the larger, this is the most that a parent may be from its children.

@@ -30,6 +30,25 @@ pub fn Plan.new(lines: [Line], periods: Periods) -> Plan {
   Plan { periods: List.filled_by(periods.size, period => Model(lines, period, periods[period])) }
 }
 
+// The period as --places sees it. The figures are rounded, but the texts stay as they were typed.
+pub fn Model.rounded(self, places: Int) -> Model {
+  (old_unit, new_unit) = (10.pow(@places), 10.pow(places))
+  figures = @figures.map(figure => figure.map(n => (n * new_unit + old_unit / 2) / old_unit))
+  Model { ..self, places, figures }
+}
+
+// What should be said of the locks whose values would be changed by that.
+pub fn Model.rounded_locks(self, places: Int) -> Text {
+  var text = ""
+  for row, figure in @rounded(places).rounded(@places).figures {
+    if @locks[row] and figure != @figures[row] {
+      text.add("line {row + 2}: {@name}: r{row} is locked at {@texts[row]}\n")
+    }
+  }
+
+  text
+}
+
 // Makes any lines into a sheet's, by pulling in those that have no parent. A figure is scaled up by
 // its height, so that a parent is often near the sum of its children.
 fn Model.new(lines: [Line], period: Int, places: Int) -> Model {
