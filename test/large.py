@@ -6,7 +6,7 @@ import random
 import re
 import subprocess
 from collections import Counter
-from decimal import Decimal
+from decimal import ROUND_HALF_UP, Decimal
 
 
 def write_sheet(levels, periods, lines):
@@ -157,3 +157,33 @@ for top, exit_code in ((["", "", "9"], 1), (["4", "", ""], 2)):
     run = subprocess.run([os.environ["PROGRAM"], "sheet"], capture_output=True, text=True, timeout=50)
     assert (run.returncode, run.stdout) == (exit_code, "")
     assert re.findall(r"^ *line (\d+):", run.stderr, re.M) == ["2", "2001"]
+
+
+def check_rounded(levels, header, lines, places):
+    """With --places, the figures are those of the same sheet rounded by hand."""
+
+    def run(typed, *options):
+        write_sheet(levels, header, typed)
+        command = [os.environ["PROGRAM"], *options, "sheet"]
+        done = subprocess.run(command, capture_output=True, check=True, timeout=50)
+        rows = csv.reader(done.stdout.decode().splitlines()[1:])
+        warned = re.findall(r"warning: (line \d+: \w+): .* come to (.*)", done.stderr.decode())
+        return [row[-3] for row in rows], warned
+
+    def rounded(cell):
+        if not cell or cell.endswith("!"):
+            return cell
+        return str(Decimal(cell).quantize(Decimal(10) ** -places, ROUND_HALF_UP))
+
+    by_hand = [(path, [rounded(cell) for cell in cells]) for path, cells in lines]
+    assert run(lines, "--places", str(places)) == run(by_hand)
+
+
+def pasted(cell):
+    """As a spreadsheet might give it, such as 0.30000000000000004."""
+    return cell if not cell or cell.endswith("!") else f"{float(cell) * 1.001:.17f}"
+
+
+year_header = months + [f"{name} = {' + '.join(year[name])}" for name in year]
+pasted_year = [(path, [pasted(cell) for cell in cells]) for path, cells in with_year]
+check_rounded(["Family", "Product", "Region"], year_header, pasted_year, 2)
