@@ -92,21 +92,24 @@ pub fn Cell.places(self) -> Size {
 
 // Whether rounding to that many decimal places would leave the figure's value as it is.
 pub fn Cell.fits(self, places: Size) -> Bool {
-  claim if is_valid(self) { result == is_exact_in(@text, places) }
+  proved require is_valid(self)
+  claim result == is_exact_in(@text, places)
 
   fraction = (@text.cut('.').1 else "").bytes
+  proof digits_dropped(@text, places)
   places >= fraction.size or fraction[places..].all(digit => digit == '0')
 }
 
 // Counts the figure in units of that many decimal places, rounding halves up. Returns none if that
 // overflows an Int.
 pub fn Cell.figure(self, places: Size) -> Figure? {
+  proved require is_valid(self)
   claim match result {
     some(:blank) => @text.size == 0
     some(:locked(amount)) => @text.size > 0 and @is_locked and amount == units_in(@text, places)
     some(:unlocked(amount)) =>
       @text.size > 0 and not @is_locked and amount == units_in(@text, places)
-    none => @text.size > 0 and (not is_figure(@text) or units_in(@text, places) > Int.max_value())
+    none => @text.size > 0 and units_in(@text, places) > Int.max_value()
   }
 
   if @text.is_empty() { return :blank }
@@ -121,6 +124,7 @@ pub fn Cell.figure(self, places: Size) -> Figure? {
   }
 
   proof zeros_after(whole + typed, max(places - typed.size, 0))
+  proof digits_dropped(@text, places)
   var amount = try digits.parse_digits(10)
   if typed.get(places) is some('5'..='9') { amount = try amount.checked_add(1) }
   if @is_locked { :locked(amount) } else { :unlocked(amount) }
