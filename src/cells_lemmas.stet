@@ -51,7 +51,6 @@ proof fn digits_dropped(text: [u8], places: Int) {
   if places < fraction.size {
     head = whole + fraction[..places]
     tail = fraction[places..]
-    prove whole + fraction == head + tail
     head_and_tail(head, tail)
     rounds_by_rest(value_of_digits(head, 10), 10.power(tail.size), value_of_digits(tail, 10))
   }
