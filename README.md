@@ -51,9 +51,12 @@ line 2: Jan: Bikes has a top-level figure of 100, but the locks under it already
   line 4: North is locked at 133
 ```
 
-It exits with 0 if it wrote the rows, with or without warnings, 1 if locks conflict, 2 if the sheet
-can't be read, has a mistake in it or has a locked total whose spread doesn't fit, and 3 if the rows
-couldn't be written. A closed pipe, as with `| head`, ends it with 141.
+Add `--places 0` for whole numbers, or any other number of [decimal places](#decimal-places) up to 9.
+
+It exits with 0 if it wrote the rows, with or without warnings, 1 if locks conflict, and 3 if the
+rows couldn't be written. It exits with 2 if an option is wrong, or if the sheet can't be read, has
+a mistake in it, has a lock that `--places` would change or has a locked total whose spread doesn't
+fit. A closed pipe, as with `| head`, ends it with 141.
 
 ## The sheet
 
@@ -74,7 +77,8 @@ couldn't be written. A closed pipe, as with `| head`, ends it with 141.
 ## How figures are reconciled
 
 Each plain period is reconciled by itself, from the top down, to the most decimal places that any of
-its figures has. If it's in a total, that's spread first, as the next section says.
+its figures has, unless you [choose them](#decimal-places). If it's in a total, that's spread first,
+as the next section says.
 
 - Locked figures and top-level figures are kept. Leave a top-level cell blank to have it added up.
 - Each unlocked child first gets the locks under it, however deep they are. What's then left of the
@@ -116,7 +120,7 @@ Road,South,Q1,total,88,,no
 Its parts are one or more other periods, anywhere in the header, and may be totals, as in
 `Year = Q1 + Q2 + Q3 + Q4`. An empty or unknown name is refused, as is a period that's named as a
 part twice, or a total that's inside itself. Periods that are joined by totals all use the most
-decimal places that any of them has. They're reconciled in three steps:
+decimal places that any of them has, or else those you chose. They're reconciled in three steps:
 
 1. Each line's totals are spread, deepest lines first. A total's figure is shared among its parts
    just as a parent's is among its children, and so on down to the plain periods. The shares replace
@@ -155,6 +159,36 @@ another spread might fit, so lock those periods yourself
 
 Here, locking North's Jan at `40!` or less mends it.
 
+## Decimal places
+
+`--places N` reconciles every period to N decimal places, where N is a whole number from 0 to 9:
+
+```sh
+tmp/main --places 0 <<'END'
+Product / Region | Jan
+Road             | 100.4
+  North          | 33.33
+  South          | 33.33
+  West           | 33.34
+END
+```
+```
+Product,Region,period,kind,figure,original,locked
+Road,,Jan,total,100,100.4,no
+Road,North,Jan,detail,34,33.33,no
+Road,South,Jan,detail,33,33.33,no
+Road,West,Jan,detail,33,33.34,no
+```
+
+- Figures are rounded before any sharing, with halves going up, so here 2.5 would count as 3, and
+  1.49 as 1. A top-level figure that's kept is kept as rounded. `original` shows what you typed.
+- N may be more than the sheet has. With `--places 1`, 100 over three 33s gives 33.4, 33.3 and 33.3.
+- Warnings and the size limit go by the rounded figures, and by units of N places. A warning still
+  quotes its line's own figure as typed.
+- **A lock is never rounded.** If rounding would change one, such as `33.33!` here, there are no
+  rows, the exit code is 2, and each such lock is named. Retype or unlock it, or choose more places.
+  `33.00!` is fine, and comes out as `33.00`.
+
 ## When it warns
 
 In each plain period, each parent that has a figure is compared with the sum of its children as
@@ -171,6 +205,8 @@ A blank part counts as its own parts, or else as the lines under it.
 
 ## What's proved, and what's only tested
 
+With `--places`, all that follows is about the figures once they're rounded.
+
 Proved, for every sheet and each of its periods, whenever the work finishes:
 
 - **Reading.** After the header, each line that isn't blank or a comment becomes one line of the
@@ -178,7 +214,11 @@ Proved, for every sheet and each of its periods, whenever the work finishes:
 - **Rows.** A row is made for each line and period, in order, with the names of the lines that it's
   under. It's a `total` exactly if there are lines under it or its period is a total. None is
   printed until the whole sheet has been reconciled.
-- **Locks.** A locked figure is spelled as it was typed, in a total too. A top-level figure keeps
+- **Places.** Each period works in the places that were chosen, or else in the most that it or a
+  period joined to it has. Each figure counts as the nearest such unit, with halves going up, and
+  each unlocked one is written with just that many places.
+- **Locks.** A locked figure is spelled as it was typed, in a total too. A sheet is refused for
+  rounding a lock exactly if the chosen places would change one's value. A top-level figure keeps
   its value, unless it's inside a total that has a figure on that line.
 - **Sums.** As the rows spell them, every parent is exactly the sum of its children, in totals too.
   On every line, each total is exactly the sum of its parts. No figure is negative.
@@ -200,7 +240,8 @@ Proved for every sheet that has no totals:
   up and keep the locked and top-level ones. There's then at least one report. Each names a locked
   or top-level line, and real locks under it, each once. Those locks are enough by themselves to
   make that line's figure impossible.
-- **Size.** Reconciling only fails in one other way, when a period's figures are too large.
+- **Size.** Reconciling only fails in one other way, apart from a lock that would be rounded: when a
+  period's figures are too large.
 
 src/rules.stet states the rules for figures, warnings and conflicts. The proofs rely on the claims
 of Stet's own libraries.
@@ -210,6 +251,7 @@ or where the reports and the parents to warn of are handed to `main`. These are 
 
 - The header, both read and written, including which parts a total names. Quoting cells, and sending
   the rows and reports to the right stream with the right exit code.
+- Reading `--places` from the command line, and which locks are named when it would change some.
 - With totals: that the shares are the fair ones, and that a sheet that adds up both ways comes out
   unchanged.
 - With totals: that locks that can all be kept are never called impossible, which locks a report
@@ -227,12 +269,13 @@ or where the reports and the parents to warn of are handed to `main`. These are 
 
 The rows, the warnings and the reports are compared with a plain model's, on generated sheets of up
 to three periods with mixed decimal places. With totals, nested up to two deep, so are the rows, the
-warnings and whether there's a clash. The built program is run on a sheet of 300,000 lines and
-one of 2,000 levels, each with and without a conflict. With totals, it's run on 41,000 lines of a
-year, on 2,000 levels and on 2,000 nested totals.
+warnings and whether there's a clash. Both are done with `--places` too. The built program is run on
+a sheet of 300,000 lines and one of 2,000 levels, each with and without a conflict. With totals, it's
+run on 41,000 lines of a year, with and without `--places`, on 2,000 levels and on 2,000 nested
+totals.
 
 Checked at run time: a period's figures, with their decimal points left out, must add up to no more
 than about 9.2 × 10¹⁸, counting the parents as well as the lines under them. Periods that are joined
-by totals count as one for this. A sheet that goes over is refused. If the period has decimals, the
-message also names the first line that has the most decimal places, such as a pasted
-`0.30000000000000004`. Which lines it names is only tested.
+by totals count as one for this. A sheet that goes over is refused. If the period has decimals and
+you didn't choose the places, the message also names the first line that has the most, such as a
+pasted `0.30000000000000004`. Which lines it names is only tested.
