@@ -205,26 +205,27 @@ A blank part counts as its own parts, or else as the lines under it.
 
 ## What's proved, and what's only tested
 
-With `--places`, all that follows is about the figures once they're rounded.
+With `--places`, these rules go by the unlocked figures once they're rounded.
 
-Proved, for every sheet and each of its periods, whenever the work finishes:
+Proved for every sheet that gets rows, with or without totals:
 
 - **Reading.** After the header, each line that isn't blank or a comment becomes one line of the
   sheet, with its own name and cells. It's deeper than another exactly if it's indented further.
 - **Rows.** A row is made for each line and period, in order, with the names of the lines that it's
   under. It's a `total` exactly if there are lines under it or its period is a total. None is
   printed until the whole sheet has been reconciled.
-- **Places.** Each period works in the places that were chosen, or else in the most that it or a
-  period joined to it has. Each figure counts as the nearest such unit, with halves going up, and
-  each unlocked one is written with just that many places.
-- **Locks.** A locked figure is spelled as it was typed, in a total too. A sheet is refused for
-  rounding a lock exactly if the chosen places would change one's value. A top-level figure keeps
-  its value, unless it's inside a total that has a figure on that line.
-- **Sums.** As the rows spell them, every parent is exactly the sum of its children, in totals too.
-  On every line, each total is exactly the sum of its parts. No figure is negative.
-- **Warnings.** The parents and totals that are found for a warning are exactly those that are that
-  far from their children or parts, each once, in the sheet's order, and with the right sum. No
-  warning is printed until the whole sheet has been reconciled.
+- **Places.** Each period uses the decimal places that you chose, or else the most that it or a
+  period joined to it has. Figures are rounded to those, with halves going up, and each unlocked one
+  is written with just that many.
+- **Locks.** A locked figure comes out as it was typed, in a total too. A sheet is refused over
+  rounding exactly if `--places` would change a lock's value.
+- **Top-level figures.** Each keeps its value, unless it's inside a total that has a figure on that
+  line.
+- **Sums.** In the rows, every parent is exactly the sum of its children, in totals too. On every
+  line, each total is exactly the sum of its parts. No figure is negative.
+- **Warnings.** Every parent or total that [calls for a warning](#when-it-warns) is found, and no
+  other. Each is found once, in the sheet's order, and with the right sum. No warning is printed
+  until the whole sheet has been reconciled.
 
 Proved for each period that's neither a total nor in one:
 
@@ -240,8 +241,8 @@ Proved for every sheet that has no totals:
   up and keep the locked and top-level ones. There's then at least one report. Each names a locked
   or top-level line, and real locks under it, each once. Those locks are enough by themselves to
   make that line's figure impossible.
-- **Size.** Reconciling only fails in one other way, apart from a lock that would be rounded: when a
-  period's figures are too large.
+- **No other refusal.** Once the sheet is read, it's reconciled unless its locks conflict,
+  `--places` would change a lock, or its figures are too large.
 
 src/rules.stet states the rules for figures, warnings and conflicts. The proofs rely on the claims
 of Stet's own libraries.
@@ -249,22 +250,24 @@ of Stet's own libraries.
 The proofs begin at the input's bytes, and stop where a row's cells are handed to the CSV library,
 or where the reports and the parents to warn of are handed to `main`. These are only tested:
 
-- The header, both read and written, including which parts a total names. Quoting cells, and sending
-  the rows and reports to the right stream with the right exit code.
+- The header, both read and written, including which parts a total names.
+- Writing the cells as CSV. That can change a name: a `'` goes before anything that a spreadsheet
+  might run as a formula, so `=A1` comes out as `'=A1`, and `S,M,+XL` as `S,M,'+XL`.
+- Sending the rows and reports to the right stream, with the right exit code.
 - Reading `--places` from the command line, and which locks are named when it would change some.
 - With totals: that the shares are the fair ones, and that a sheet that adds up both ways comes out
   unchanged.
-- With totals: that locks that can all be kept are never called impossible, which locks a report
-  names, and whether a clash exits with 1 or 2. On generated sheets, a search of all possible
+- With totals: every reason for giving no rows, apart from a lock that `--places` would change. That
+  covers whether the locks really conflict, which of them a report names, whether it exits with 1 or
+  2, and whether the figures are really too large. On generated sheets, a search of all possible
   figures checks that the locks which a conflict names can't be kept.
 - That each parent that was found gets its warning printed, and what the warning says.
 - Which sheets are refused as mistaken, such as those with two lines of the same path or with a
   missing or second header, and that the others are accepted. The proofs take the first line that
   isn't blank or a comment to be the header, whatever it says.
 - That a sheet is read as it looks, or else refused, if it has invisible characters or odd spaces.
-- That every conflict is reported, and that it names just the first lock on each way down. Both are
-  proved of one top-level line in a period that's in no total, but gathering them all is only
-  tested. So are the figures and the reason in a report's first line.
+- That every conflict is reported, that a report names just the first lock on each way down, and the
+  figures and the reason in its first line.
 - That the work finishes, without overflowing or running out of stack.
 
 The rows, the warnings and the reports are compared with a plain model's, on generated sheets of up
@@ -274,8 +277,9 @@ a sheet of 300,000 lines and one of 2,000 levels, each with and without a confli
 run on 41,000 lines of a year, with and without `--places`, on 2,000 levels and on 2,000 nested
 totals.
 
-Checked at run time: a period's figures, with their decimal points left out, must add up to no more
-than about 9.2 × 10¹⁸, counting the parents as well as the lines under them. Periods that are joined
-by totals count as one for this. A sheet that goes over is refused. If the period has decimals and
-you didn't choose the places, the message also names the first line that has the most, such as a
-pasted `0.30000000000000004`. Which lines it names is only tested.
+**The size limit** is checked on every run, and a sheet that goes over it is refused. A period's
+figures, parents included, may add up to about 9.2 × 10¹⁸ in whole numbers, and ten times less for
+each decimal place that the period uses. So that's about 9.2 billion with `--places 9`, and only 92
+if a pasted `0.30000000000000004` sets the places. Periods that are joined by totals count as one
+for this. If you didn't choose the places, the message names the first line that has the most
+decimals. Which lines it names is only tested.
