@@ -162,6 +162,47 @@ test "a total and its periods may come to the largest Int, and no more" {
       + "B, in Feb"
 }
 
+// A line that has the same figure in every month. Its name includes its indentation.
+data FlatLine { name: Text, month: Text, year: Text }
+
+// Returns each line's months, and then its Year.
+fn reconcile_year(lines: [FlatLine], month_count: Size = 12) -> List<List<Amount>> {
+  months = List.filled_by(month_count, month => "M{month}")
+  var text = "A / B / C | {months.join(" | ")} | Year = {months.join(" + ")}"
+  for line in lines {
+    text.add("\n{line.name}{" | {line.month}".repeat(month_count)} | {line.year}")
+  }
+
+  columns = reconcile(sheets.parse(text))
+  List.filled_by(lines.size, row => columns.map(column => column.amounts[row]))
+}
+
+test "regions whose months rounded to 0 keep their years, and a closed one gets nothing" {
+  lines = [
+    FlatLine { name: "Road", month: "1", year: "12" },
+    FlatLine { name: "  Closed", month: "0", year: "0" },
+    FlatLine { name: "  North", month: "0", year: "4" },
+    FlatLine { name: "  South", month: "0", year: "4" },
+    FlatLine { name: "  West", month: "0", year: "4" },
+  ]
+  expect reconcile_year(lines) == [
+    [1, 1, 1, 1, 1, 1, 1, 1, 1, 1, 1, 1, 12],
+    [0, 0, 0, 0, 0, 0, 0, 0, 0, 0, 0, 0, 0],
+    [1, 1, 1, 1, 0, 0, 0, 0, 0, 0, 0, 0, 4],
+    [0, 0, 0, 0, 1, 1, 1, 1, 0, 0, 0, 0, 4],
+    [0, 0, 0, 0, 0, 0, 0, 0, 1, 1, 1, 1, 4],
+  ]
+}
+
+test "regions with locked years don't make up a season" {
+  var lines: List<FlatLine> = [FlatLine { name: "Road", month: "30", year: "360" }]
+  for region in 0..20 {
+    lines.push(FlatLine { name: "  R{region}", month: "2", year: "18!" })
+  }
+
+  expect reconcile_year(lines)[0] == [30, 30, 30, 30, 30, 30, 30, 30, 30, 30, 30, 30, 360]
+}
+
 fn reconcile_grid(grid: Grid, chosen: Size? = none) -> List<Column> {
   text = grid.sheet()
   reconcile(sheets.parse(text), chosen)

@@ -436,6 +436,86 @@ test "a month that holds only locks takes no share of a total" with scenarios {
   expect_run(input, CommandResult { stdout })
 }
 
+test "tied months take turns at a spare unit, afresh under each top-level line" with scenarios {
+  input = """
+    Product / Region | Jan | Feb | Q1 = Jan + Feb
+    Gravel | | |
+      North | 2 | 2 | 3
+    Road | 6 | 6 | 12
+      North | 2 | 2 | 3!
+      South | 2 | 2 | 3!
+      East | 2 | 2 | 3!
+      West | 2 | 2 | 3!
+    """
+  stdout = """
+    Product,Region,period,kind,figure,original,locked
+    Gravel,,Jan,total,2,,no
+    Gravel,,Feb,total,1,,no
+    Gravel,,Q1,total,3,,no
+    Gravel,North,Jan,detail,2,2,no
+    Gravel,North,Feb,detail,1,2,no
+    Gravel,North,Q1,total,3,3,no
+    Road,,Jan,total,6,6,no
+    Road,,Feb,total,6,6,no
+    Road,,Q1,total,12,12,no
+    Road,North,Jan,detail,2,2,no
+    Road,North,Feb,detail,1,2,no
+    Road,North,Q1,total,3,3,yes
+    Road,South,Jan,detail,1,2,no
+    Road,South,Feb,detail,2,2,no
+    Road,South,Q1,total,3,3,yes
+    Road,East,Jan,detail,2,2,no
+    Road,East,Feb,detail,1,2,no
+    Road,East,Q1,total,3,3,yes
+    Road,West,Jan,detail,1,2,no
+    Road,West,Feb,detail,2,2,no
+    Road,West,Q1,total,3,3,yes
+
+    """
+  expect_run(input, CommandResult { stdout })
+}
+
+test "a parent's spare unit goes to the month where the lines under it have theirs" with scenarios {
+  input = """
+    Family / Product / Region | Jan | Feb | Mar | Q1 = Jan + Feb + Mar
+    Bikes | 1 | 1 | 1 | 2
+      Road | 0 | 0 | 0 | 1
+        North | 0 | 0 | 0 | 1
+      Gravel | 0 | 0 | 0 | 1
+        Closed | 0 | 0 | 0 | 0
+        South | 0 | 0 | 0 | 1
+    """
+  stdout = """
+    Family,Product,Region,period,kind,figure,original,locked
+    Bikes,,,Jan,total,1,1,no
+    Bikes,,,Feb,total,1,1,no
+    Bikes,,,Mar,total,0,1,no
+    Bikes,,,Q1,total,2,2,no
+    Bikes,Road,,Jan,total,1,0,no
+    Bikes,Road,,Feb,total,0,0,no
+    Bikes,Road,,Mar,total,0,0,no
+    Bikes,Road,,Q1,total,1,1,no
+    Bikes,Road,North,Jan,detail,1,0,no
+    Bikes,Road,North,Feb,detail,0,0,no
+    Bikes,Road,North,Mar,detail,0,0,no
+    Bikes,Road,North,Q1,total,1,1,no
+    Bikes,Gravel,,Jan,total,0,0,no
+    Bikes,Gravel,,Feb,total,1,0,no
+    Bikes,Gravel,,Mar,total,0,0,no
+    Bikes,Gravel,,Q1,total,1,1,no
+    Bikes,Gravel,Closed,Jan,detail,0,0,no
+    Bikes,Gravel,Closed,Feb,detail,0,0,no
+    Bikes,Gravel,Closed,Mar,detail,0,0,no
+    Bikes,Gravel,Closed,Q1,total,0,0,no
+    Bikes,Gravel,South,Jan,detail,0,0,no
+    Bikes,Gravel,South,Feb,detail,1,0,no
+    Bikes,Gravel,South,Mar,detail,0,0,no
+    Bikes,Gravel,South,Q1,total,1,1,no
+
+    """
+  expect_run(input, CommandResult { stdout })
+}
+
 test "a total that its locks can't meet is a conflict, which names their lines and periods"
     with scenarios {
   input = """
