@@ -203,9 +203,58 @@ test "regions with locked years don't make up a season" {
   expect reconcile_year(lines)[0] == [30, 30, 30, 30, 30, 30, 30, 30, 30, 30, 30, 30, 360]
 }
 
+type MonthCount = Int where 1 <= it <= 12
+type RegionYears = List<u8> where it.size <= 5
+data Product { year_if_alone: u8, regions: RegionYears, is_locked: Bool }
+type Products = List<Product> where 1 <= it.size <= 5
+
+fn Product.year(self) -> Int {
+  if @regions.is_empty() { Int(@year_if_alone) } else { @regions.sum(year => Int(year)) }
+}
+
+test "if the years add up and the months are flat, no line loses its year or gets a season" (
+  products: Products,
+  month_count: MonthCount,
+  typed_month: u8,
+) {
+  month = "{typed_month}"
+  var lines = List<FlatLine>()
+  for family in ["Bikes", "Cars"] {
+    lines.push(FlatLine { name: family, month, year: "{products.sum(product => product.year())}" })
+    for i, product in products {
+      lines.push(FlatLine { name: " P{i}", month, year: "{product.year()}" })
+      lock = if product.is_locked { "!" } else { "" }
+      for j, year in product.regions {
+        lines.push(FlatLine { name: "  R{j}", month, year: "{year}{lock}" })
+      }
+    }
+  }
+
+  for row, amounts in reconcile_year(lines, month_count) {
+    months = amounts[..month_count].sorted()
+    expect "{amounts[month_count]}" == lines[row].year.trim_suffix("!")
+    expect months[month_count - 1] - months[0] <= 1
+  }
+}
+
 fn reconcile_grid(grid: Grid, chosen: Size? = none) -> List<Column> {
   text = grid.sheet()
   reconcile(sheets.parse(text), chosen)
+}
+
+test "a sheet that's full of ties gets the model's figures" (seed: u64) {
+  grid = grid_model.tied_grid(seed)
+  var model = copy grid
+  clashes = model.reconcile()
+  columns = reconcile_grid(grid) catch _ {
+    expect not clashes.is_empty()
+    return
+  }
+
+  expect clashes.is_empty()
+  for spot in grid.spots() {
+    expect columns[spot.period].amounts[spot.row] == model.amount(spot)
+  }
 }
 
 test "locks that can all be kept are never called impossible, and any rows add up both ways" (

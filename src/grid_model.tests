@@ -1,6 +1,6 @@
 // A slow, plain model of the README's rules for totals. It shares no code with the program.
 import random
-import ./model { hand_out, with_point }
+import ./model { hand_out, rounded_down, with_point }
 
 // For each period of a header, the total that it's a part of.
 const layouts: List<List<Int?>> = [
@@ -24,7 +24,14 @@ pub data GridLine { depth: Depth, entries: [Entry; 7] }
 pub type GridLines = List<GridLine> where it.size <= 6
 
 // A figure is counted in the smallest unit of the periods that are joined to it.
-pub data Cell { text: Text, figure: Int?, is_locked: Bool, holder: Int? = none }
+pub data Cell {
+  text: Text,
+  figure: Int?,
+  is_locked: Bool,
+  holder: Int? = none,
+  has_spare: Bool = false,
+}
+
 pub data Grid { part_of: List<Int?>, places: List<Int>, depths: List<Int>, cells: List<List<Cell>> }
 
 // Scales a figure by how much it holds, so that it's often near their sum. The period at `tenths`,
@@ -181,15 +188,45 @@ fn Grid.clashes(self, spot: Spot) -> Bool {
   @must_keep(spot) and (needed > figure or (needed < figure and @holds_only_locks(spot)))
 }
 
+fn Grid.top_level_line(self, row: Int) -> Int {
+  if @parent(row) is some(parent) { @top_level_line(parent) } else { row }
+}
+
+// Of a total's parts that tie for a spare unit, the one for which this is lowest gets it.
+fn Grid.place_in_tie(self, part: Spot, floor: Int) -> Int {
+  if @children(part.row).is_empty() {
+    earlier = @leaves(@top_level_line(part.row)).filter(row => row < part.row)
+    return earlier.count(row => @cells[row][part.period].has_spare)
+  }
+
+  under = @plain_periods(part.period).flat_map(period => @within(Spot { ..part, period }))
+  floor - under.sum(each => @locks(each) + @free_part(each))
+}
+
+fn Grid.locks_and_extra(self, spot: Spot, free: [Spot], extra: [Int]) -> Int {
+  @locks(spot) + (free.find(spot).map(i => extra[i]) else 0)
+}
+
 // Gives a spot this amount, and shares it out: across to the plain periods, or else all the way
 // down.
 fn Grid.give(edit self, spot: Spot, amount: Int, holder: Int?) {
   within = @within(spot)
-  free = within.filter(each => not @is_pinned(each))
-  extra = hand_out(amount - @locks_within(spot), free.map(each => @free_part(each)))
-  amounts = within.map(each => @locks(each) + (free.find(each).map(i => extra[i]) else 0))
   is_across = not @parts(spot.period).is_empty()
+  rest = amount - @locks_within(spot)
+  var free = within.filter(each => not @is_pinned(each))
+  least = rounded_down(rest, free.map(each => @free_part(each)))
+  floors = within.map(each => @locks_and_extra(each, free, least))
+  if is_across {
+    free = free.sorted_by(each => @place_in_tie(each, @locks_and_extra(each, free, least)))
+  }
+
+  extra = hand_out(rest, free.map(each => @free_part(each)))
+  amounts = within.map(each => @locks_and_extra(each, free, extra))
   for i, each in within {
+    if is_across {
+      @cells[each.row][each.period].has_spare = amounts[i] > floors[i]
+    }
+
     if is_across and @parts(each.period).is_empty() {
       @cells[each.row][each.period].figure = amounts[i]
       if free.has(each) { @cells[each.row][each.period].holder = holder }
@@ -206,9 +243,12 @@ fn Grid.give_own(edit self, spot: Spot) {
   @give(spot, @locks(spot) + @free_part(spot), holder)
 }
 
-// Takes the first two steps, unless there's a clash. Then it returns the deepest line's.
+// Takes the first two steps, unless there's a clash. Then it returns those of the first line that
+// it finds any on. It takes the lowest lines in the sheet's order, and then the deepest parents.
 pub fn Grid.reconcile(edit self) -> List<Spot> {
-  for row in up_to(@depths.size).sorted_by(each => -@depths[each]) {
+  lowest = up_to(@depths.size).filter(row => @children(row).is_empty())
+  parents = up_to(@depths.size).filter(row => not lowest.has(row))
+  for row in lowest + parents.sorted_by(each => -@depths[each]) {
     spots = @periods().map(period => Spot { row, period })
     if spots.any(each => @clashes(each)) { return spots.filter(each => @clashes(each)) }
     for each in spots {
@@ -294,6 +334,37 @@ pub fn busy_grids(seed: u64) -> List<Grid> {
   }
 
   grids
+}
+
+// Several top-level lines of uneven depth, whose plain figures are so alike that most spreads tie.
+pub fn tied_grid(seed: u64) -> Grid {
+  var rng = random.new(seed)
+  part_of = layouts[rng.below(layouts.size)]
+  var grid = Grid { part_of, places: part_of.map(_ => 0), depths: [], cells: [] }
+  for _ in 0..10 {
+    grid.depths.push(min([0, 1, 1, 2, 2, 2][rng.below(6)], (grid.depths.last() else -1) + 1))
+  }
+
+  for row in 0..grid.depths.size {
+    var cells = List<Cell>()
+    for period in grid.periods() {
+      count = grid.plain_periods(period).size
+      figure = if count > 1 {
+        count * grid.leaves(row).size + rng.below(2 * count)
+      } else {
+        grid.leaves(row).size * if rng.below(6) == 0 { 3 } else { 1 }
+      }
+
+      cells.push(match rng.below(12) {
+        0 => Cell { text: "", figure: none, is_locked: false }
+        die => Cell { text: "{figure}", figure, is_locked: die == 1 }
+      })
+    }
+
+    grid.cells.push(cells)
+  }
+
+  grid
 }
 
 // Makes the figures that are chosen into the sums of the plain figures on the lowest lines.

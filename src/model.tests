@@ -194,12 +194,21 @@ fn Model.share_out(self, row: Int, edit amounts: List<Int>) {
   for i, extra in hand_out(rest, free.map(child => @free_part(child))) { amounts[free[i]] += extra }
 }
 
+fn weights_of(free_parts: [Int]) -> List<Int> {
+  are_all_zero = free_parts.all(size => size == 0)
+  free_parts.map(size => if are_all_zero { 1 } else { size })
+}
+
+pub fn rounded_down(rest: Int, free_parts: [Int]) -> List<Int> {
+  weights = weights_of(free_parts)
+  weights.map(weight => rest * weight / weights.sum())
+}
+
 // Hands out a unit at a time, to the first of those that are furthest below their exact share.
 pub fn hand_out(rest: Int, free_parts: [Int]) -> List<Int> {
   if free_parts.is_empty() { return [] }
 
-  are_all_zero = free_parts.all(size => size == 0)
-  weights = free_parts.map(size => if are_all_zero { 1 } else { size })
+  weights = weights_of(free_parts)
   var given = List.filled(weights.size, 0), owed = weights.map(weight => rest * weight)
   for _ in 0..rest {
     var best = 0
