@@ -15,8 +15,9 @@
    never drives a line below zero.
 4. A sheet that already adds up both ways comes out unchanged. With `--places`, if it adds up both
    ways once it's rounded, nothing but the rounding changes its figures.
-5. The same sheet always gives the same rows: of two lines or columns that tie for a spare unit, the
-   earlier one gets it.
+5. The same sheet always gives the same rows. Of two lines that tie for a spare unit, the earlier
+   one gets it. A total's parts that tie take turns on the lowest lines, and on a parent they follow
+   the lines under it, as README.md sets out.
 6. If my locks can't all be kept, however deep they are, I'm told which lines clash and get no rows.
    If they can be kept, the sheet is never called impossible.
 7. Every line of my sheet comes out under its own full path. None is dropped or given to the wrong
@@ -38,6 +39,8 @@
 - A conflict quotes a top-level figure as typed, though it's the rounded one that can't be met.
 - When a blank is added up, each line under it counts as no less than the locks in that line, and as
   exactly those if it holds nothing else.
+- In a tie, a part that's a total counts the spare units that it got itself. Those that it handed
+  to its own parts count for them.
 - A conflict names the line that can't be met, and the first lock on each way down from it. Locks of
   0 are left out when the locks come to too much.
 - All conflicts are reported, period by period, but only the first mistake in a sheet's syntax is. A

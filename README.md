@@ -127,13 +127,21 @@ decimal places that any of them has, or else those you chose. They're reconciled
    that line's figures.
    - A part's locks include those on the lines under it. One that holds only locks takes no share.
    - A blank total counts as the sum of its parts, and a blank plain period as the lines under it.
-   - Ties go to the earlier column.
+   - If parts tie for a spare unit on a line with nothing under it, it goes to the one that has had
+     the fewest spare units, tied or not, on earlier such lines under the same top-level line.
+   - On a parent, it goes to the one with the largest shortfall, which may be negative. That's what
+     the lines under it come to in that part's plain periods, once spread and counted as for a
+     blank, less the part's rounded-down share, locks included.
+   - If they still tie, the earlier column gets it.
    - The shares of a locked total are held like locks from then on.
 2. Each plain period is reconciled as above.
 3. On every line, each total becomes the sum of its parts.
 
 A top-level figure is kept, unless a total that it's inside has a figure on that line. So a yearly
 target moves the months. Any other unlocked total gives way to the locks in it.
+
+Very small figures can still drift. Which month gets a unit is a guess, and the second step takes
+each month by itself, so an unlocked total may gain or lose units though the totals added up.
 
 If the locks in a total can't meet its locked or kept figure, that's a conflict. The report gives
 each lock's line and period, and names a locked total in place of its shares.

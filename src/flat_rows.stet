@@ -85,7 +85,7 @@ pub fn write<E>(sheet: Sheet, columns: [Column], add: fn([u8]) fails E) {
 
     path.truncate(row.depth)
     path.push(row.name)
-    is_parent = sheet.rows.get(index + 1) is some(next) and next.depth > row.depth
+    is_parent = sheet.is_parent(index)
     for period, cell in row.cells {
       invariant write_row.calls.size == index * periods + period
 

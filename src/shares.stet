@@ -31,6 +31,9 @@ pub fn Part.allows(self, amount: Amount) -> Bool {
 // A part while it's being shared out. It gets what its locks need, and a share by weight.
 data Stake { weight: Amount, least: Amount }
 
+// Each part's exact share rounded down, what it lost by that, and the units that are left over.
+pub data RoundedDown { amounts: List<Amount>, remainders: List<Amount>, spare: Int }
+
 // A Part, as claims see it.
 pub spec data ExactPart { size: Int, least: Int, is_pinned: Bool }
 
@@ -75,6 +78,14 @@ spec fn is_rounded(fractions: [Int], per: Int, amounts: [Int]) -> Bool {
   }
 }
 
+spec fn is_rounded_down(fractions: [Int], per: Int, rounded: RoundedDown) -> Bool {
+  per > 0
+    and rounded.amounts.size == rounded.remainders.size == fractions.size
+    and every i, fraction in fractions {
+      rounded.amounts[i] == fraction / per and rounded.remainders[i] == fraction % per
+    }
+}
+
 spec fn goes_first(remainder: Int, index: Int, other_remainder: Int, other_index: Int) -> Bool {
   remainder > other_remainder or (remainder == other_remainder and index < other_index)
 }
@@ -112,32 +123,54 @@ pub fn share(total: Amount, parts: [Part]) -> List<Amount> {
     every i, part in parts { result[i] == part.least + part.size }
   }
 
+  rounded = round_down(total, parts)
+  amounts = add_spare_units(rounded, priorities: none)
+  prove is_fair_at(rate_of(total, parts), total, parts.map(part => exact(part)), amounts)
+  amounts
+}
+
+spec fn rate_of(total: Int, parts: [Part]) -> Rate {
+  exact_parts = parts.map(part => exact(part))
+  Rate {
+    amount: total - parts.sum(part => part.least),
+    per: max(exact_parts.sum(part => weight_among(exact_parts, part)), 1),
+  }
+}
+
+// Enough parts lost something by rounding for each spare unit to go to another.
+pub spec fn has_room(rounded: RoundedDown) -> Bool {
+  rounded.amounts.size == rounded.remainders.size
+    and 0 <= rounded.spare <= rounded.remainders.count(remainder => remainder > 0)
+}
+
+// The first half of sharing. `add_spare_units` is the second.
+pub fn round_down(total: Amount, parts: [Part]) -> RoundedDown {
+  proved require is_shareable(total, parts)
+  claim has_room(result) and result.amounts.size == parts.size
+  claim result.amounts.sum() + result.spare == total
+  claim every i, part in parts {
+    result.amounts[i] >= part.least
+      and (not part.is_pinned or (result.amounts[i] == part.least and result.remainders[i] == 0))
+  }
+
   spec exact_parts = parts.map(part => exact(part))
+  spec rate = rate_of(total, parts)
+  claim exact_shares(rate, exact_parts).sum() == total * rate.per
+  claim is_rounded_down(exact_shares(rate, exact_parts), rate.per, result)
+
   if parts.all(part => part.is_pinned) {
     amounts = parts.map(part => part.least)
-    prove exact_shares(Rate { amount: 0, per: 1 }, exact_parts) == amounts
-    prove is_fair_at(Rate { amount: 0, per: 1 }, total, exact_parts, amounts)
-    return amounts
+    prove exact_shares(rate, exact_parts) == amounts
+    return RoundedDown { amounts, remainders: List.filled(parts.size, Amount(0)), spare: 0 }
   }
 
   stakes = stakes_of(parts)
   rest = total - parts.sum(part => part.least)
-  amounts = split(rest, stakes)
   prove total_locked(stakes) == parts.sum(part => part.least)
-  prove every i, part in parts { amounts[i] >= part.least }
-  spec is_exact = already_adds_up(total, parts) and any part in parts { part.size > 0 }
-  prove if is_exact { rest == total_weight(stakes) }
-  prove if is_exact {
-    every i, part in parts { amounts[i] == part.least + part.size }
-  }
-
-  prove if already_adds_up(total, parts) and not is_exact { rest == 0 }
-  spec rate = Rate { amount: rest, per: total_weight(stakes) }
   prove every i, part in exact_parts { stakes[i].weight == weight_among(exact_parts, part) }
+  prove total_weight(stakes) == rate.per
   prove exact_shares(rate, exact_parts) == fractions_of(rest, stakes)
-  prove is_fair_at(rate, total, exact_parts, amounts)
-
-  amounts
+  split(rest, stakes)
 }
 
 // If every size is 0, there's no proportion to go by, so they weigh the same.
@@ -162,16 +195,11 @@ spec fn fractions_of(rest: Int, stakes: [Stake]) -> [Int] {
 }
 
 // Gives each stake what its locks need, and splits the rest among them by weight.
-fn split(rest: Amount, stakes: [Stake]) -> List<Amount> {
+fn split(rest: Amount, stakes: [Stake]) -> RoundedDown {
   proved require total_weight(stakes) > 0
-  claim result.size == stakes.size and result.sum() == rest + total_locked(stakes)
+  claim has_room(result) and result.amounts.sum() + result.spare == rest + total_locked(stakes)
   claim fractions_of(rest, stakes).sum() == (rest + total_locked(stakes)) * total_weight(stakes)
-  claim is_rounded(fractions_of(rest, stakes), total_weight(stakes), result)
-  claim every i, stake in stakes {
-    (result[i] - stake.least - 1) * total_weight(stakes)
-      < rest * stake.weight
-      < (result[i] - stake.least + 1) * total_weight(stakes)
-  }
+  claim is_rounded_down(fractions_of(rest, stakes), total_weight(stakes), result)
 
   whole = stakes.sum(stake => stake.weight)
   spec fractions = fractions_of(rest, stakes)
@@ -193,49 +221,59 @@ fn split(rest: Amount, stakes: [Stake]) -> List<Amount> {
 
   prove remainders.sum() == spare * whole
   proof enough_remainders(remainders, whole)
-  add_spare_units(edit amounts, remainders, spare)
-  amounts
+  RoundedDown { amounts, remainders, spare }
 }
 
-// Adds a unit to each of the `spare` amounts that have the largest remainders.
-fn add_spare_units(edit amounts: List<Amount>, remainders: [Amount], spare: Int) {
-  proved require amounts.size == remainders.size
-  proved require 0 <= spare <= remainders.count(remainder => remainder > 0)
-  claim amounts.size == remainders.size and amounts.sum() == (old amounts).sum() + spare
-  claim every i, was in old amounts {
-    amounts[i] == was
-      or (amounts[i] == was + 1 and remainders[i] > 0 and every j, other in old amounts {
-        if amounts[j] == other { goes_first(remainders[i], i, remainders[j], j) }
+// Gives the spare units to the parts that have the largest remainders. Of two that tie, the one
+// with the higher priority comes first, and then the earlier.
+pub fn add_spare_units(take rounded: RoundedDown, priorities: [Int]?) -> List<Amount> {
+  proved require has_room(rounded)
+
+  spec was = old rounded
+  claim result.size == was.amounts.size and result.sum() == was.amounts.sum() + was.spare
+  claim every i, amount in was.amounts {
+    result[i] == amount
+      or (result[i] == amount + 1 and was.remainders[i] > 0 and every j, other in was.amounts {
+        if priorities is none and result[j] == other {
+          goes_first(was.remainders[i], i, was.remainders[j], j)
+        }
       })
   }
 
-  order = by_remainder(remainders)
-  prove every place in 0..spare { remainders[order[place]] > 0 } by {
-    zeros_come_last(remainders, order, place)
+  var amounts = take rounded.amounts
+  order = by_remainder(rounded.remainders, priorities)
+  prove every place in 0..was.spare { was.remainders[order[place]] > 0 } by {
+    zeros_come_last(was.remainders, order, place)
   }
 
-  for place in 0..spare {
+  for place in 0..rounded.spare {
     invariant every k, index in order {
-      amounts[index] == (old amounts)[index] + if k < place { 1 } else { 0 }
+      amounts[index] == was.amounts[index] + if k < place { 1 } else { 0 }
     }
 
     amounts[order[place]] += 1
   }
+
+  amounts
 }
 
-// Lists the indexes, with the largest remainder first. The sort is stable, which settles ties.
-fn by_remainder(remainders: [Amount]) -> List<Int> {
+// Lists the indexes, with the largest remainder first. The sorts are stable, which settles ties.
+fn by_remainder(remainders: [Amount], priorities: [Int]?) -> List<Int> {
   claim is_permutation(result, range_list(0, remainders.size))
   claim result.size == remainders.size and every index in result { 0 <= index < remainders.size }
   claim every index in 0..remainders.size { result.has(index) }
   claim every a in 0..result.size {
     every b in a + 1..result.size {
-      goes_first(remainders[result[a]], result[a], remainders[result[b]], result[b])
+      remainders[result[a]] >= remainders[result[b]]
+        and if priorities is none {
+          goes_first(remainders[result[a]], result[a], remainders[result[b]], result[b])
+        }
     }
   }
 
   var order = List.filled_by(remainders.size, index => Int(index))
   prove order == range_list(0, remainders.size)
+  if priorities is some(given) { order.sort_by_int(index => -given[index]) }
   order.sort_by_int(index => -remainders[index])
   order
 }

@@ -21,6 +21,10 @@ pub data BadSheet { line: Size, message: Text }
 
 const indent_bytes = ascii_set(" \t")
 
+pub fn Sheet.is_parent(self, row: Size) -> Bool {
+  @rows.get(row + 1) is some(next) and next.depth > @rows[row].depth
+}
+
 // No row skips a level.
 pub spec fn is_outline(rows: [Row]) -> Bool {
   every i, row in rows {

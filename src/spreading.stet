@@ -4,6 +4,7 @@ part spreading_lemmas
 import ./hierarchy { Figure }
 import ./shares { Amount, Part }
 import ./sheets { Sheet }
+import ./ties { Ties }
 import ./totals { Totals }
 
 // A figure that has to be kept, and what the locks and held shares in it come to instead.
@@ -72,11 +73,12 @@ pub fn spread(sheet: Sheet, typed: [List<Figure>]) -> List<Spread> {
   }
 
   width = sheet.periods.size
-  var lines = List<Spread>()
+  var lowest = spread_lowest_lines(sheet, typed), lines = List<Spread>()
 
   // For each depth, and then by period, the lines that are still waiting for their parent.
   var waiting = List<List<Part>>()
   for row, figures in reverse typed {
+    invariant lowest.size == typed.size and are_spreads_of(sheet, typed, lowest)
     invariant every parts in waiting { are_sound(parts, width) }
     invariant lines.size == typed.size - row and every done, line in lines {
       is_spread_of(
@@ -94,7 +96,8 @@ pub fn spread(sheet: Sheet, typed: [List<Figure>]) -> List<Spread> {
       List.filled(width, shares.nothing)
     }
 
-    line = spread_line(sheet.totals, row, figures, under, is_top_level: depth == 0)
+    line = lowest[row].take()
+      else spread_parent(sheet.totals, row, figures, under, is_top_level: depth == 0)
     if waiting.size <= depth {
       waiting.grow_to(depth + 1, List.filled(width, shares.locked_at(0)))
     }
@@ -105,6 +108,44 @@ pub fn spread(sheet: Sheet, typed: [List<Figure>]) -> List<Spread> {
 
   lines.reverse()
   lines
+}
+
+// Spreads the lines that have nothing under them, and gives none for a parent. They go in the
+// sheet's order, since each one's ties are settled by those before it.
+fn spread_lowest_lines(sheet: Sheet, typed: [List<Figure>]) -> List<Spread?> {
+  proved require typed.size == sheet.rows.size
+    and every figures in typed { figures.size == sheet.periods.size }
+  claim result.size == typed.size and are_spreads_of(sheet, typed, result)
+
+  under = List.filled(sheet.periods.size, shares.nothing)
+  var lines = List<Spread?>(), turns = ties.for_lowest_lines(sheet.totals)
+  for row, figures in typed {
+    invariant lines.size == row and are_spreads_of(sheet, typed, lines)
+
+    is_top_level = sheet.rows[row].depth == 0
+    if is_top_level { turns = ties.for_lowest_lines(sheet.totals) }
+    if sheet.is_parent(row) {
+      lines.push(none)
+    } else {
+      lines.push(spread_line(sheet.totals, row, figures, under, is_top_level, edit turns))
+    }
+  }
+
+  lines
+}
+
+fn spread_parent(
+  sums: Totals,
+  row: Size,
+  typed: [Figure],
+  under: [Part],
+  is_top_level: Bool,
+) -> Spread {
+  proved require typed.size == sums.parts.size and are_sound(under, typed.size)
+  claim is_spread_of(sums, typed, is_top_level, result)
+
+  var shortfalls = ties.for_parent(sums, under)
+  spread_line(sums, row, typed, under, is_top_level, edit shortfalls)
 }
 
 // Adds a line to its siblings, in each plain period.
@@ -125,6 +166,7 @@ fn spread_line(
   typed: [Figure],
   under: [Part],
   is_top_level: Bool,
+  edit tie_rule: Ties,
 ) -> Spread {
   proved require typed.size == sums.parts.size and are_sound(under, typed.size)
   claim is_spread_of(sums, typed, is_top_level, result)
@@ -154,7 +196,7 @@ fn spread_line(
       line.figures[period] = :unlocked(measured[period].least + measured[period].size)
     }
 
-    line.share_out(period, sums.parts[period], measured)
+    line.share_out(period, sums.parts[period], measured, edit tie_rule)
   }
 
   prove every period in sums.joined {
@@ -222,7 +264,7 @@ fn together(parts: [Size], measured: [Part]) -> Part {
 }
 
 // Replaces the figures of a total's parts with their shares of it, unless it's blank.
-fn Spread.share_out(edit self, total: Size, parts: [Size], measured: [Part]) {
+fn Spread.share_out(edit self, total: Size, parts: [Size], measured: [Part], edit tie_rule: Ties) {
   proved require total < @figures.size and are_sound(measured, @figures.size)
   proved require every later, part in parts {
     part < @figures.size and part != total and every earlier in 0..later { parts[earlier] < part }
@@ -247,7 +289,7 @@ fn Spread.share_out(edit self, total: Size, parts: [Size], measured: [Part]) {
 
   figure = @figures[total]
   amount = figure.amount() else return
-  amounts = shares.share(amount, parts.map(part => measured[part]))
+  amounts = tie_rule.settle(parts, shares.round_down(amount, parts.map(part => measured[part])))
   for at, part in parts {
     invariant every i, each in parts {
       if i >= at {

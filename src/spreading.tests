@@ -42,6 +42,30 @@ test "a tie goes to the earlier column, however the parts were named" {
   expect figures(half, "A | | | | | 5") == "2 1 3 2 5"
 }
 
+test "the lowest lines count every spare unit, tied or not, under their top-level line" {
+  expect figures(quarter, "A | | |\n B | | |\n  C | 3 | 1 | 5\n D | | | 1\n E | | | 1\nF | | | 1")
+    == "_ _ _, _ _ _, 4 1 5, 0 1 1, 1 0 1, 1 0 1"
+}
+
+test "a larger remainder still comes before a turn or a shortfall" {
+  expect figures(quarter, "A | 1 | 3 | 9\n B | 3 | 1 | 5\n C | 3 | 1 | 5") == "2 7 9, 4 1 5, 4 1 5"
+}
+
+test "a total's own spare units are counted apart from those of its parts" {
+  expect figures(half, "A | | | | |\n B | | | 1 | |\n C | | | | | 1\n D | | | | | 1")
+    == "_ _ _ _ _, 1 0 1 _ _, 0 1 1 0 1, 0 0 0 1 1"
+}
+
+test "a parent's tie goes to the largest shortfall, which may be negative and includes locks" {
+  expect figures(quarter, "A | 5 | 5 | 11\n B | 1 | 2 |").starts_with("5 6 11,")
+  expect figures(quarter, "A | 3 | 1 | 6\n B | 4 | 2 |").starts_with("4 2 6,")
+  expect figures(quarter, "A | 9 | 1 | 11\n B | 8! | 1 |\n C | 1 | 1 |").starts_with("9 2 11,")
+}
+
+test "a total's shortfall goes by the lines under it, even in a period that the parent locks" {
+  expect figures(half, "A | 4! | 1 | | 1 | 7\n B | 3 | 1 | | 1 |").starts_with("4! 1 5 2 7,")
+}
+
 test "a blank total moves nothing, and counts as its parts" {
   expect figures(half, "A | 1 | | | 4 |") == "1 _ _ 4 _"
   expect figures(half, "A | 1 | 3 | 8 | 4 |") == "2 6 8 4 _"

@@ -7,6 +7,15 @@ spec fn are_sound(parts: [Part], count: Int) -> Bool {
   parts.size == count and every part in parts { is_sound(part) }
 }
 
+// Each line that's there is a spread of its own row.
+spec fn are_spreads_of(sheet: Sheet, typed: [List<Figure>], lines: [Spread?]) -> Bool {
+  lines.size <= typed.size and typed.size == sheet.rows.size and every row, found in lines {
+    if found is some(line) {
+      is_spread_of(sheet.totals, typed[row], sheet.rows[row].depth == 0, line)
+    }
+  }
+}
+
 spec fn allows(part: Part, amount: Int) -> Bool {
   amount == part.least or (amount > part.least and not part.is_pinned)
 }
