@@ -106,7 +106,8 @@ test "a line whose locks use up its figure only shares if no sibling has a free 
     Bikes,Gravel,South,Feb,detail,13,10,no
 
     """
-  expect_run(input, CommandResult { stdout })
+  stderr = "reconcile: warning: line 8: Feb: South is 10, but comes out as 13\n"
+  expect_run(input, CommandResult { stdout, stderr })
 }
 
 test "a blank has a free part, and a line that holds only locks has none" with scenarios {
@@ -191,6 +192,71 @@ test "a warning spells the parent as typed, and the sum to its period's places" 
       "reconcile: warning: line 2: Feb: A is 9, but the lines under it come to 1",
     ]
   })
+}
+
+test "a figure that a lock wipes out or revives is warned of" with scenarios {
+  input = """
+    Product / Region | Jan | Feb | Mar
+    Road | 1000 | 100 | 100
+      North | 1000! | 98! | 92!
+      South | 90 | 0 | 0
+    """
+  stdout = """
+    Product,Region,period,kind,figure,original,locked
+    Road,,Jan,total,1000,1000,no
+    Road,,Feb,total,100,100,no
+    Road,,Mar,total,100,100,no
+    Road,North,Jan,detail,1000,1000,yes
+    Road,North,Feb,detail,98,98,yes
+    Road,North,Mar,detail,92,92,yes
+    Road,South,Jan,detail,0,90,no
+    Road,South,Feb,detail,2,0,no
+    Road,South,Mar,detail,8,0,no
+
+    """
+  stderr = """
+    reconcile: warning: line 4: Jan: South is 90, but comes out as 0
+    reconcile: warning: line 4: Mar: South is 0, but comes out as 8
+
+    """
+  expect_run(input, CommandResult { stdout, stderr })
+}
+
+test "a move is quoted as typed, after the gaps, and isn't warned of under one" with scenarios {
+  input = """
+    Family / Product / Region | Jan
+    Bikes |
+      Road | 1000
+        North | 1000!
+        South | 90.4
+      Gravel | 150
+        North | 60
+        South | 40
+      Kids | 100
+        North | 97!
+        South | 0
+    """
+  stdout = """
+    Family,Product,Region,period,kind,figure,original,locked
+    Bikes,,,Jan,total,1250,,no
+    Bikes,Road,,Jan,total,1000,1000,no
+    Bikes,Road,North,Jan,detail,1000,1000,yes
+    Bikes,Road,South,Jan,detail,0,90.4,no
+    Bikes,Gravel,,Jan,total,150,150,no
+    Bikes,Gravel,North,Jan,detail,90,60,no
+    Bikes,Gravel,South,Jan,detail,60,40,no
+    Bikes,Kids,,Jan,total,100,100,no
+    Bikes,Kids,North,Jan,detail,97,97,yes
+    Bikes,Kids,South,Jan,detail,3,0,no
+
+    """
+  stderr = """
+    reconcile: warning: line 6: Jan: Gravel is 150, but the lines under it come to 100
+    reconcile: warning: line 5: Jan: South is 90.4, but comes out as 0
+    reconcile: warning: line 11: Jan: South is 0, but comes out as 3
+
+    """
+  expect_run(input, CommandResult { stdout, stderr }, args: "--places 0")
 }
 
 test "a sheet that conflicts or is refused in a later period gets no warnings" with scenarios {
