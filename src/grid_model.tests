@@ -1,6 +1,6 @@
 // A slow, plain model of the README's rules for totals. It shares no code with the program.
 import random
-import ./model { hand_out, rounded_down, with_point }
+import ./model { hand_out, moves_far, rounded_down, with_point }
 
 // For each period of a header, the total that it's a part of.
 const layouts: List<List<Int?>> = [
@@ -146,6 +146,27 @@ pub fn Grid.warnings(self) -> Text {
       text.add("reconcile: warning: line {spot.row + 2}: P{spot.period}: r{spot.row} is ")
       text.add("{@at(spot).text}, but {others} come to ")
       text.add("{with_point(@typed_within(spot), @places[spot.period])}\n")
+    }
+  }
+
+  text
+}
+
+fn Grid.is_at_or_under_gap(self, spot: Spot) -> Bool {
+  warnings = @warnings()
+  joined = @periods().filter(period => @outermost(period) == @outermost(spot.period))
+  joined.any(period => warnings.contains("line {spot.row + 2}: P{period}:"))
+    or (@parent(spot.row) is some(row) and @is_at_or_under_gap(Spot { ..spot, row }))
+}
+
+pub fn Grid.move_warnings(self, reconciled: Grid) -> Text {
+  var text = ""
+  for spot in @spots() {
+    figure = @at(spot).figure else continue
+    if moves_far(figure, reconciled.amount(spot)) and not @is_at_or_under_gap(spot) {
+      text.add("reconcile: warning: line {spot.row + 2}: P{spot.period}: r{spot.row} is ")
+      text.add("{@at(spot).text}, but comes out as ")
+      text.add("{with_point(reconciled.amount(spot), @places[spot.period])}\n")
     }
   }
 
@@ -362,6 +383,33 @@ pub fn tied_grid(seed: u64) -> Grid {
     }
 
     grid.cells.push(cells)
+  }
+
+  grid
+}
+
+// Small free figures beside large locks, in a sheet that nearly adds up. So figures often move far,
+// though few parents or totals are far from their sums.
+pub fn squeezed_grid(seed: u64) -> Grid {
+  var rng = random.new(seed)
+  part_of = layouts[rng.below(layouts.size)]
+  depths: List<Int> = [0, 1, 2, 2, 1, 2, 2, 0, 1, 1]
+  var grid = Grid { part_of, places: part_of.map(_ => 0), depths, cells: [] }
+  for row in 0..depths.size {
+    is_large = row is 2 | 5 | 8
+    grid.cells.push(grid.periods().map(period => {
+      figure = if is_large { 100 } else { rng.below(20) }
+      Cell { text: "{figure}", figure, is_locked: is_large and grid.parts(period).is_empty() }
+    }))
+  }
+
+  grid = grid.added_up(_ => true)
+  for spot in grid.spots() {
+    if grid.at(spot).is_locked or rng.below(3) > 0 { continue }
+    exact = grid.at(spot).figure else panic("none is blank")
+    percent = if rng.below(20) == 0 { 150 } else { 97 + rng.below(10) }
+    figure = exact * percent / 100
+    grid.cells[spot.row][spot.period] = Cell { text: "{figure}", figure, is_locked: false }
   }
 
   grid

@@ -932,7 +932,8 @@ fn expect_grid_as_modeled(typed: Grid, args: Str = "") {
   with_tool(() => {
     run = run_command(args, input: typed.sheet())
     some(clash) = clashes.first() else {
-      expect run == CommandResult { stdout: model.rows(), stderr: typed.warnings() }
+      stderr = typed.warnings() + typed.move_warnings(model)
+      expect run == CommandResult { stdout: model.rows(), stderr }
       return
     }
 
@@ -960,6 +961,16 @@ test "with totals and --places, they match the model's for the rounded figures" 
   seed: u64,
 ) with scenarios {
   expect_grid_as_modeled(Grid(layout, lines).blurred(places, seed), args: "--places {places}")
+}
+
+test "where locks squeeze small figures, just those that the model names are warned of" (
+  places: Places,
+  seed: u64,
+) with scenarios {
+  expect_grid_as_modeled(
+    grid_model.squeezed_grid(seed).blurred(places, seed),
+    args: "--places {places}",
+  )
 }
 
 // Whichever limit is the larger, this is the most that a parent may be from its children.
@@ -990,6 +1001,30 @@ test "a warning begins one unit past the limit, above or below it" with scenario
       expect run.stderr
         == if difference.abs() > units {
           "reconcile: warning: line 2: Jan: A is {parent}, but the lines under it come to {total}\n"
+        } else {
+          ""
+        }
+    }
+  )
+}
+
+test "a move is warned of from one unit past its limit, up or down" with scenarios {
+  (figure, limit) =
+    each((0, 2), (11, 2), (12, 3), (103, 25), (3_000_000_000_000_003, 750_000_000_000_000))
+  lock = 10 * figure + 100
+  with_tool(
+    () => for difference in [-limit - 1, -limit, limit, limit + 1] {
+      amount = figure + difference
+      if amount < 0 { continue }
+
+      run = run_command(
+        "",
+        input: "L / M | Jan\nA | {lock + amount}\n  B | {lock}!\n  C | {figure}",
+      )
+      expect run.exit_code == 0
+      expect run.stderr
+        == if difference.abs() > limit {
+          "reconcile: warning: line 4: Jan: C is {figure}, but comes out as {amount}\n"
         } else {
           ""
         }

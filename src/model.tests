@@ -182,7 +182,31 @@ fn Model.warnings(self) -> Text {
   text
 }
 
-pub fn Plan.warnings(self) -> Text { @periods.map(model => model.warnings()).join("") }
+fn Model.is_at_or_under_gap(self, row: Int) -> Bool {
+  @warnings().contains("line {row + 2}:")
+    or (@parent(row) is some(parent) and @is_at_or_under_gap(parent))
+}
+
+fn Model.move_warnings(self) -> Text {
+  var text = ""
+  for row, amount in @amounts() {
+    figure = @figures[row] else continue
+    if moves_far(figure, amount) and not @is_at_or_under_gap(row) {
+      text.add("reconcile: warning: line {row + 2}: {@name}: r{row} is {@texts[row]}, ")
+      text.add("but comes out as {with_point(amount, @places)}\n")
+    }
+  }
+
+  text
+}
+
+pub fn moves_far(figure: Int, amount: Int) -> Bool {
+  not (3 * figure <= 4 * amount <= 5 * figure or figure - 2 <= amount <= figure + 2)
+}
+
+pub fn Plan.warnings(self) -> Text {
+  (@periods.map(model => model.warnings()) + @periods.map(model => model.move_warnings())).join("")
+}
 
 fn Model.free_part(self, row: Int) -> Int { max(@figure(row) - @options(row)[0], 0) }
 
