@@ -22,9 +22,9 @@
    If they can be kept, the sheet is never called impossible.
 7. Every line of my sheet comes out under its own full path. None is dropped or given to the wrong
    parent.
-8. I'm warned of every parent that's far from its children in a plain period, and of every total
-   that's far from its parts, as README.md measures that, and of no other. A warning never changes a
-   row.
+8. I'm warned of every parent that's far from its children in a plain period, of every total that's
+   far from its parts, and of every figure that moves far unless one of those warnings covers it, all
+   as README.md measures them. I'm warned of nothing else, and a warning never changes a row.
 9. On every line, each total is exactly the sum of its parts.
 
 ## Other rules that a user would notice

@@ -40,6 +40,8 @@ sed 's/100/150/' plan.txt | tmp/main > rows.csv
 reconcile: warning: line 2: Jan: Bikes is 150, but the lines under it come to 99
 ```
 
+A figure that [moves far](#when-it-warns) is warned of too, as when a lock beside it wipes it out.
+
 If the locks can't all be kept, there are no rows, and each conflict is named on standard error:
 
 ```sh
@@ -208,8 +210,21 @@ A blank part counts as its own parts, or else as the lines under it.
 - There's a warning if they differ by more than a tenth of the parent's figure, and also by more
   than one of the period's smallest units for each child. So 100 over 60 and 30 gets none, and nor
   does 4 over 1 and 1.
-- Warnings come period by period, in the sheet's order. They never change a row.
-- A sheet that conflicts or is refused gets no warnings.
+
+Then each typed figure, totals included, is compared with what it comes out as. Road `1000` over
+North `1000!` and South `90` gives:
+
+```
+reconcile: warning: line 4: Jan: South is 90, but comes out as 0
+```
+
+- There's a warning if it moves by more than a quarter of itself, and also by more than two of the
+  period's smallest units. So 100 may become 75, and 0 may become 2, with none.
+- It's left out if that line, or one that it's under, gets the first kind of warning in that period
+  or in one that's joined to it by totals.
+
+All of the first kind come first. Each kind comes period by period, in the sheet's order. Warnings
+never change a row, and a sheet that conflicts or is refused gets none.
 
 ## What's proved, and what's only tested
 

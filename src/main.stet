@@ -6,6 +6,7 @@ import cli
 import io
 import ./flat_rows
 import ./forecast
+import ./moves
 import ./sheets
 
 // Turns an indented forecast sheet into flat CSV rows that add up. The sheet begins with a header
@@ -52,11 +53,19 @@ fn convert(input: [u8], places: Size?) {
 }
 
 fn warn(sheet: sheets.Sheet, columns: [forecast.Column]) {
+  proved require columns.size == sheet.periods.size
+
   for period, column in columns {
     for gap in column.gaps {
       io.print_error(
         "reconcile: warning: {forecast.describe_gap(sheet, period, column.places, gap)}"
       )
+    }
+  }
+
+  for period, rows in moves.find(sheet, columns) {
+    for row in rows {
+      io.print_error("reconcile: warning: {moves.describe(sheet, period, columns[period], row)}")
     }
   }
 }

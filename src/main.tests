@@ -662,6 +662,24 @@ test "a total is compared with its parts, and a month with the lines under it, a
   })
 }
 
+test "a gap in one period leaves out the moves in those joined to it, and in no others"
+    with scenarios {
+  input = """
+    L / M | Jan | Feb | Q1 = Jan + Feb | Apr | Q2 = Apr | Next
+    A | 100 | 50 | | 100 | | 100
+      B | 100! | 10 | | 100! | | 100!
+      C | 9 | 10 | | 9 | 9 | 9.0
+    """
+  with_tool(() => {
+    expect run_command("", input: input).stderr.lines() == [
+      "reconcile: warning: line 2: Feb: A is 50, but the lines under it come to 20",
+      "reconcile: warning: line 4: Apr: C is 9, but comes out as 0",
+      "reconcile: warning: line 4: Q2: C is 9, but comes out as 0",
+      "reconcile: warning: line 4: Next: C is 9.0, but comes out as 0.0",
+    ]
+  })
+}
+
 test "without --places, one fraction puts its whole period in fractions" with scenarios {
   input = """
     Product / Region | Jan

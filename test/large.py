@@ -24,7 +24,7 @@ def check_conflict(levels, lines, blamed):
     assert [int(n) for n in re.findall(r"^ *line (\d+):", run.stderr, re.M)] == blamed
 
 
-def warnings(periods, lines):
+def gaps(periods, lines):
     """The number and period of each line that's far from its children. No cell is blank here."""
     for index, period in enumerate(periods):
         figures = [Decimal(cells[index].rstrip("!")) for _, cells in lines]
@@ -38,6 +38,18 @@ def warnings(periods, lines):
                 yield str(number), period
 
 
+def moves(periods, lines, results, gaps_found):
+    """The number and period of each figure that moves far, unless it's at or under a gap."""
+    for index, period in enumerate(periods):
+        figures = [Decimal(cells[index].rstrip("!")) for _, cells in lines]
+        unit = Decimal(10) ** min(figure.as_tuple().exponent for figure in figures)
+        gap_paths = {lines[int(number) - 2][0] for number, name in gaps_found if name == period}
+        for number, ((path, _), figure) in enumerate(zip(lines, figures), 2):
+            if abs(results[path, period] - figure) > max(figure / 4, 2 * unit):
+                if not any(path[: depth + 1] in gap_paths for depth in range(len(path))):
+                    yield str(number), period
+
+
 def check(levels, periods, lines):
     write_sheet(levels, periods, lines)
 
@@ -49,16 +61,14 @@ def check(levels, periods, lines):
     output, errors = run()
     assert run() == (output, errors), "two runs differ"
 
-    warned = re.findall(r"^reconcile: warning: line (\d+): (\w+):", errors.decode(), re.M)
-    assert warned == list(warnings(periods, lines))
-
     rows = csv.reader(output.decode().splitlines()[1:])
-    totals, sums = {}, Counter()
+    results, totals, sums = {}, {}, Counter()
     for path, cells in lines:
         for period, typed in zip(periods, cells):
             *row_path, row_period, kind, figure, _, _ = next(rows)
             assert (tuple(filter(None, row_path)), row_period) == (path, period)
             assert Decimal(figure) >= 0
+            results[path, period] = Decimal(figure)
             if typed.endswith("!"):
                 assert figure == typed[:-1], (path, period)
             if kind == "total":
@@ -68,6 +78,10 @@ def check(levels, periods, lines):
 
     assert next(rows, None) is None
     assert totals == dict(sums), "a parent isn't the sum of its children"
+
+    warned = re.findall(r"^reconcile: warning: line (\d+): (\w+):", errors.decode(), re.M)
+    gaps_found = list(gaps(periods, lines))
+    assert warned == gaps_found + list(moves(periods, lines, results, gaps_found))
 
 
 def region_cell():
