@@ -304,6 +304,12 @@ test "a sheet with no header is refused, and doesn't lose its first line" with s
   expect_run("Bikes | 100\nCars | 5\n", CommandResult { exit_code: 2, stderr })
 }
 
+test "a second header in lower case is refused, and doesn't become a product" with scenarios {
+  input = "Family / Product | 2027\nBikes | 10\n  Road | 10\nfamily / product | 2028\nCars | 5\n"
+  stderr = "reconcile: line 4: this repeats the header on line 1, and a sheet can only have one\n"
+  expect_run(input, CommandResult { exit_code: 2, stderr })
+}
+
 test "a period that a pasted figure makes too large is refused with that line" with scenarios {
   input = "Product / Region | Jan\nRoad | 100\n  North | 0.30000000000000004\n  South | 99.7\n"
   stderr = "reconcile: line 2: Jan: the figures down to here come to more than "
