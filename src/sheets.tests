@@ -145,6 +145,30 @@ test "a sheet that's pasted into another is refused at its header" {
   }
 }
 
+test "a second header is refused, whichever of its letters are capitals" (capitals: u64) {
+  levels = each(
+    "Product",
+    "Family / Product / Region",
+    "Cat\u{e9}gorie / Gr\u{f6}\u{df}e",
+    "Είδος / Регион",
+  )
+  var respelled = ""
+  for at, char in unicode.nfd(levels).char_list() {
+    is_capital = ((capitals >> at) & 1) == 1
+    respelled.add(if is_capital { unicode.upper("{char}") } else { unicode.lower("{char}") })
+  }
+
+  refusal = "3: this repeats the header on line 1, and a sheet can only have one"
+  expect problem("{levels} | Jan\nA | 1\n\u{feff}{respelled} | 2028") == refusal
+  expect problem("{respelled} | Jan\nA | 1\n  {levels} | 2028") == refusal
+}
+
+test "case still tells other names apart" {
+  expect shape("L / l | Jan | jan\nA | 1 | 1\n  B | 1 | 1\n  b | 1 | 1\na | 1 | 1")
+    == "2:0:A 3:1:B 4:1:b 5:0:a"
+  expect problem("L | Jan | Q1 = jan") == "1: Q1: there's no period called \"jan\""
+}
+
 test "a line may share part of the header" {
   expect shape("L / M | 1 | 2\nL | 1 | 2\n  M | 1 | 2\nL / N | 1 | 2\nL / M / N | 1 | 2")
     == "2:0:L 3:1:M 4:0:L / N 5:0:L / M / N"
