@@ -66,8 +66,8 @@
 - Names that look the same are the same, whatever invisible characters they have and however their
   spaces and accents were typed. Each is still written as it was typed.
 - `North` and `north` are different names, as are the level `Kind` and the column `kind`.
-- A line whose name is the header's levels, such as `Product / Region`, is refused as a second
-  header. A second header with other levels is taken for a line, if its periods read as figures.
+- A second header is known by its levels alone, so under `Product | Jan`, a line called `product` is
+  refused. Capitals are paired as Unicode does by default, so Turkish `İ` isn't the capital of `i`.
 - The rows have no byte-order mark.
 - A name that a spreadsheet would run as a formula, such as `=A1`, is written with a `'` before it.
 - A sheet with just a header gives just a header. An empty one is refused, and so is a header that

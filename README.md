@@ -68,6 +68,9 @@ fit. A closed pipe, as with `| head`, ends it with 141.
   `Product | 2027` are refused as a missing header. `Product | FY2027` and `Product / Region | 2027`
   are fine. That has a limit: a first line such as `Nuts / Bolts | 100` still passes for a header,
   and gets no rows. So does one such as `Bikes | 1,200`, where no cell is a valid figure.
+- A line that repeats the header's levels is refused as a second header, whatever the case of its
+  letters. Case matters in all other names. A second header with other levels can pass for a line,
+  if its periods read as figures, as in `Brand / Model | 2028`.
 - Every other line is a name, and then a cell for each period after a `|`.
 - Top-level lines aren't indented. Indent the others with spaces or tabs, in the same way for each
   level all through the sheet. Lines under the same parent need different names.

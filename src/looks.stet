@@ -4,6 +4,9 @@ import unicode
 // Names that look the same have the same key. Capitals and accents still tell names apart.
 pub fn name_key(name: Str) -> Text { unicode.nfc(as_seen(name).trim()) }
 
+// The same, but capitals don't tell names apart.
+pub fn caseless_key(name: Str) -> Text { unicode.name_key(as_seen(name)) }
+
 // Leaves out the invisible characters, and puts a plain space for each blank one.
 pub fn as_seen(text: Str) -> Text {
   var seen = ""

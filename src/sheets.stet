@@ -221,8 +221,8 @@ fn parse_names(line: Size, fields: [Str], kind: Str) -> List<Str> {
 // Periods such as 2027 look like figures, so it's only by its levels that a second header shows.
 fn names_levels(text: Str, levels: [Str]) -> Bool {
   text.count("/") + 1 == levels.size
-    and text.split('/').map(name => looks.name_key(name))
-      == levels.map(level => looks.name_key(level))
+    and text.split('/').map(name => looks.caseless_key(name))
+      == levels.map(level => looks.caseless_key(level))
 }
 
 // Parses what follows a line's indentation into its name and its cells.
