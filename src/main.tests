@@ -859,6 +859,17 @@ test "a lock is never rounded: each one that would be is named, and there are no
   expect_run(input, CommandResult { exit_code: 2, stderr }, args: "--places 0")
 }
 
+test "a lock that no --places can hold isn't told to choose more" with scenarios {
+  input = "Product / Region | Jan\nRoad | 1200.3\n  North | 1200\n  South | 0.30000000000000004!\n"
+  stderr = """
+    reconcile: --places would change a locked figure, so there are no rows
+    line 4: Jan: South is locked at 0.30000000000000004
+    retype or unlock each of those; --places can't go above 9
+
+    """
+  expect_run(input, CommandResult { exit_code: 2, stderr }, args: "--places 2")
+}
+
 test "a lock that rounding wouldn't change is spelled as it was typed" with scenarios {
   input = "L / M | Jan\nA | 100.04\n  B | 60.500!\n  C | 7!\n  D | 32.44"
   stdout = """
