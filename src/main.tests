@@ -870,6 +870,32 @@ test "a lock that no --places can hold isn't told to choose more" with scenarios
   expect_run(input, CommandResult { exit_code: 2, stderr }, args: "--places 2")
 }
 
+// A lock's decimals are some zeros, a 1, and some more zeros.
+type Zeros = Int where 0 <= it <= 11
+type LockZeros = List<(Zeros, Zeros)> where 1 <= it.size <= 3
+
+test "more places are advised exactly if some --places gets rows" (locks: LockZeros)
+    with scenarios {
+  var input = "L | Jan"
+  for row, (before, after) in locks {
+    input.add("\nr{row} | 0.{"0".repeat(before)}1{"0".repeat(after)}!")
+  }
+
+  with_tool(() => {
+    runs = List.filled_by(13, places => run_command("--places {places}", input: input))
+    advice = if runs.any(run => run.exit_code == 0) {
+      "retype or unlock each of those, or choose more places"
+    } else {
+      "retype or unlock each of those; --places can't go above 9"
+    }
+
+    expect runs[0].exit_code == 2
+    for run in runs[..10] {
+      expect run.exit_code == 0 or run.stderr.ends_with("\n{advice}\n")
+    }
+  })
+}
+
 test "a lock that rounding wouldn't change is spelled as it was typed" with scenarios {
   input = "L / M | Jan\nA | 100.04\n  B | 60.500!\n  C | 7!\n  D | 32.44"
   stdout = """
