@@ -2,14 +2,12 @@
 
 ## Open questions about the spec
 
-- **What should `--places` do with a lock that has more decimal places, such as `33.33!` with
-  `--places 0`?** Rounding it would break rule 1, and keeping it would leave fractions in the rows.
-  So the sheet is refused with exit code 2, and each such lock is named, for you to retype or unlock.
+None.
 
 ## Rules that must always hold
 
 1. A figure that I locked comes out exactly as I typed it, in a total too. `--places` never rounds
-   one.
+   one: if it would change a lock, the sheet is refused.
 2. In every period, totals included, the lines under a parent add up to that parent exactly.
 3. A difference is shared in proportion to what's free to move, however deep the locks are, and
    never drives a line below zero.

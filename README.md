@@ -200,7 +200,8 @@ Road,West,Jan,detail,33,33.34,no
   quotes its line's own figure as typed.
 - **A lock is never rounded.** If rounding would change one, such as `33.33!` here, there are no
   rows, the exit code is 2, and each such lock is named. Retype or unlock it, or choose more places.
-  `33.00!` is fine, and comes out as `33.00`.
+  If any of them needs more than 9, not counting zeros at its end, you're told that `--places` can't
+  go above 9 instead. `33.00!` is fine, and comes out as `33.00`.
 
 ## When it warns
 

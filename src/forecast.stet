@@ -11,6 +11,9 @@ import ./sheets { BadSheet, Row, Sheet }
 import ./spreading { Clash, Spread }
 import ./totals
 
+// The most decimal places that can be chosen.
+pub const max_places = 9
+
 // One period's reconciled figures, by row, in units of that many decimal places. Its gaps are the
 // parents to warn of.
 pub data Column { places: Size, amounts: List<Amount>, gaps: List<Gap> }
@@ -22,8 +25,9 @@ pub data Irreconcilable { reports: List<Text> }
 // might have fitted. Holds a report on each clash.
 pub data Misfit { reports: List<Text> }
 
-// Rounding to the chosen places would change a locked figure. Holds a report on each such lock.
-pub data Unroundable { reports: List<Text> }
+// Rounding to the chosen places would change a locked figure. Holds a report on each such lock, and
+// whether `max_places` would keep them all.
+pub data Unroundable { reports: List<Text>, fits_max_places: Bool }
 
 spec fn are_gaps_of(lines: [Line], found: [Gap]) -> Bool {
   gaps.listed(found) == rules.gaps_among(lines, range_list(0, lines.size))
@@ -215,10 +219,11 @@ pub fn reconcile(sheet: Sheet, chosen: Size? = none) -> List<Column>
 fn check_locks(sheet: Sheet, places: Size) fails Unroundable {
   claim fails == rules.rounds_a_lock(sheet, places)
 
-  var reports = List<Text>()
+  var reports = List<Text>(), fits_max_places = true
   for row in sheet.rows {
     for period, cell in row.cells {
       if cell.is_locked and not cell.fits(places) {
+        if not cell.fits(max_places) { fits_max_places = false }
         reports.push(
           "line {row.line}: {sheet.periods[period]}: {row.name} is locked at {cell.text}"
         )
@@ -226,7 +231,7 @@ fn check_locks(sheet: Sheet, places: Size) fails Unroundable {
     }
   }
 
-  if not reports.is_empty() { fail Unroundable { reports } }
+  if not reports.is_empty() { fail Unroundable { reports, fits_max_places } }
 }
 
 fn finest_places(sheet: Sheet, period: Size) -> Size {

@@ -20,7 +20,7 @@ data Options {
 
 Options is cli.Cli { sheet as "SHEET", places as "--places N" }
 
-type Places = Int where 0 <= it <= 9
+type Places = Int where 0 <= it <= forecast.max_places
 
 fn convert(input: [u8], places: Size?) {
   // No row is printed unless the whole sheet was reconciled.
@@ -94,10 +94,16 @@ fn main() -> u8 {
         )
       }
       forecast.Unroundable(e) => {
+        advice = if e.fits_max_places {
+          "retype or unlock each of those, or choose more places"
+        } else {
+          "retype or unlock each of those; --places can't go above {forecast.max_places}"
+        }
+
         report_error(
           2,
           "--places would change a locked figure, so there are no rows\n{e.reports.join("\n")}\n"
-            + "retype or unlock each of those, or choose more places",
+            + advice,
         )
       }
       sheets.BadSheet(e) => report_error(2, "line {e.line}: {e.message}")
