@@ -39,6 +39,11 @@ fn convert(input: [u8], places: Size?) {
     any sheets.parse(bytes) returned parsed { bytes == input and written == parsed }
   }
 
+  // Those same figures have been searched for moves.
+  claim before flat_rows.write(written, figures, _) {
+    any moves.find(searched, found_in) returned _ { searched == written and found_in == figures }
+  }
+
   claim if succeeds {
     flat_rows.write.calls.size == 1 and flat_rows.write returned _
   }

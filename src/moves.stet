@@ -14,10 +14,15 @@ spec fn moves_far(line: Line, amount: Int) -> Bool {
 
 // The line has a gap in this period, or in one that's joined to it.
 spec fn has_gap(sheet: Sheet, columns: [Column], period: Int, row: Int) -> Bool {
+  opaque
   any other, column in columns {
     sheet.totals.outermost.get(other) == sheet.totals.outermost.get(period)
       and any gap in column.gaps { gap.row == row }
   }
+}
+
+spec fn is_at_or_under(lines: [Line], top: Int, row: Int) -> Bool {
+  top == row or rules.is_under(lines, top, row)
 }
 
 spec fn needs_warning(sheet: Sheet, columns: [Column], period: Int, row: Int) -> Bool {
@@ -26,9 +31,8 @@ spec fn needs_warning(sheet: Sheet, columns: [Column], period: Int, row: Int) ->
   lines.get(row) is some(line)
     and column.amounts.get(row) is some(amount)
     and moves_far(line, amount)
-    and not has_gap(sheet, columns, period, row)
-    and not any top in 0..row {
-      rules.is_under(lines, top, row) and has_gap(sheet, columns, period, top)
+    and not any top in 0..row + 1 {
+      is_at_or_under(lines, top, row) and has_gap(sheet, columns, period, top)
     }
 }
 
@@ -86,18 +90,32 @@ fn find_in_period(
   claim result == moves_before(sheet, columns, period, sheet.rows.size)
 
   column = columns[period]
+  spec lines = rules.lines_of(sheet, period, column.places)
   var found = List<Size>()
 
   // The highest line with a gap that the last row is, or is under.
   var gap_above: Size? = none
   for index, row in sheet.rows {
     invariant found == moves_before(sheet, columns, period, index)
-
-    if gap_above is some(top) and row.depth > sheet.rows[top].depth { continue }
-    gap_above = if gap_rows.has(index) { index } else { none }
-    if gap_above is none and is_far_from(row.cells[period], column.places, column.amounts[index]) {
-      found.push(index)
+    invariant if gap_above is some(top) {
+      gap_rows.has(top) and is_at_or_under(lines, top, index - 1)
     }
+
+    invariant every other in 0..index {
+      if gap_rows.has(other) and is_at_or_under(lines, other, index - 1) {
+        gap_above is some(top) and top <= other
+      }
+    }
+
+    is_under_gap = gap_above is some(top) and row.depth > sheet.rows[top].depth
+    if not is_under_gap {
+      gap_above = if gap_rows.has(index) { index } else { none }
+    }
+
+    is_move =
+      gap_above is none and is_far_from(row.cells[period], column.places, column.amounts[index])
+    prove is_move == needs_warning(sheet, columns, period, index)
+    if is_move { found.push(index) }
   }
 
   found
@@ -105,6 +123,7 @@ fn find_in_period(
 
 fn is_far_from(cell: Cell, places: Size, amount: Amount) -> Bool {
   proved require cells.is_valid(cell)
+  claim result == moves_far(rules.line_of(0, cell, places), amount)
 
   figure = cell.figure(places) else panic("it was read when the sheet was reconciled")
   typed = figure.amount() else return false

@@ -126,6 +126,7 @@ pub fn share(total: Amount, parts: [Part]) -> List<Amount> {
   rounded = round_down(total, parts)
   amounts = add_spare_units(rounded, priorities: none)
   prove is_fair_at(rate_of(total, parts), total, parts.map(part => exact(part)), amounts)
+  proof fair_is_proportional(total, parts, amounts)
   amounts
 }
 
