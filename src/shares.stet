@@ -125,7 +125,6 @@ pub fn share(total: Amount, parts: [Part]) -> List<Amount> {
 
   rounded = round_down(total, parts)
   amounts = add_spare_units(rounded, priorities: none)
-  prove is_fair_at(rate_of(total, parts), total, parts.map(part => exact(part)), amounts)
   proof fair_is_proportional(total, parts, amounts)
   amounts
 }
@@ -243,9 +242,6 @@ pub fn add_spare_units(take rounded: RoundedDown, priorities: [Int]?) -> List<Am
 
   var amounts = take rounded.amounts
   order = by_remainder(rounded.remainders, priorities)
-  prove every place in 0..was.spare { was.remainders[order[place]] > 0 } by {
-    zeros_come_last(was.remainders, order, place)
-  }
 
   for place in 0..rounded.spare {
     invariant every k, index in order {

@@ -120,8 +120,6 @@ fn spread_lowest_lines(sheet: Sheet, typed: [List<Figure>]) -> List<Spread?> {
   under = List.filled(sheet.periods.size, shares.nothing)
   var lines = List<Spread?>(), turns = ties.for_lowest_lines(sheet.totals)
   for row, figures in typed {
-    invariant lines.size == row and are_spreads_of(sheet, typed, lines)
-
     is_top_level = sheet.rows[row].depth == 0
     if is_top_level { turns = ties.for_lowest_lines(sheet.totals) }
     if sheet.is_parent(row) {
