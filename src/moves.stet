@@ -6,6 +6,10 @@ import ./rules { Line }
 import ./shares { Amount }
 import ./sheets { Sheet }
 
+// One period's rows to warn of so far, and the highest line with a gap that the last row is at or
+// under.
+data Search { found: List<Size> = [], gap_above: Size? = none }
+
 // It moves by more than a quarter of itself, and by more than two units.
 spec fn moves_far(line: Line, amount: Int) -> Bool {
   distance = (amount - line.units).abs()
@@ -40,6 +44,27 @@ spec fn moves_before(sheet: Sheet, columns: [Column], period: Int, end: Int) -> 
   range_list(0, end).filter(row => needs_warning(sheet, columns, period, row))
 }
 
+spec fn has_reached(
+  sheet: Sheet,
+  columns: [Column],
+  period: Int,
+  end: Int,
+  search: Search,
+) -> Bool {
+  opaque
+  some(column) = columns.get(period) else return false
+  lines = rules.lines_of(sheet, period, column.places)
+  search.found == moves_before(sheet, columns, period, end)
+    and (if search.gap_above is some(top) {
+      has_gap(sheet, columns, period, top) and is_at_or_under(lines, top, end - 1)
+    })
+    and every other in 0..end {
+      if has_gap(sheet, columns, period, other) and is_at_or_under(lines, other, end - 1) {
+        search.gap_above is some(top) and top <= other
+      }
+    }
+}
+
 // Returns the rows to warn of in each period.
 pub fn find(sheet: Sheet, columns: [Column]) -> List<List<Size>> {
   proved require columns.size == sheet.periods.size
@@ -48,12 +73,23 @@ pub fn find(sheet: Sheet, columns: [Column]) -> List<List<Size>> {
   }
 
   gap_rows = gap_rows_by_outermost(sheet, columns)
-  var found = List<List<Size>>()
-  for period, outermost in sheet.totals.outermost {
-    found.push(find_in_period(sheet, columns, period, gap_rows[outermost]))
+  var searches = List.filled(columns.size, Search {})
+
+  // A line's cells are together in memory, so this is faster than taking a period at a time.
+  for index in 0..sheet.rows.size {
+    invariant searches.size == columns.size
+      and every period, search in searches { has_reached(sheet, columns, period, index, search) }
+
+    for period, outermost in sheet.totals.outermost {
+      invariant searches.size == columns.size and every each, search in searches {
+        has_reached(sheet, columns, each, if each < period { index + 1 } else { index }, search)
+      }
+
+      searches[period].visit(sheet, columns, period, index, is_gap: gap_rows[outermost].has(index))
+    }
   }
 
-  found
+  searches.map(search => copy search.found)
 }
 
 // Gathers the gaps of periods that are joined, under their outermost total.
@@ -79,46 +115,32 @@ fn gap_rows_by_outermost(sheet: Sheet, columns: [Column]) -> List<Set<Size>> {
   rows
 }
 
-fn find_in_period(
+fn Search.visit(
+  edit self,
   sheet: Sheet,
   columns: [Column],
   period: Size,
-  gap_rows: Set<Size>,
-) -> List<Size> {
-  proved require period < columns.size and columns.size == sheet.periods.size
-  proved require every row: Size { gap_rows.has(row) == has_gap(sheet, columns, period, row) }
-  claim result == moves_before(sheet, columns, period, sheet.rows.size)
+  index: Size,
+  is_gap: Bool,
+) {
+  proved require period < columns.size
+    and columns.size == sheet.periods.size
+    and index < sheet.rows.size
+  proved require is_gap == has_gap(sheet, columns, period, index)
+  proved require has_reached(sheet, columns, period, index, self)
+  claim has_reached(sheet, columns, period, index + 1, self)
 
+  row = sheet.rows[index]
   column = columns[period]
-  spec lines = rules.lines_of(sheet, period, column.places)
-  var found = List<Size>()
-
-  // The highest line with a gap that the last row is, or is under.
-  var gap_above: Size? = none
-  for index, row in sheet.rows {
-    invariant found == moves_before(sheet, columns, period, index)
-    invariant if gap_above is some(top) {
-      gap_rows.has(top) and is_at_or_under(lines, top, index - 1)
-    }
-
-    invariant every other in 0..index {
-      if gap_rows.has(other) and is_at_or_under(lines, other, index - 1) {
-        gap_above is some(top) and top <= other
-      }
-    }
-
-    is_under_gap = gap_above is some(top) and row.depth > sheet.rows[top].depth
-    if not is_under_gap {
-      gap_above = if gap_rows.has(index) { index } else { none }
-    }
-
-    is_move =
-      gap_above is none and is_far_from(row.cells[period], column.places, column.amounts[index])
-    prove is_move == needs_warning(sheet, columns, period, index)
-    if is_move { found.push(index) }
+  is_under_gap = @gap_above is some(top) and row.depth > sheet.rows[top].depth
+  if not is_under_gap {
+    @gap_above = if is_gap { index } else { none }
   }
 
-  found
+  is_move =
+    @gap_above is none and is_far_from(row.cells[period], column.places, column.amounts[index])
+  prove is_move == needs_warning(sheet, columns, period, index)
+  if is_move { @found.push(index) }
 }
 
 fn is_far_from(cell: Cell, places: Size, amount: Amount) -> Bool {
