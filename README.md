@@ -251,8 +251,9 @@ Proved for every sheet that gets rows, with or without totals:
 - **Sums.** In the rows, every parent is exactly the sum of its children, in totals too. On every
   line, each total is exactly the sum of its parts. No figure is negative.
 - **Warnings.** Every parent or total that [calls for a warning](#when-it-warns) is found, and no
-  other. Each is found once, in the sheet's order, and with the right sum. No warning is printed
-  until the whole sheet has been reconciled.
+  other. Each is found once, in the sheet's order, and with the right sum. Every figure that moves
+  far is found too, unless one of those warnings covers it, and no other. That goes by the figures
+  that the rows are written from. No warning is printed until the whole sheet has been reconciled.
 
 Proved for each period that's neither a total nor in one:
 
@@ -275,20 +276,21 @@ src/rules.stet states the rules for figures, warnings and conflicts. The proofs 
 of Stet's own libraries.
 
 The proofs begin at the input's bytes, and stop where a row's cells are handed to the CSV library,
-or where the reports and the parents to warn of are handed to `main`. These are only tested:
+or where the reports and the figures to warn of are handed to `main`. These are only tested:
 
 - The header, both read and written, including which parts a total names.
 - Writing the cells as CSV. That can change a name: a `'` goes before anything that a spreadsheet
   might run as a formula, so `=A1` comes out as `'=A1`, and `S,M,+XL` as `S,M,'+XL`.
 - Sending the rows and reports to the right stream, with the right exit code.
-- Reading `--places` from the command line, and which locks are named when it would change some.
-- With totals: that the shares are the fair ones, and that a sheet that adds up both ways comes out
-  unchanged.
+- Reading `--places` from the command line, and which locks are named and what's advised when it
+  would change some.
+- With totals: that the shares are the fair ones, which part gets a tied unit, and that a sheet that
+  adds up both ways comes out unchanged.
 - With totals: every reason for giving no rows, apart from a lock that `--places` would change. That
   covers whether the locks really conflict, which of them a report names, whether it exits with 1 or
   2, and whether the figures are really too large. On generated sheets, a search of all possible
   figures checks that the locks which a conflict names can't be kept.
-- That each parent that was found gets its warning printed, and what the warning says.
+- That each parent, total or figure that was found gets its warning printed, and what the warning says.
 - Which sheets are refused as mistaken, such as those with two lines of the same path or with a
   missing or second header, and that the others are accepted. The proofs take the first line that
   isn't blank or a comment to be the header, whatever it says.
@@ -299,7 +301,8 @@ or where the reports and the parents to warn of are handed to `main`. These are 
 
 The rows, the warnings and the reports are compared with a plain model's, on generated sheets of up
 to three periods with mixed decimal places. With totals, nested up to two deep, so are the rows, the
-warnings and whether there's a clash. Both are done with `--places` too. The built program is run on
+warnings and whether there's a clash. Both are done with `--places` too, and totals also on
+sheets that are full of ties, or where locks squeeze small figures. The built program is run on
 a sheet of 300,000 lines and one of 2,000 levels, each with and without a conflict. With totals, it's
 run on 41,000 lines of a year, with and without `--places`, on 2,000 levels and on 2,000 nested
 totals.
