@@ -78,7 +78,6 @@ pub fn spread(sheet: Sheet, typed: [List<Figure>]) -> List<Spread> {
   // For each depth, and then by period, the lines that are still waiting for their parent.
   var waiting = List<List<Part>>()
   for row, figures in reverse typed {
-    invariant lowest.size == typed.size and are_spreads_of(sheet, typed, lowest)
     invariant every parts in waiting { are_sound(parts, width) }
     invariant lines.size == typed.size - row and every done, line in lines {
       is_spread_of(
