@@ -21,8 +21,8 @@ None.
 7. Every line of my sheet comes out under its own full path. None is dropped or given to the wrong
    parent.
 8. I'm warned of every parent that's far from its children in a plain period, of every total that's
-   far from its parts, and of every figure that moves far unless one of those warnings covers it, all
-   as README.md measures them. I'm warned of nothing else, and a warning never changes a row.
+   far from its parts, and of every figure that moves far unless one of those warnings covers it,
+   all as README.md measures them. I'm warned of nothing else, and a warning never changes a row.
 9. On every line, each total is exactly the sum of its parts.
 
 ## Other rules that a user would notice

@@ -290,7 +290,8 @@ or where the reports and the figures to warn of are handed to `main`. These are 
   covers whether the locks really conflict, which of them a report names, whether it exits with 1 or
   2, and whether the figures are really too large. On generated sheets, a search of all possible
   figures checks that the locks which a conflict names can't be kept.
-- That each parent, total or figure that was found gets its warning printed, and what the warning says.
+- That each parent, total or figure that was found gets its warning printed, and what the warning
+  says.
 - Which sheets are refused as mistaken, such as those with two lines of the same path or with a
   missing or second header, and that the others are accepted. The proofs take the first line that
   isn't blank or a comment to be the header, whatever it says.
