@@ -44,6 +44,19 @@ test "a sheet is read from a file or from standard input" with scenarios {
   })
 }
 
+test "a byte-order mark, CR LF, comments and tabs are all read" with scenarios {
+  input = "\u{feff}// plan\r\nProduct / Region | Jan\r\n\r\nRoad | 10\r\n\t// East | 9\r\n"
+    + "\tNorth | 003!\r\n\tSouth | 6\r\n"
+  stdout = """
+    Product,Region,period,kind,figure,original,locked
+    Road,,Jan,total,10,10,no
+    Road,North,Jan,detail,003,003,yes
+    Road,South,Jan,detail,7,6,no
+
+    """
+  expect_run(input, CommandResult { stdout }, args: "-")
+}
+
 test "a small cut doesn't wipe out a region that's beside a lock" with scenarios {
   input = """
     Family / Product / Region | Jan | Feb
@@ -280,6 +293,26 @@ test "a conflict in a later period names its lines, and no period gets rows" wit
   })
 }
 
+test "a conflict names buried locks, but not one of 0" with scenarios {
+  input = """
+    Family / Product / Region | Jan
+    Bikes | 100
+      Road | 60
+        North | 70!
+        South | 0!
+        West | 5
+      Gravel | 40!
+    """
+  stderr = """
+    reconcile: the locks can't all be kept, so there are no rows
+    line 2: Jan: Bikes has a top-level figure of 100, but the locks under it already come to 110
+      line 4: North is locked at 70
+      line 7: Gravel is locked at 40
+
+    """
+  expect_run(input, CommandResult { exit_code: 1, stderr })
+}
+
 test "a sheet that can't be read exits with 2" with scenarios {
   with_tool(() => {
     expect run_command("x")
@@ -315,6 +348,24 @@ test "a period that a pasted figure makes too large is refused with that line" w
   stderr = "reconcile: line 2: Jan: the figures down to here come to more than "
     + "92.23372036854775807, the most that a period with 17 decimal places can hold; "
     + "the first figure with that many is on line 3, North\n"
+  expect_run(input, CommandResult { exit_code: 2, stderr })
+}
+
+test "of periods that are too large, joined ones are refused first, and then the earliest"
+    with scenarios {
+  most = Int.max_value()
+  lines = "\nA | 1 | 1 | 1 |\nB | 0 | {most} | 0 |\nC | {most} | 0 | 0 |\nD | 0 | 0 | {most} |"
+  with_tool(() => {
+    expect run_command("", input: "L | Jan | Feb | Mar | Q1 = Mar{lines}").stderr
+      .starts_with("reconcile: line 5: Q1: the figures down to here")
+    expect run_command("", input: "L | Jan | Feb | Mar | Apr{lines}").stderr
+      .starts_with("reconcile: line 4: Jan: the figures down to here")
+  })
+}
+
+test "a line that's there twice is refused" with scenarios {
+  input = "Product / Region | Jan\nRoad | 10\n  North | 4\n  South | 3\n  North | 3\n"
+  stderr = "reconcile: line 5: \"North\" has the same path as line 3\n"
   expect_run(input, CommandResult { exit_code: 2, stderr })
 }
 
@@ -362,9 +413,14 @@ test "names that look different are accepted" {
 }
 
 test "a name can't break out of its cell, or run as a formula" with scenarios {
+  input = "Product | Jan\n26\" wheel, red | 1\n=A1 | 2\nVoucher 10,- | 3\n"
   with_tool(() => {
-    expect run_command("", input: "L | Jan\n26\" wheel, red | 1\n=A1 | 2").stdout.lines()[1..]
-      == [`"26"" wheel, red",Jan,detail,1,1,no`, `"'=A1","Jan","detail","2","2","no"`]
+    expect run_command("", input: input).stdout.lines() == [
+      "Product,period,kind,figure,original,locked",
+      `"26"" wheel, red",Jan,detail,1,1,no`,
+      `"'=A1","Jan","detail","2","2","no"`,
+      `"Voucher 10,'-","Jan","detail","3","3","no"`,
+    ]
   })
 }
 
@@ -622,6 +678,22 @@ test "a conflict names the locked total, and not its shares" with scenarios {
   expect_run(input, CommandResult { exit_code: 1, stderr })
 }
 
+test "a clash with all of a locked total's shares names the locks beside them too" with scenarios {
+  input = """
+    Product / Region | Jan | Feb | Q1 = Jan + Feb
+    Road | | 40! |
+      North | 30! | | 130!
+    """
+  stderr = """
+    reconcile: the locks can't all be kept, so there are no rows
+    line 2: Feb: Road is locked at 40, but the locks under it already come to 100
+      line 3: Jan: North is locked at 30
+      line 3: Q1: North is locked at 130
+
+    """
+  expect_run(input, CommandResult { exit_code: 1, stderr })
+}
+
 test "a clash with only some of a locked total's shares isn't called impossible" with scenarios {
   input = """
     Product / Region | Jan | Feb | Q1 = Jan + Feb
@@ -684,6 +756,38 @@ test "a gap in one period leaves out the moves in those joined to it, and in no 
       "reconcile: warning: line 4: Next: C is 9.0, but comes out as 0.0",
     ]
   })
+}
+
+test "a move is warned of in a period that's in no total, beside one that has a gap"
+    with scenarios {
+  input = """
+    Product / Region | Jan | Feb | Q1 = Jan + Feb | Next
+    Road | 100 | 50 | | 100
+      North | 100! | 10 | | 100!
+      South | 9 | 10 | | 9
+    """
+  stdout = """
+    Product,Region,period,kind,figure,original,locked
+    Road,,Jan,total,100,100,no
+    Road,,Feb,total,50,50,no
+    Road,,Q1,total,150,,no
+    Road,,Next,total,100,100,no
+    Road,North,Jan,detail,100,100,yes
+    Road,North,Feb,detail,25,10,no
+    Road,North,Q1,total,125,,no
+    Road,North,Next,detail,100,100,yes
+    Road,South,Jan,detail,0,9,no
+    Road,South,Feb,detail,25,10,no
+    Road,South,Q1,total,25,,no
+    Road,South,Next,detail,0,9,no
+
+    """
+  stderr = """
+    reconcile: warning: line 2: Feb: Road is 50, but the lines under it come to 20
+    reconcile: warning: line 4: Next: South is 9, but comes out as 0
+
+    """
+  expect_run(input, CommandResult { stdout, stderr })
 }
 
 test "without --places, one fraction puts its whole period in fractions" with scenarios {
@@ -907,6 +1011,28 @@ test "a lock that rounding wouldn't change is spelled as it was typed" with scen
 
     """
   expect_run(input, CommandResult { stdout }, args: "--places 1")
+}
+
+test "a lock's zeros are kept with --places 0, but any other decimal refuses it" with scenarios {
+  input = "Product / Region | Jan\nRoad | 100.4\n  North | 33.00!\n  South | 65.5\n"
+  stdout = """
+    Product,Region,period,kind,figure,original,locked
+    Road,,Jan,total,100,100.4,no
+    Road,North,Jan,detail,33.00,33.00,yes
+    Road,South,Jan,detail,67,65.5,no
+
+    """
+  rounded = "Product / Region | Jan\nRoad | 100\n  North | 33.33!\n  South | 66.67\n"
+  stderr = """
+    reconcile: --places would change a locked figure, so there are no rows
+    line 3: Jan: North is locked at 33.33
+    retype or unlock each of those, or choose more places
+
+    """
+  with_tool(() => {
+    expect run_command("--places 0", input: input) == CommandResult { stdout }
+    expect run_command("--places 0", input: rounded) == CommandResult { exit_code: 2, stderr }
+  })
 }
 
 test "it's the rounded top-level figure that the locks have to meet" with scenarios {
