@@ -1,33 +1,34 @@
-// Traces a clash back to the locks that were typed.
+// Traces a conflict back to the locks that were typed.
 //
-// A clash is about a sum of plain periods. Going down from its line, each lock accounts for some of
-// that sum, and passes the rest to the lines under it. What's left is a weight for each plain
+// A conflict is about a sum of plain periods. Going down from its line, each lock accounts for some
+// of that sum, and passes the rest to the lines under it. What's left is a weight for each plain
 // period: 1 if it's counted, and 0 if it isn't. Where all of a total's shares are counted but not
 // the locks beside them, those shares are the total less the locks, so the locks get a weight
 // of -1.
+import ./hierarchy { Conflict }
 import ./shares { Amount }
 import ./sheets { Sheet }
-import ./spreading { Clash, Spread }
+import ./spreading { Spread }
 
-// `some_shares` lists the periods that a clash counts, if they're only some of a locked total's
-// shares. Otherwise it's empty, and the lock bears on the clash however the totals are spread.
+// `some_shares` lists the periods that a conflict counts, if they're only some of a locked total's
+// shares. Otherwise it's empty, and the lock bears on the conflict however the totals are spread.
 pub data Lock { row: Size, period: Size, some_shares: List<Size> }
 
 type Search { sheet: read Sheet, lines: [Spread], is_over: Bool, found: List<Lock> = [] }
 
-// Returns the first locks on each way down from the clash, in the sheet's order.
-pub fn locks_behind(sheet: Sheet, lines: [Spread], clash: Clash) -> List<Lock> {
+// Returns the first locks on each way down from the conflict, in the sheet's order.
+pub fn locks_behind(sheet: Sheet, lines: [Spread], period: Size, conflict: Conflict) -> List<Lock> {
   sums = sheet.totals
-  var search = Search { sheet, lines, is_over: clash.locked_total > clash.amount }
+  var search = Search { sheet, lines, is_over: conflict.locked_total > conflict.amount }
   var counted = List.filled(sheet.periods.size, 0)
-  for period in sums.plain_periods(clash.period) { counted[period] = 1 }
-  search.account_for(clash.row, sums.with_all_inside(clash.period)[1..], edit counted)
+  for plain in sums.plain_periods(period) { counted[plain] = 1 }
+  search.account_for(conflict.row, sums.with_all_inside(period)[1..], edit counted)
 
   // What each line on the way down has left, for as far as any is left.
   var passed_down: List<List<Int>> = [counted]
-  periods = sums.with_all_inside(sums.outermost[clash.period])
-  for row in clash.row + 1..sheet.rows.size {
-    level = sheet.rows[row].depth - sheet.rows[clash.row].depth
+  periods = sums.with_all_inside(sums.outermost[period])
+  for row in conflict.row + 1..sheet.rows.size {
+    level = sheet.rows[row].depth - sheet.rows[conflict.row].depth
     if level <= 0 { break }
     if level > passed_down.size { continue }
 
@@ -47,9 +48,9 @@ fn Search.account_for(edit self, row: Size, periods: [Size], edit weights: List<
     if line.holders[period] != period { continue }
     plain = @sheet.totals.plain_periods(period)
     held = plain.filter(each => line.holders[each] == period)
-    counted = held.filter(each => @bears_on_clash(weights[each], line.amount(each)))
+    counted = held.filter(each => @bears_on_conflict(weights[each], line.amount(each)))
     if are_equal(weights, plain) {
-      if @bears_on_clash(weights[plain[0]], line.amount(period)) {
+      if @bears_on_conflict(weights[plain[0]], line.amount(period)) {
         @found.push(Lock { row, period, some_shares: [] })
       }
 
@@ -72,7 +73,7 @@ fn Search.account_for(edit self, row: Size, periods: [Size], edit weights: List<
 }
 
 // A lock of 0 can't help to overshoot a figure, though it can help to fall short of one.
-fn Search.bears_on_clash(self, weight: Int, amount: Amount) -> Bool {
+fn Search.bears_on_conflict(self, weight: Int, amount: Amount) -> Bool {
   weight != 0 and not (@is_over and weight > 0 and amount == 0)
 }
 

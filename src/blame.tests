@@ -3,13 +3,14 @@ import ./spreading
 
 const header = "A / B / C | Jan | Feb | Q1 = Jan + Feb | Apr | H1 = Q1 + Apr\n"
 
-// Lists the locks behind the first line's clash in a total, as "B Q1, C H1 in Jan Feb".
+// Lists the locks behind the first line's conflict in a total, as "B Q1, C H1 in Jan Feb".
 fn blamed(rows: Str) -> Text {
   text = header + rows
   sheet = sheets.parse(text)
   typed = sheet.rows.map(row => row.cells.map(cell => cell.figure(0) else panic("it's small")))
   lines = spreading.spread(sheet, typed)
-  named = locks_behind(sheet, lines, lines[0].clashes[0]).map(lock => {
+  first = lines[0].conflicts.entry_list()[0]
+  named = locks_behind(sheet, lines, first.key, first.value).map(lock => {
     shared = lock.some_shares.map(period => " {sheet.periods[period]}").join("")
     name = "{sheet.rows[lock.row].name} {sheet.periods[lock.period]}"
     if shared.is_empty() { name } else { "{name} in{shared}" }
@@ -32,7 +33,7 @@ test "a locked total is named in place of its shares, and of the locks in it" {
   expect blamed("A | | | 4 | |\n B | 2! | | 5! | | 10!") == "B Q1"
 }
 
-test "a clash may count only some of a locked total's shares" {
+test "a conflict may count only some of a locked total's shares" {
   expect blamed("A | | | 4 | |\n B | 1 | 1 | | 1 | 9!") == "B H1 in Jan Feb"
 
   // The share that it doesn't count is 0, but another spread could have given it more.

@@ -8,7 +8,7 @@ import ./hierarchy { Conflict, Figure, Impossible, Node, Settled }
 import ./rules { Line }
 import ./shares { Amount }
 import ./sheets { BadSheet, Row, Sheet }
-import ./spreading { Clash, Spread }
+import ./spreading { Spread }
 import ./totals
 
 // The most decimal places that can be chosen.
@@ -21,8 +21,8 @@ pub data Column { places: Size, amounts: List<Amount>, gaps: List<Gap> }
 // Holds a report on each conflict in the sheet.
 pub data Irreconcilable { reports: List<Text> }
 
-// The sheet has no conflict, but a locked total's shares clash with other figures. Another spread
-// might have fitted. Holds a report on each clash.
+// Each conflict counts only some of a locked total's shares, so another spread might have fitted.
+// Holds a report on each.
 pub data Misfit { reports: List<Text> }
 
 // Rounding to the chosen places would change a locked figure. Holds a report on each such lock, and
@@ -174,11 +174,11 @@ pub fn reconcile(sheet: Sheet, chosen: Size? = none) -> List<Column>
 
     if sheet.totals.is_joined(period) {
       column = reconcile_joined(sheet, joined, period) catch e {
-        for done, clash in e.clashes {
+        for done, conflict in e.conflicts {
           invariant done == 0 or reports.size + misfits.size > 0
 
-          locks = blame.locks_behind(sheet, joined.lines, clash)
-          report = describe_clash(sheet, joined, clash, locks)
+          locks = blame.locks_behind(sheet, joined.lines, period, conflict)
+          report = describe_clash(sheet, joined, period, conflict, locks)
           if locks.all(lock => lock.some_shares.is_empty()) {
             reports.push(report)
           } else {
@@ -392,34 +392,30 @@ pub fn describe_gap(sheet: Sheet, period: Size, places: Size, gap: Gap) -> Text 
     + "but {children} come to {cells.format(gap.typed_total, places)}"
 }
 
-fn clash_of(conflict: Conflict, period: Size) -> Clash {
-  Clash { row: conflict.row, period, amount: conflict.amount, locked_total: conflict.locked_total }
-}
-
 // Returns a report's first line, on the figure that can't be met.
-fn describe_figure(sheet: Sheet, places: Size, clash: Clash) -> Text {
-  claim sheet.rows.get(clash.row) is some(row)
-    and sheet.periods.get(clash.period) is some(name)
+fn describe_figure(sheet: Sheet, period: Size, places: Size, conflict: Conflict) -> Text {
+  claim sheet.rows.get(conflict.row) is some(row)
+    and sheet.periods.get(period) is some(name)
     and result.starts_with("line {row.line}: {name}: {row.name} ")
 
-  parent = sheet.rows[clash.row]
-  cell = parent.cells[clash.period]
+  parent = sheet.rows[conflict.row]
+  cell = parent.cells[period]
   kept = if cell.is_locked { "is locked at" } else { "has a top-level figure of" }
-  total = cells.format(clash.locked_total, places)
-  inside = if sheet.totals.is_total(clash.period) { "in it" } else { "under it" }
-  reason = if clash.locked_total > clash.amount {
+  total = cells.format(conflict.locked_total, places)
+  inside = if sheet.totals.is_total(period) { "in it" } else { "under it" }
+  reason = if conflict.locked_total > conflict.amount {
     "the locks {inside} already come to {total}"
   } else {
     "everything {inside} is locked and comes to only {total}"
   }
 
-  "line {parent.line}: {sheet.periods[clash.period]}: {parent.name} {kept} {cell.text}, but {reason}"
+  "line {parent.line}: {sheet.periods[period]}: {parent.name} {kept} {cell.text}, but {reason}"
 }
 
 fn describe_conflict(sheet: Sheet, period: Size, places: Size, conflict: Conflict) -> Text {
   claim names_lines(result, sheet, period, conflict)
 
-  var report = describe_figure(sheet, places, clash_of(conflict, period))
+  var report = describe_figure(sheet, period, places, conflict)
   for row in conflict.lock_rows {
     lock = sheet.rows[row]
     report.add("\n  line {lock.line}: {lock.name} is locked at {lock.cells[period].text}")

@@ -4,8 +4,6 @@ part of forecast
 // The places and the gaps are by period. Periods that aren't joined to any other are left blank.
 data Joined { places: List<Size>, gaps: List<List<Gap>>, lines: List<Spread> }
 
-data Clashing { clashes: List<Clash> }
-
 // The first step: reads the periods that are joined, and spreads each line's totals.
 fn spread_totals(sheet: Sheet, chosen: Size?) -> Joined {
   claim if succeeds { is_joined_of(sheet, result) }
@@ -162,26 +160,21 @@ fn compare_with_lines(rows: [Row], figures: [Figure]) -> (List<Gap>, List<Amount
 }
 
 // The second step. A total is left without amounts, for `add_up_totals` to fill in.
-fn reconcile_joined(sheet: Sheet, joined: Joined, period: Size) -> Column fails Clashing {
+fn reconcile_joined(sheet: Sheet, joined: Joined, period: Size) -> Column fails Impossible {
   proved require is_joined_of(sheet, joined) and sheet.totals.ranks.get(period) is some(some(_))
   claim if succeeds { is_ready(sheet, joined, period, result) }
-  claim if fails Clashing { clashes: found } { found.size > 0 }
+  claim if fails Impossible { conflicts: found } { found.size > 0 }
 
   places = joined.places[period]
   if sheet.totals.is_total(period) {
-    clashes = joined.lines.filter_map(
-      line => copy line.clashes.first_where(clash => clash.period == period)
-    )
-    if not clashes.is_empty() { fail Clashing { clashes } }
+    conflicts = joined.lines.filter_map(line => copy line.conflicts.get(period))
+    if not conflicts.is_empty() { fail Impossible { conflicts } }
     return Column { places, amounts: [], gaps: joined.gaps[period] }
   }
 
   // The gaps that count are those between the figures as typed, and not between these.
   figures = joined.lines.map(line => line.figures[period])
-  (amounts, _) = reconcile_period(sheet.rows, figures) catch e {
-    fail Clashing { clashes: e.conflicts.map(conflict => clash_of(conflict, period)) }
-  }
-
+  (amounts, _) = reconcile_period(sheet.rows, figures)
   proof same_outline(
     lines_with(sheet.rows, figures),
     rules.lines_of(sheet, period, places),
@@ -208,15 +201,20 @@ fn add_up_totals(sheet: Sheet, edit columns: List<Column>) {
   }
 }
 
-fn describe_clash(sheet: Sheet, joined: Joined, clash: Clash, locks: [Lock]) -> Text {
-  places = joined.places[clash.period]
-  var report = describe_figure(sheet, places, clash)
-  names_periods =
-    sheet.totals.is_total(clash.period) or locks.any(lock => lock.period != clash.period)
+fn describe_clash(
+  sheet: Sheet,
+  joined: Joined,
+  period: Size,
+  conflict: Conflict,
+  locks: [Lock],
+) -> Text {
+  places = joined.places[period]
+  var report = describe_figure(sheet, period, places, conflict)
+  names_periods = sheet.totals.is_total(period) or locks.any(lock => lock.period != period)
   for lock in locks {
     row = sheet.rows[lock.row]
-    period = if names_periods { "{sheet.periods[lock.period]}: " } else { "" }
-    report.add("\n  line {row.line}: {period}{row.name} is locked at {row.cells[lock.period].text}")
+    label = if names_periods { "{sheet.periods[lock.period]}: " } else { "" }
+    report.add("\n  line {row.line}: {label}{row.name} is locked at {row.cells[lock.period].text}")
     held = lock.some_shares.map(share => {
       "{cells.format(joined.lines[lock.row].amount(share), places)} in {sheet.periods[share]}"
     })

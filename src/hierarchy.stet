@@ -16,7 +16,8 @@ pub data Node { row: Size, figure: Figure, children: List<Node> }
 // The same line, with its reconciled figure.
 pub data Settled { row: Size, amount: Amount, children: List<Settled> }
 
-// A line that has to keep its figure, and the locks under it that add up to something else.
+// A figure that has to be kept, and what the locks in it come to instead. `lock_rows` are the lines
+// whose figures in the same period were counted, so a total, which counts its parts, has none.
 pub data Conflict { row: Size, amount: Amount, lock_rows: List<Size>, locked_total: Amount }
 pub data Impossible { conflicts: List<Conflict> }
 

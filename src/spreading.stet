@@ -1,14 +1,11 @@
 // Spreads each line's totals over its plain periods, which is the first step in reconciling them.
 part spreading_lemmas
 
-import ./hierarchy { Figure }
+import ./hierarchy { Conflict, Figure }
 import ./shares { Amount, Part }
 import ./sheets { Sheet }
 import ./ties { Ties }
 import ./totals { Totals }
-
-// A figure that has to be kept, and what the locks and held shares in it come to instead.
-pub data Clash { row: Size, period: Size, amount: Amount, locked_total: Amount }
 
 // One line, once its totals are spread.
 pub data Spread {
@@ -16,8 +13,8 @@ pub data Spread {
   figures: List<Figure>,
   // By period, the typed lock that holds it: its own, or the total that it's a share of.
   holders: List<Size?>,
-  // The totals that can't be met. They've given way, so that other clashes can still be found.
-  clashes: List<Clash>,
+  // By period, the totals that can't be met. They've given way, so that others can still be found.
+  conflicts: Map<Size, Conflict>,
 }
 
 pub spec fn units(figures: [Figure], period: Int) -> Int {
@@ -34,7 +31,7 @@ pub spec fn is_inside_figure(sums: Totals, typed: [Figure], period: Int) -> Bool
 }
 
 pub spec fn is_met(line: Spread, period: Int) -> Bool {
-  every clash in line.clashes { clash.period != period }
+  every total, _ in line.conflicts { total != period }
 }
 
 // If the period is a total with a figure, its parts add up to that, and are locked if it is.
@@ -49,7 +46,7 @@ pub spec fn is_shared_out(sums: Totals, figures: [Figure], period: Int) -> Bool 
 }
 
 // Every total is shared out. A figure that has to be kept is as it was, unless it's a total that
-// clashes.
+// conflicts.
 pub spec fn is_spread_of(sums: Totals, typed: [Figure], is_top_level: Bool, line: Spread) -> Bool {
   typed.size == sums.parts.size
     and line.figures.size == typed.size
@@ -187,7 +184,7 @@ fn spread_line(
     is_outermost = sums.part_of[period] is not some(total) or line.figures[total] is :blank
     if line.figures[period] is :unlocked(amount) and is_outermost {
       if is_top_level and typed[period] is :unlocked(_) and not within[period].allows(amount) {
-        line.clashes.push(Clash { row, period, amount, locked_total: within[period].least })
+        line.conflicts[period] = conflict_in_total(row, amount, within[period])
       }
 
       line.figures[period] = :unlocked(measured[period].least + measured[period].size)
@@ -220,7 +217,7 @@ fn measure_line(
     is_measured(sums, typed, result.0, result.1, result.2, period)
   }
 
-  var line = Spread { figures: copy typed, holders: typed.map(_ => none), clashes: [] }
+  var line = Spread { figures: copy typed, holders: typed.map(_ => none), conflicts: Map() }
   var within = copy under, measured = copy under
   for at, period in reverse sums.joined {
     invariant line.figures.size == typed.size
@@ -240,7 +237,7 @@ fn measure_line(
       if not sums.is_total(period) or within[period].allows(amount) {
         line.holders[period] = period
       } else {
-        line.clashes.push(Clash { row, period, amount, locked_total: within[period].least })
+        line.conflicts[period] = conflict_in_total(row, amount, within[period])
         line.figures[period] = :unlocked(amount)
       }
     }
@@ -249,6 +246,10 @@ fn measure_line(
   }
 
   (line, within, measured)
+}
+
+fn conflict_in_total(row: Size, amount: Amount, within: Part) -> Conflict {
+  Conflict { row, amount, lock_rows: [], locked_total: within.least }
 }
 
 fn together(parts: [Size], measured: [Part]) -> Part {
@@ -271,7 +272,7 @@ fn Spread.share_out(edit self, total: Size, parts: [Size], measured: [Part], edi
     or shares.is_shareable(units(@figures, total), parts.map(part => part_at(measured, part)))
 
   spec was = old @figures
-  claim @figures.size == was.size and @clashes == old @clashes
+  claim @figures.size == was.size and identical(@conflicts, old @conflicts)
   claim every period, figure in was {
     if was[total] is :blank or not parts.has(period) {
       @figures[period] == figure

@@ -28,8 +28,11 @@ fn spell(figure: Figure) -> Text {
   }
 }
 
-fn clashes(periods: Str, rows: Str) -> List<Clash> {
-  spread_text(periods, rows).flat_map(line => copy line.clashes)
+// Writes each one as "row 0, period 2: 5, but locks of 9".
+fn conflicts(periods: Str, rows: Str) -> List<Text> {
+  spread_text(periods, rows).flat_map(line => line.conflicts.map((period, conflict) => {
+    "row {conflict.row}, period {period}: {conflict.amount}, but locks of {conflict.locked_total}"
+  }))
 }
 
 test "a total is shared by its parts' free parts, and so on down" {
@@ -95,15 +98,12 @@ test "a share is held by the nearest locked total, and a part that holds only lo
 
 test "an unlocked total gives way to its locks, unless it's the outermost on a top-level line" {
   expect figures(quarter, "A | | |\n B | 9! | 1 | 5\n C | 1! | 1! | 5") == "_ _ _, 9! 0 9, 1! 1! 2"
-  expect clashes(quarter, "A | | |\n B | 9! | 1 | 5").is_empty()
-  expect clashes(half, "A | 9! | 1 | 5 | 1 | 20").is_empty()
-  expect clashes(half, "A | 9! | 1 | 5 | 1 |")
-    == [Clash { row: 0, period: 2, amount: 5, locked_total: 9 }]
+  expect conflicts(quarter, "A | | |\n B | 9! | 1 | 5").is_empty()
+  expect conflicts(half, "A | 9! | 1 | 5 | 1 | 20").is_empty()
+  expect conflicts(half, "A | 9! | 1 | 5 | 1 |") == ["row 0, period 2: 5, but locks of 9"]
 }
 
-test "a locked total that can't be met is one clash, and then gives way" {
-  expect clashes(quarter, "A | 1! | 1! | 5!")
-    == [Clash { row: 0, period: 2, amount: 5, locked_total: 2 }]
-  expect clashes(quarter, "A | | | 9\n B | 9! | 1 | 5!")
-    == [Clash { row: 1, period: 2, amount: 5, locked_total: 9 }]
+test "a locked total that can't be met is one conflict, and then gives way" {
+  expect conflicts(quarter, "A | 1! | 1! | 5!") == ["row 0, period 2: 5, but locks of 2"]
+  expect conflicts(quarter, "A | | | 9\n B | 9! | 1 | 5!") == ["row 1, period 2: 5, but locks of 9"]
 }

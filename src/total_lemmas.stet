@@ -31,7 +31,7 @@ spec fn is_read_from(sheet: Sheet, places: [Size], typed: [List<Figure>]) -> Boo
 }
 
 // Each total is shared out, and each figure that has to be kept is there, unless it's a total that
-// clashes.
+// conflicts.
 spec fn keeps_row(sheet: Sheet, places: [Size], row: Row, line: Spread) -> Bool {
   line.figures.size == sheet.periods.size and every period in sheet.totals.joined {
     spreading.is_shared_out(sheet.totals, line.figures, period)
