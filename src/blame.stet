@@ -10,14 +10,30 @@ import ./shares { Amount }
 import ./sheets { Sheet }
 import ./spreading { Spread }
 
-// `some_shares` lists the periods that a conflict counts, if they're only some of a locked total's
-// shares. Otherwise it's empty, and the lock bears on the conflict however the totals are spread.
-pub data Lock { row: Size, period: Size, some_shares: List<Size> }
+// `some_shares` lists the shares that a conflict counts, if they're only some of a locked total's.
+// Otherwise it's empty, and the lock bears on the conflict however the totals are spread.
+pub data Lock { row: Size, period: Size, some_shares: List<Share> }
+
+// What a locked total's spread holds in one plain period.
+pub data Share { period: Size, amount: Amount }
 
 type Search { sheet: read Sheet, lines: [Spread], is_over: Bool, found: List<Lock> = [] }
 
+// They're just the locks that the conflict lists.
+pub spec fn are_own_locks(period: Int, conflict: Conflict, locks: [Lock]) -> Bool {
+  locks.map(lock => lock.row) == conflict.lock_rows
+    and every lock in locks { lock.period == period and lock.some_shares.size == 0 }
+}
+
 // Returns the first locks on each way down from the conflict, in the sheet's order.
 pub fn locks_behind(sheet: Sheet, lines: [Spread], period: Size, conflict: Conflict) -> List<Lock> {
+  claim sheet.totals.is_joined(period) or are_own_locks(period, conflict, result)
+
+  // Only a total's spread can make a figure act as a lock though it wasn't typed as one.
+  if not sheet.totals.is_joined(period) {
+    return conflict.lock_rows.map(row => Lock { row, period, some_shares: [] })
+  }
+
   sums = sheet.totals
   var search = Search { sheet, lines, is_over: conflict.locked_total > conflict.amount }
   var counted = List.filled(sheet.periods.size, 0)
@@ -64,7 +80,9 @@ fn Search.account_for(edit self, row: Size, periods: [Size], edit weights: List<
       for each in plain { weights[each] -= weight }
     } else {
       if not counted.is_empty() {
-        @found.push(Lock { row, period, some_shares: counted.sorted() })
+        some_shares =
+          counted.sorted().map(each => Share { period: each, amount: line.amount(each) })
+        @found.push(Lock { row, period, some_shares })
       }
 
       for each in held { weights[each] = 0 }

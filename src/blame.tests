@@ -11,7 +11,7 @@ fn blamed(rows: Str) -> Text {
   lines = spreading.spread(sheet, typed)
   first = lines[0].conflicts.entry_list()[0]
   named = locks_behind(sheet, lines, first.key, first.value).map(lock => {
-    shared = lock.some_shares.map(period => " {sheet.periods[period]}").join("")
+    shared = lock.some_shares.map(share => " {sheet.periods[share.period]}").join("")
     name = "{sheet.rows[lock.row].name} {sheet.periods[lock.period]}"
     if shared.is_empty() { name } else { "{name} in{shared}" }
   })

@@ -1,10 +1,11 @@
 // Reconciles a whole sheet, a period at a time.
 part forecast_totals, forecast_lemmas, conflict_lemmas, total_lemmas
 
-import ./blame { Lock }
+import ./blame
 import ./cells
 import ./gaps { Gap }
 import ./hierarchy { Conflict, Figure, Impossible, Node, Settled }
+import ./messages
 import ./rules { Line }
 import ./shares { Amount }
 import ./sheets { BadSheet, Row, Sheet }
@@ -88,29 +89,13 @@ pub spec fn have_places(sheet: Sheet, chosen: Size?, columns: [Column]) -> Bool 
   every period, column in columns { rules.works_in(sheet, chosen, period, column.places) }
 }
 
-// The report begins with the line that can't be met, and ends with the locks that are to blame.
-spec fn names_lines(report: [u8], sheet: Sheet, period: Int, conflict: Conflict) -> Bool {
-  sheet.rows.get(conflict.row) is some(row)
-    and sheet.periods.get(period) is some(name)
-    and report.starts_with("line {row.line}: {name}: {row.name} ")
-    and report.ends_with(conflict.lock_rows.flat_map(lock => lock_line(sheet, period, lock)))
-}
-
-spec fn lock_line(sheet: Sheet, period: Int, lock: Int) -> [u8] {
-  if sheet.rows.get(lock) is some(row) and row.cells.get(period) is some(cell) {
-    "\n  line {row.line}: {row.name} is locked at {cell.text}"
-  } else {
-    []
-  }
-}
-
 pub spec fn is_true_report(sheet: Sheet, chosen: Size?, report: [u8]) -> Bool {
   opaque
   any period in 0..sheet.periods.size {
     any places: Size {
       rules.works_in(sheet, chosen, period, places) and any conflict: Conflict {
         rules.is_real_conflict(rules.lines_of(sheet, period, places), conflict)
-          and names_lines(report, sheet, period, conflict)
+          and messages.names_lines(report, sheet, period, conflict)
       }
     }
   }
@@ -178,7 +163,7 @@ pub fn reconcile(sheet: Sheet, chosen: Size? = none) -> List<Column>
           invariant done == 0 or reports.size + misfits.size > 0
 
           locks = blame.locks_behind(sheet, joined.lines, period, conflict)
-          report = describe_clash(sheet, joined, period, conflict, locks)
+          report = messages.describe_conflict(sheet, period, joined.places[period], conflict, locks)
           if locks.all(lock => lock.some_shares.is_empty()) {
             reports.push(report)
           } else {
@@ -198,7 +183,8 @@ pub fn reconcile(sheet: Sheet, chosen: Size? = none) -> List<Column>
     (amounts, found) = reconcile_period(sheet.rows, figures) catch e {
       proof conflict_is_fatal(sheet, chosen, period, places, e.conflicts[0])
       for conflict in e.conflicts {
-        reports.push(describe_conflict(sheet, period, places, conflict))
+        locks = blame.locks_behind(sheet, joined.lines, period, conflict)
+        reports.push(messages.describe_conflict(sheet, period, places, conflict, locks))
       }
 
       continue
@@ -224,9 +210,7 @@ fn check_locks(sheet: Sheet, places: Size) fails Unroundable {
     for period, cell in row.cells {
       if cell.is_locked and not cell.fits(places) {
         if not cell.fits(max_places) { fits_max_places = false }
-        reports.push(
-          "line {row.line}: {sheet.periods[period]}: {row.name} is locked at {cell.text}"
-        )
+        reports.push(messages.describe_lock(sheet, row, period))
       }
     }
   }
@@ -310,40 +294,17 @@ fn read_figures(sheet: Sheet, chosen: Size?, period: Size, places: Size) -> List
         == rules.line_of(sheet.rows[i].depth, sheet.rows[i].cells[period], places)
     }
 
-    figure =
-      row.cells[period].figure(places) else fail too_large(sheet, chosen, period, places, row.line)
+    figure = row.cells[period].figure(places)
+      else fail messages.too_large(sheet, chosen, period, places, row.line)
     if figure is :locked(amount) | :unlocked(amount) {
-      total = total.checked_add(amount) else fail too_large(sheet, chosen, period, places, row.line)
+      total = total.checked_add(amount)
+        else fail messages.too_large(sheet, chosen, period, places, row.line)
     }
 
     figures.push(figure)
   }
 
   figures
-}
-
-// The period is a plain one that's in no total, or else an outermost total.
-fn too_large(sheet: Sheet, chosen: Size?, period: Size, places: Size, line: Size) -> BadSheet {
-  limit = cells.format(Int.max_value(), places)
-  is_total = sheet.totals.is_total(period)
-  holder = if is_total { "a total and its periods" } else { "a period" }
-  var message =
-    "{sheet.periods[period]}: the figures down to here come to more than {limit}, the most "
-      + "that {holder} with {places.with_noun("decimal place", "decimal places")} can hold"
-
-  // Unless the places were chosen, one figure's lower the limit for all, so it may be the one to
-  // mend.
-  if chosen is none and places > 0 {
-    periods = sheet.totals.with_all_inside(period).sorted()
-    for row in sheet.rows {
-      finest = periods.first_where(each => row.cells[each].places() == places) else continue
-      message.add("; the first figure with that many is on line {row.line}, {row.name}")
-      if is_total { message.add(", in {sheet.periods[finest]}") }
-      break
-    }
-  }
-
-  BadSheet { line, message }
 }
 
 // Takes the row at `next_row` and all that's under it.
@@ -390,36 +351,4 @@ pub fn describe_gap(sheet: Sheet, period: Size, places: Size, gap: Gap) -> Text 
   children = if sheet.totals.is_total(period) { "its periods" } else { "the lines under it" }
   "line {parent.line}: {sheet.periods[period]}: {parent.name} is {parent.cells[period].text}, "
     + "but {children} come to {cells.format(gap.typed_total, places)}"
-}
-
-// Returns a report's first line, on the figure that can't be met.
-fn describe_figure(sheet: Sheet, period: Size, places: Size, conflict: Conflict) -> Text {
-  claim sheet.rows.get(conflict.row) is some(row)
-    and sheet.periods.get(period) is some(name)
-    and result.starts_with("line {row.line}: {name}: {row.name} ")
-
-  parent = sheet.rows[conflict.row]
-  cell = parent.cells[period]
-  kept = if cell.is_locked { "is locked at" } else { "has a top-level figure of" }
-  total = cells.format(conflict.locked_total, places)
-  inside = if sheet.totals.is_total(period) { "in it" } else { "under it" }
-  reason = if conflict.locked_total > conflict.amount {
-    "the locks {inside} already come to {total}"
-  } else {
-    "everything {inside} is locked and comes to only {total}"
-  }
-
-  "line {parent.line}: {sheet.periods[period]}: {parent.name} {kept} {cell.text}, but {reason}"
-}
-
-fn describe_conflict(sheet: Sheet, period: Size, places: Size, conflict: Conflict) -> Text {
-  claim names_lines(result, sheet, period, conflict)
-
-  var report = describe_figure(sheet, period, places, conflict)
-  for row in conflict.lock_rows {
-    lock = sheet.rows[row]
-    report.add("\n  line {lock.line}: {lock.name} is locked at {lock.cells[period].text}")
-  }
-
-  report
 }

@@ -63,10 +63,10 @@ fn read_joined(sheet: Sheet, chosen: Size?, places: [Size]) -> List<List<Figure>
 
       outermost = sheet.totals.outermost[period]
       figure = row.cells[period].figure(places[period])
-        else fail too_large(sheet, chosen, outermost, places[period], row.line)
+        else fail messages.too_large(sheet, chosen, outermost, places[period], row.line)
       if figure is :locked(amount) | :unlocked(amount) {
         sums[outermost] = sums[outermost].checked_add(amount)
-          else fail too_large(sheet, chosen, outermost, places[period], row.line)
+          else fail messages.too_large(sheet, chosen, outermost, places[period], row.line)
       }
 
       figures[period] = figure
@@ -199,28 +199,4 @@ fn add_up_totals(sheet: Sheet, edit columns: List<Column>) {
       List.filled_by(sheet.rows.size, row => Amount(parts.sum(part => columns[part].amounts[row])))
     columns[period].amounts = amounts
   }
-}
-
-fn describe_clash(
-  sheet: Sheet,
-  joined: Joined,
-  period: Size,
-  conflict: Conflict,
-  locks: [Lock],
-) -> Text {
-  places = joined.places[period]
-  var report = describe_figure(sheet, period, places, conflict)
-  names_periods = sheet.totals.is_total(period) or locks.any(lock => lock.period != period)
-  for lock in locks {
-    row = sheet.rows[lock.row]
-    label = if names_periods { "{sheet.periods[lock.period]}: " } else { "" }
-    report.add("\n  line {row.line}: {label}{row.name} is locked at {row.cells[lock.period].text}")
-    held = lock.some_shares.map(share => {
-      "{cells.format(joined.lines[lock.row].amount(share), places)} in {sheet.periods[share]}"
-    })
-
-    if not held.is_empty() { report.add(", and its spread holds {held.join(", ")}") }
-  }
-
-  report
 }
