@@ -3,7 +3,6 @@ part forecast_totals, forecast_lemmas, conflict_lemmas, total_lemmas
 
 import ./blame
 import ./cells
-import ./gaps { Gap }
 import ./hierarchy { Conflict, Figure, Impossible, Node, Settled }
 import ./messages
 import ./rules { Line }
@@ -15,9 +14,9 @@ import ./totals
 // The most decimal places that can be chosen.
 pub const max_places = 9
 
-// One period's reconciled figures, by row, in units of that many decimal places. Its gaps are the
-// parents to warn of.
-pub data Column { places: Size, amounts: List<Amount>, gaps: List<Gap> }
+// One period's figures by row, as they were typed and as they come out. Both are in units of that
+// many decimal places.
+pub data Column { places: Size, typed: List<Figure>, amounts: List<Amount> }
 
 // Holds a report on each conflict in the sheet.
 pub data Irreconcilable { reports: List<Text> }
@@ -30,14 +29,10 @@ pub data Misfit { reports: List<Text> }
 // whether `max_places` would keep them all.
 pub data Unroundable { reports: List<Text>, fits_max_places: Bool }
 
-spec fn are_gaps_of(lines: [Line], found: [Gap]) -> Bool {
-  gaps.listed(found) == rules.gaps_among(lines, range_list(0, lines.size))
-}
-
 spec fn is_column_of(sheet: Sheet, period: Int, column: Column) -> Bool {
   rules.are_locks_exact(sheet, period, column.places)
     and rules.is_reconciled(rules.lines_of(sheet, period, column.places), column.amounts)
-    and are_gaps_of(rules.lines_of(sheet, period, column.places), column.gaps)
+    and rules.are_figures_of(sheet, period, column.places, column.typed)
 }
 
 // The lines add up, and keep the figures that they have to.
@@ -45,18 +40,10 @@ spec fn is_joined_column_of(sheet: Sheet, period: Int, column: Column) -> Bool {
   lines = rules.lines_of(sheet, period, column.places)
   rules.are_locks_exact(sheet, period, column.places)
     and rules.adds_up(lines, column.amounts)
-    and are_joined_gaps_of(sheet, period, column.places, column.gaps)
+    and rules.are_figures_of(sheet, period, column.places, column.typed)
     and every index, row in sheet.rows {
       if rules.must_keep_joined(sheet, row, period) { column.amounts[index] == lines[index].units }
     }
-}
-
-spec fn are_joined_gaps_of(sheet: Sheet, period: Int, places: Int, found: [Gap]) -> Bool {
-  if sheet.totals.parts.get(period) is some(parts) and parts.size > 0 {
-    gaps.listed(found) == rules.gaps_in_total(sheet, period, places)
-  } else {
-    are_gaps_of(rules.lines_of(sheet, period, places), found)
-  }
 }
 
 spec fn amount_at(columns: [Column], period: Int, row: Int) -> Int {
@@ -180,7 +167,7 @@ pub fn reconcile(sheet: Sheet, chosen: Size? = none) -> List<Column>
 
     places = chosen else finest_places(sheet, period)
     figures = read_figures(sheet, chosen, period, places)
-    (amounts, found) = reconcile_period(sheet.rows, figures) catch e {
+    amounts = reconcile_period(sheet.rows, figures) catch e {
       proof conflict_is_fatal(sheet, chosen, period, places, e.conflicts[0])
       for conflict in e.conflicts {
         locks = blame.locks_behind(sheet, joined.lines, period, conflict)
@@ -190,7 +177,7 @@ pub fn reconcile(sheet: Sheet, chosen: Size? = none) -> List<Column>
       continue
     }
 
-    columns.push(Column { places, amounts, gaps: found })
+    columns.push(Column { places, typed: figures, amounts })
   }
 
   if not reports.is_empty() { fail Irreconcilable { reports } }
@@ -225,10 +212,9 @@ fn finest_places(sheet: Sheet, period: Size) -> Size {
   sheet.rows.map(row => row.cells[period].places()).max() else 0
 }
 
-fn reconcile_period(rows: [Row], figures: [Figure]) -> (List<Amount>, List<Gap>) fails Impossible {
+fn reconcile_period(rows: [Row], figures: [Figure]) -> List<Amount> fails Impossible {
   proved require figures.size == rows.size and sheets.is_outline(rows)
-  claim if succeeds { rules.is_reconciled(lines_with(rows, figures), result.0) }
-  claim if succeeds { are_gaps_of(lines_with(rows, figures), result.1) }
+  claim if succeeds { rules.is_reconciled(lines_with(rows, figures), result) }
   claim if fails Impossible { conflicts: reported } {
     reported.size > 0
       and every conflict in reported { rules.is_real_conflict(lines_with(rows, figures), conflict) }
@@ -236,7 +222,6 @@ fn reconcile_period(rows: [Row], figures: [Figure]) -> (List<Amount>, List<Gap>)
 
   spec lines = lines_with(rows, figures)
   var amounts = List<Amount>()
-  var found = List<Gap>()
   var conflicts = List<Conflict>()
   var next_row: Size = 0
   while next_row < rows.size {
@@ -245,12 +230,7 @@ fn reconcile_period(rows: [Row], figures: [Figure]) -> (List<Amount>, List<Gap>)
       amounts.size == next_row and is_settled_so_far(lines, amounts)
     }
 
-    invariant gaps.listed(found) == rules.gaps_among(lines, range_list(0, next_row))
-
     root = build_tree(rows, figures, edit next_row)
-    gaps.find(root, edit found)
-    proof gaps_are_real(lines, root, root.children.size)
-    prove range_list(0, next_row) == range_list(0, root.row) + rows_in(root)
     settled = hierarchy.reconcile(root) catch e {
       prove every conflict in e.conflicts { rules.is_real_conflict(lines, conflict) } by {
         conflict_is_real(lines, root, conflict)
@@ -269,7 +249,7 @@ fn reconcile_period(rows: [Row], figures: [Figure]) -> (List<Amount>, List<Gap>)
 
   if not conflicts.is_empty() { fail Impossible { conflicts } }
   proof all_settled(lines, amounts)
-  (amounts, found)
+  amounts
 }
 
 // Checks that all of the period's figures add up within an Int, so that no later sum can overflow.
@@ -325,7 +305,7 @@ fn build_tree(rows: [Row], figures: [Figure], edit next_row: Size) -> Node {
     invariant next_row == rows.size or rows[next_row].depth <= rows[row].depth + 1
     invariant every below in row + 1..next_row { rows[below].depth > rows[row].depth }
     invariant every child in children { rules.is_tree_of(lines, child) }
-    invariant children.map(child => child.row) == children_before(lines, row, next_row)
+    invariant children.map(child => child.row) == rules.children_before(lines, row, next_row)
     invariant children.flat_map(child => rows_in(child)) == range_list(row + 1, next_row)
 
     spec first = next_row
@@ -344,11 +324,4 @@ fn store_amounts(settled: Settled, edit amounts: List<Amount>) {
 
   amounts.push(settled.amount)
   for child in settled.children { store_amounts(child, edit amounts) }
-}
-
-pub fn describe_gap(sheet: Sheet, period: Size, places: Size, gap: Gap) -> Text {
-  parent = sheet.rows[gap.row]
-  children = if sheet.totals.is_total(period) { "its periods" } else { "the lines under it" }
-  "line {parent.line}: {sheet.periods[period]}: {parent.name} is {parent.cells[period].text}, "
-    + "but {children} come to {cells.format(gap.typed_total, places)}"
 }

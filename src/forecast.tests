@@ -1,5 +1,6 @@
 import ./grid_model { Grid, Spot }
 import ./sheets
+import ./warnings
 
 const header = "Family / Product / Region | Jan | Feb\n"
 
@@ -13,6 +14,10 @@ fn reports_on(rows: Str) -> Text {
   "none"
 }
 
+fn has_no_gaps(text: Str, columns: [Column]) -> Bool {
+  warnings.find_gaps(sheets.parse(text), columns).all(gaps => gaps.is_empty())
+}
+
 test "each period and each top-level line is reconciled alone, to the period's finest place" {
   rows = """
     Bikes    | 10 | 10
@@ -21,10 +26,10 @@ test "each period and each top-level line is reconciled alone, to the period's f
     Helmets  | 5  |
       Kids   | 4  | 4
     """
-  expect reconcile_rows(rows) == [
-    Column { places: 0, amounts: [10, 3, 7, 5, 5], gaps: [] },
-    Column { places: 2, amounts: [1000, 325, 675, 400, 400], gaps: [] },
-  ]
+  columns = reconcile_rows(rows)
+  expect columns.map(column => column.places) == [0, 2]
+  expect columns[0].amounts == [10, 3, 7, 5, 5] and columns[1].amounts == [1000, 325, 675, 400, 400]
+  expect has_no_gaps(header + rows, columns)
 }
 
 test "every conflict in every period is reported, by line" {
@@ -291,8 +296,9 @@ test "locks that can all be kept are never called impossible, and any rows add u
 
 test "a sheet that already adds up both ways comes out unchanged, with no warnings" (seed: u64) {
   for busy in grid_model.busy_grids(seed) {
-    columns = reconcile_grid(busy.added_up(_ => true))
-    expect columns.all(column => column.gaps.is_empty())
+    grid = busy.added_up(_ => true)
+    columns = reconcile_grid(grid)
+    expect has_no_gaps(grid.sheet(), columns)
     for spot in busy.spots() {
       expect columns[spot.period].amounts[spot.row]
         == busy.leaves(spot.row).sum(row => busy.amount(Spot { ..spot, row }))
@@ -303,8 +309,9 @@ test "a sheet that already adds up both ways comes out unchanged, with no warnin
 test "a sheet that adds up both ways once it's rounded is changed by nothing else" (seed: u64) {
   for i, busy in grid_model.busy_grids(seed) {
     places = i % 10
-    columns = reconcile_grid(busy.added_up(_ => true).blurred(places, seed), places)
-    expect columns.all(column => column.places == places and column.gaps.is_empty())
+    grid = busy.added_up(_ => true).blurred(places, seed)
+    columns = reconcile_grid(grid, places)
+    expect columns.all(column => column.places == places) and has_no_gaps(grid.sheet(), columns)
     for spot in busy.spots() {
       expect columns[spot.period].amounts[spot.row]
         == busy.leaves(spot.row).sum(row => busy.amount(Spot { ..spot, row }))

@@ -20,14 +20,10 @@ spec fn lines_with(rows: [Row], figures: [Figure]) -> [Line] {
     .map(i => line_with(rows.get(i)?.depth else 0, figures.get(i) else :blank))
 }
 
-spec fn children_before(lines: [Line], parent: Int, end: Int) -> [Int] {
-  range_list(0, end).filter(row => rules.is_child(lines, parent, row))
-}
-
 proof fn no_children_between(lines: [Line], parent: Int, start: Int, end: Int) {
   require 0 <= start <= end, every row in start..end { not rules.is_child(lines, parent, row) }
   decreases end - start
-  claim children_before(lines, parent, end) == children_before(lines, parent, start)
+  claim rules.children_before(lines, parent, end) == rules.children_before(lines, parent, start)
 
   if start < end { no_children_between(lines, parent, start, end - 1) }
 }
@@ -189,44 +185,4 @@ proof fn all_settled(lines: [Line], amounts: List<Amount>) {
   claim rules.is_reconciled(lines, amounts)
 
   prove every row in 0..lines.size { follows_rules_at(lines, amounts, row) }
-}
-
-spec fn typed_at(lines: [Line], row: Int) -> Int {
-  some(line) = lines.get(row) else return 0
-  if line.is_blank { rules.typed_under(lines, row) } else { line.units }
-}
-
-proof fn typed_is_a_sum(lines: [Line], parent: Int, end: Int) {
-  require 0 <= end <= lines.size
-  decreases end
-  claim rules.typed_before(lines, parent, end)
-    == children_before(lines, parent, end).sum(row => typed_at(lines, row))
-
-  if end > 0 { typed_is_a_sum(lines, parent, end - 1) }
-}
-
-proof fn typed_as_written(lines: [Line], node: Node) {
-  require rules.is_tree_of(lines, node)
-  claim rules.typed_under(lines, node.row) == node.children.sum(child => hierarchy.written(child))
-
-  typed_is_a_sum(lines, node.row, lines.size)
-  prove every child in node.children { typed_at(lines, child.row) == hierarchy.written(child) } by {
-    typed_as_written(lines, child)
-  }
-}
-
-proof fn gaps_are_real(lines: [Line], node: Node, count: Int) {
-  require rules.is_tree_of(lines, node), 0 <= count <= node.children.size
-  claim node.children[..count].flat_map(child => gaps.gaps_in(child))
-    == rules.gaps_among(lines, node.children[..count].flat_map(child => rows_in(child)))
-  claim if count == node.children.size {
-    gaps.gaps_in(node) == rules.gaps_among(lines, rows_in(node))
-  }
-
-  typed_as_written(lines, node)
-  if count > 0 {
-    last = node.children[count - 1]
-    gaps_are_real(lines, node, count - 1)
-    gaps_are_real(lines, last, last.children.size)
-  }
 }

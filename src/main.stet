@@ -8,6 +8,7 @@ import ./flat_rows
 import ./forecast
 import ./moves
 import ./sheets
+import ./warnings
 
 // Turns an indented forecast sheet into flat CSV rows that add up. The sheet begins with a header
 // such as "Product / Region | Jan | Feb". Each later line is a name and a figure for each period,
@@ -41,7 +42,7 @@ fn convert(input: [u8], places: Size?) {
 
   // Those same figures have been searched for moves.
   claim before flat_rows.write(written, figures, _) {
-    any moves.find(searched, found_in) returned _ { searched == written and found_in == figures }
+    any moves.find(searched, found_in, _) returned _ { searched == written and found_in == figures }
   }
 
   claim if succeeds {
@@ -58,17 +59,18 @@ fn convert(input: [u8], places: Size?) {
 }
 
 fn warn(sheet: sheets.Sheet, columns: [forecast.Column]) {
-  proved require columns.size == sheet.periods.size
+  proved require warnings.are_typed_in(sheet, columns)
 
+  gaps = warnings.find_gaps(sheet, columns)
   for period, column in columns {
-    for gap in column.gaps {
+    for gap in gaps[period] {
       io.print_error(
-        "reconcile: warning: {forecast.describe_gap(sheet, period, column.places, gap)}"
+        "reconcile: warning: {warnings.describe_gap(sheet, period, column.places, gap)}"
       )
     }
   }
 
-  for period, rows in moves.find(sheet, columns) {
+  for period, rows in moves.find(sheet, columns, gaps) {
     for row in rows {
       io.print_error("reconcile: warning: {moves.describe(sheet, period, columns[period], row)}")
     }

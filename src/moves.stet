@@ -5,6 +5,7 @@ import ./forecast { Column }
 import ./rules { Line }
 import ./shares { Amount }
 import ./sheets { Sheet }
+import ./warnings { Gap }
 
 // One period's rows to warn of so far, and the highest line with a gap that the last row is at or
 // under.
@@ -21,7 +22,7 @@ spec fn has_gap(sheet: Sheet, columns: [Column], period: Int, row: Int) -> Bool 
   opaque
   any other, column in columns {
     sheet.totals.outermost.get(other) == sheet.totals.outermost.get(period)
-      and any gap in column.gaps { gap.row == row }
+      and rules.is_gap(sheet, other, column.places, row)
   }
 }
 
@@ -66,13 +67,13 @@ spec fn has_reached(
 }
 
 // Returns the rows to warn of in each period.
-pub fn find(sheet: Sheet, columns: [Column]) -> List<List<Size>> {
+pub fn find(sheet: Sheet, columns: [Column], gaps: [List<Gap>]) -> List<List<Size>> {
   proved require columns.size == sheet.periods.size
   claim result.size == columns.size and every period, rows in result {
     rows == moves_before(sheet, columns, period, sheet.rows.size)
   }
 
-  gap_rows = gap_rows_by_outermost(sheet, columns)
+  gap_rows = gap_rows_by_outermost(sheet, columns, gaps)
   var searches = List.filled(columns.size, Search {})
 
   // A line's cells are together in memory, so this is faster than taking a period at a time.
@@ -93,7 +94,7 @@ pub fn find(sheet: Sheet, columns: [Column]) -> List<List<Size>> {
 }
 
 // Gathers the gaps of periods that are joined, under their outermost total.
-fn gap_rows_by_outermost(sheet: Sheet, columns: [Column]) -> List<Set<Size>> {
+fn gap_rows_by_outermost(sheet: Sheet, columns: [Column], gaps: [List<Gap>]) -> List<Set<Size>> {
   proved require columns.size == sheet.periods.size
   claim result.size == columns.size and every period, outermost in sheet.totals.outermost {
     every row: Size {
@@ -102,14 +103,14 @@ fn gap_rows_by_outermost(sheet: Sheet, columns: [Column]) -> List<Set<Size>> {
   }
 
   var rows = List.filled(columns.size, Set<Size>())
-  for done, column in columns {
+  for done, found in gaps {
     invariant rows.size == columns.size and every period, outermost in sheet.totals.outermost {
       every row: Size {
         rows[outermost].has(row) == has_gap(sheet, columns[..done], period, row)
       }
     }
 
-    rows[sheet.totals.outermost[done]].extend(column.gaps.map(gap => gap.row))
+    rows[sheet.totals.outermost[done]].extend(found.map(gap => gap.row))
   }
 
   rows

@@ -87,6 +87,10 @@ pub spec fn children(lines: [Line], parent: Int) -> [Int] {
   range_list(0, lines.size).filter(row => is_child(lines, parent, row))
 }
 
+pub spec fn children_before(lines: [Line], parent: Int, end: Int) -> [Int] {
+  range_list(0, end).filter(row => is_child(lines, parent, row))
+}
+
 pub spec fn child_amounts(lines: [Line], amounts: [Int], parent: Int) -> [Int] {
   children(lines, parent).map(row => amounts.get(row) else 0)
 }
@@ -141,6 +145,17 @@ pub spec fn has_figure(line: Line, figure: hierarchy.Figure) -> Bool {
   }
 }
 
+// They're the period's figures, line by line.
+pub spec fn are_figures_of(
+  sheet: Sheet,
+  period: Int,
+  places: Int,
+  figures: [hierarchy.Figure],
+) -> Bool {
+  figures.size == sheet.rows.size
+    and every row, line in lines_of(sheet, period, places) { has_figure(line, figures[row]) }
+}
+
 // The node has its line's figure and just its line's children, and so on down.
 pub spec fn is_tree_of(lines: [Line], node: Node) -> Bool {
   node.row < lines.size
@@ -184,20 +199,6 @@ pub spec fn typed_before(lines: [Line], parent: Int, end: Int) -> Int {
     + if lines[last].is_blank { typed_before(lines, last, lines.size) } else { lines[last].units }
 }
 
-// A parent differs from that sum by more than a tenth of its own figure, and by more than a unit
-// for each child.
-pub spec fn needs_warning(lines: [Line], row: Int) -> Bool {
-  some(line) = lines.get(row) else return false
-  difference = (line.units - typed_under(lines, row)).abs()
-  count = children(lines, row).size
-  not line.is_blank and count > 0 and difference * 10 > line.units and difference > count
-}
-
-// Those of the rows that need a warning, each with the sum of its children.
-pub spec fn gaps_among(lines: [Line], rows: [Int]) -> [(Int, Int)] {
-  rows.filter(row => needs_warning(lines, row)).map(row => (row, typed_under(lines, row)))
-}
-
 // Adds up a total's first `count` parts on one line, as they were typed. A blank one counts as its
 // own parts, or else as the lines under it.
 pub spec fn typed_parts(sheet: Sheet, total: Int, places: Int, row: Int, count: Int) -> Int {
@@ -219,24 +220,32 @@ pub spec fn typed_parts(sheet: Sheet, total: Int, places: Int, row: Int, count: 
     }
 }
 
-// The lines whose figure in a total needs a warning, each with the sum of its parts.
-pub spec fn gaps_in_total(sheet: Sheet, total: Int, places: Int) -> [(Int, Int)] {
-  count = sheet.totals.parts.get(total)?.size else 0
-  sums = range_list(0, sheet.rows.size).map(row => typed_parts(sheet, total, places, row, count))
-  far_from(lines_of(sheet, total, places), sums, count, sheet.rows.size)
+// What a figure's children come to as typed. In a total, its parts count as its children.
+pub spec fn typed_within(sheet: Sheet, period: Int, places: Int, row: Int) -> Int {
+  part_count = sheet.totals.parts.get(period)?.size else 0
+  if part_count > 0 {
+    typed_parts(sheet, period, places, row, part_count)
+  } else {
+    typed_under(lines_of(sheet, period, places), row)
+  }
 }
 
-// Those of the lines before `end` that differ from their sum as a parent would to need a warning.
-pub spec fn far_from(lines: [Line], sums: [Int], count: Int, end: Int) -> [(Int, Int)] {
-  range_list(0, end)
-    .filter(row => is_far_at(lines, sums, count, row))
-    .map(row => (row, sums.get(row) else 0))
-}
-
-pub spec fn is_far_at(lines: [Line], sums: [Int], count: Int, row: Int) -> Bool {
+// A parent or a total differs from that sum by more than a tenth of its own figure, and by more
+// than a unit for each child.
+pub spec fn is_gap(sheet: Sheet, period: Int, places: Int, row: Int) -> Bool {
+  lines = lines_of(sheet, period, places)
   some(line) = lines.get(row) else return false
-  difference = (line.units - (sums.get(row) else 0)).abs()
-  not line.is_blank and difference * 10 > line.units and difference > count
+  part_count = sheet.totals.parts.get(period)?.size else 0
+  count = if part_count > 0 { part_count } else { children(lines, row).size }
+  difference = (line.units - typed_within(sheet, period, places, row)).abs()
+  not line.is_blank and count > 0 and difference * 10 > line.units and difference > count
+}
+
+// A period's gaps on the lines before `end`, each with its sum.
+pub spec fn gaps_before(sheet: Sheet, period: Int, places: Int, end: Int) -> [(Int, Int)] {
+  range_list(0, end)
+    .filter(row => is_gap(sheet, period, places, row))
+    .map(row => (row, typed_within(sheet, period, places, row)))
 }
 
 // The conflict is at a line that has to keep its figure, and names locks under it, each once.

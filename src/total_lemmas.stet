@@ -57,12 +57,7 @@ spec fn is_joined_of(sheet: Sheet, joined: Joined) -> Bool {
   opaque
   sheet.totals.joined.size == 0
     or (are_places_of(sheet, joined.places)
-      and joined.gaps.size == sheet.periods.size
-      and (every period in sheet.totals.joined {
-        joined.places.get(period) is some(places)
-          and joined.gaps.get(period) is some(found)
-          and are_joined_gaps_of(sheet, period, places, found)
-      })
+      and is_read_from(sheet, joined.places, joined.typed)
       and joined.lines.size == sheet.rows.size
       and every index, line in joined.lines {
         keeps_row(sheet, joined.places, sheet.rows[index], line)
@@ -91,7 +86,7 @@ spec fn is_ready(sheet: Sheet, joined: Joined, period: Int, column: Column) -> B
   if not 0 <= period < sheet.periods.size { return false }
   if sheet.totals.ranks[period] is none { return is_column_of(sheet, period, column) }
   joined.places.get(period) == column.places
-    and joined.gaps.get(period) == column.gaps
+    and rules.are_figures_of(sheet, period, column.places, column.typed)
     and if sheet.totals.parts[period].size == 0 {
       follows_spread(sheet, joined.lines, period, column)
     } else {
@@ -104,7 +99,7 @@ spec fn differ_only_in_totals(sheet: Sheet, ready: [Column], columns: [Column]) 
     and columns.size == ready.size
     and every period, column in columns {
       column.places == ready[period].places
-        and column.gaps == ready[period].gaps
+        and column.typed == ready[period].typed
         and (sheet.totals.parts[period].size > 0 or column.amounts == ready[period].amounts)
     }
 }
@@ -240,114 +235,4 @@ pub proof fn locks_are_kept(sheet: Sheet, columns: [Column], period: Size, index
     cells.is_exact_in(cell.text, column.places)
       and column.amounts[index] == cells.units_in(cell.text, column.places)
   }
-}
-
-// What a figure counts as when its total is compared with its parts.
-spec fn typed_in(sheet: Sheet, period: Int, places: Int, row: Int) -> Int {
-  lines = rules.lines_of(sheet, period, places)
-  count = sheet.totals.parts.get(period)?.size else 0
-  if count > 0 and lines.get(row) is some(line) and line.is_blank {
-    rules.typed_parts(sheet, period, places, row, count)
-  } else {
-    typed_at(lines, row)
-  }
-}
-
-proof fn typed_parts_is_a_sum(sheet: Sheet, total: Size, places: Int, row: Int, count: Int) {
-  require total < sheet.periods.size,
-    0 <= row < sheet.rows.size,
-    0 <= count <= sheet.totals.parts[total].size
-  decreases count
-  claim rules.typed_parts(sheet, total, places, row, count)
-    == sheet.totals.parts[total][..count].sum(part => typed_in(sheet, part, places, row))
-
-  if count > 0 { typed_parts_is_a_sum(sheet, total, places, row, count - 1) }
-}
-
-// The period's gaps have been found, and so has what each of its lines counts as.
-spec fn is_compared(sheet: Sheet, period: Int, places: Int, found: [Gap], counted: [Int]) -> Bool {
-  opaque
-  are_joined_gaps_of(sheet, period, places, found)
-    and counted.size == sheet.rows.size
-    and every row, amount in counted { amount == typed_in(sheet, period, places, row) }
-}
-
-proof fn written_is_typed(lines: [Line], node: Node, count: Int) {
-  require rules.is_tree_of(lines, node), 0 <= count <= node.children.size
-  claim node.children[..count].flat_map(child => gaps.written_in(child))
-    == node.children[..count].flat_map(child => rows_in(child)).map(row => typed_at(lines, row))
-  claim if count == node.children.size {
-    gaps.written_in(node) == rows_in(node).map(row => typed_at(lines, row))
-  }
-
-  typed_as_written(lines, node)
-  if count > 0 {
-    last = node.children[count - 1]
-    written_is_typed(lines, node, count - 1)
-    written_is_typed(lines, last, last.children.size)
-  }
-}
-
-proof fn plain_is_compared(sheet: Sheet, period: Size, places: Size, found: [Gap], counted: [Int]) {
-  spec lines = rules.lines_of(sheet, period, places)
-
-  require period < sheet.periods.size, sheet.totals.parts[period].size == 0
-  require are_gaps_of(lines, found),
-    counted == range_list(0, lines.size).map(row => typed_at(lines, row))
-
-  claim is_compared(sheet, period, places, found, counted)
-}
-
-proof fn total_is_compared(
-  sheet: Sheet,
-  period: Size,
-  places: Size,
-  figures: [Figure],
-  counted: [List<Amount>],
-  found: [List<Gap>],
-  sums: [Int],
-  period_gaps: [Gap],
-  amounts: [Int],
-) {
-  require period < sheet.periods.size,
-    counted.size == sheet.periods.size,
-    found.size == counted.size
-
-  spec parts = sheet.totals.parts[period]
-  spec lines = rules.lines_of(sheet, period, places)
-
-  require parts.size > 0, figures.size == sheet.rows.size, lines_with(sheet.rows, figures) == lines
-  require every part in parts { is_compared(sheet, part, places, found[part], counted[part]) }
-  require sums.size == figures.size, amounts.size == figures.size
-  require every row, sum in sums { sum == parts.sum(part => counted_at(counted, part, row)) }
-  require every row, figure in figures { amounts[row] == (figure.amount() else sums[row]) }
-  require gaps.listed(period_gaps) == gaps.far_among(figures, sums, parts.size, figures.size)
-
-  claim is_compared(sheet, period, places, period_gaps, amounts)
-
-  prove every row, sum in sums { sum == parts.sum(part => typed_in(sheet, part, places, row)) } by {
-    sum_same(
-      parts,
-      part => counted_at(counted, part, row),
-      part => typed_in(sheet, part, places, row),
-    )
-  }
-
-  prove every row, sum in sums {
-    sum == rules.typed_parts(sheet, period, places, row, parts.size)
-  } by {
-    typed_parts_is_a_sum(sheet, period, places, row, parts.size)
-  }
-
-  prove sums == range_list(0, sheet.rows.size)
-    .map(row => rules.typed_parts(sheet, period, places, row, parts.size))
-  filter_same(
-    range_list(0, lines.size),
-    row => gaps.is_far_at(figures, sums, parts.size, row),
-    row => rules.is_far_at(lines, sums, parts.size, row),
-  )
-}
-
-spec fn counted_at(counted: [List<Amount>], period: Int, row: Int) -> Int {
-  if counted.get(period) is some(amounts) { amounts.get(row) else 0 } else { 0 }
 }

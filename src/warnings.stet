@@ -1,0 +1,150 @@
+// Finds and words the warnings on a reconciled sheet. rules.stet says which ones are called for.
+part warning_lemmas
+
+import ./cells
+import ./forecast { Column }
+import ./hierarchy { Figure }
+import ./rules { Line }
+import ./shares { Amount }
+import ./sheets { Sheet }
+import ./totals
+
+// A parent or a total that's further from its children or its parts than rounding would explain,
+// and what those come to as typed. A slip may be the cause, such as a stray space.
+pub data Gap { row: Size, typed_sum: Amount }
+
+// Returns each period's gaps, in the sheet's order.
+pub fn find_gaps(sheet: Sheet, columns: [Column]) -> List<List<Gap>> {
+  proved require are_typed_in(sheet, columns)
+  claim result.size == columns.size and every period, gaps in result {
+    listed(gaps) == rules.gaps_before(sheet, period, columns[period].places, sheet.rows.size)
+  }
+
+  children = list_children(sheet)
+  var found = List<List<Gap>>()
+  for period, sums in add_up_typed(sheet, columns, children) {
+    found.push(gaps_in_period(sheet, period, columns[period], children, sums))
+  }
+
+  found
+}
+
+fn gaps_in_period(
+  sheet: Sheet,
+  period: Size,
+  column: Column,
+  children: [List<Size>],
+  sums: [Amount],
+) -> List<Gap> {
+  proved require period < sheet.periods.size and are_children_in(sheet, children)
+  proved require rules.are_figures_of(sheet, period, column.places, column.typed)
+  proved require are_typed_sums(sheet, period, column.places, sums)
+  claim listed(result) == rules.gaps_before(sheet, period, column.places, sheet.rows.size)
+
+  part_count = sheet.totals.parts[period].size
+  var gaps = List<Gap>()
+  for row, figure in column.typed {
+    invariant listed(gaps) == rules.gaps_before(sheet, period, column.places, row)
+
+    count = if part_count > 0 { part_count } else { children[row].size }
+    is_gap =
+      count > 0 and figure.amount() is some(typed) and is_beyond_rounding(typed, sums[row], count)
+    proof same_children(sheet, period, column.places, row)
+    prove is_gap == rules.is_gap(sheet, period, column.places, row)
+    if is_gap { gaps.push(Gap { row, typed_sum: sums[row] }) }
+  }
+
+  gaps
+}
+
+fn is_beyond_rounding(typed: Amount, typed_sum: Amount, child_count: Size) -> Bool {
+  (typed - typed_sum).abs() > max(typed / 10, child_count)
+}
+
+// Returns the rows of each line's children.
+fn list_children(sheet: Sheet) -> List<List<Size>> {
+  claim are_children_in(sheet, result)
+
+  var children = List.filled(sheet.rows.size, List<Size>()), path = List<Size>()
+  for index, row in sheet.rows {
+    invariant is_path_before(sheet, index, path)
+    invariant children.size == sheet.rows.size and every parent, rows in children {
+      rows == rules.children_before(outline_of(sheet), parent, index)
+    }
+
+    path.truncate(row.depth)
+    if path.last() is some(parent) { children[parent].push(index) }
+    path.push(index)
+  }
+
+  children
+}
+
+// By period and then by row, what each figure's children or parts come to as typed. A blank one
+// counts as its own.
+fn add_up_typed(sheet: Sheet, columns: [Column], children: [List<Size>]) -> List<List<Amount>> {
+  proved require are_typed_in(sheet, columns) and are_children_in(sheet, children)
+  claim result.size == columns.size
+    and every period, sums in result { are_typed_sums(sheet, period, columns[period].places, sums) }
+
+  var sums = List.filled(columns.size, List<Amount>())
+  for period, column in columns {
+    invariant sums.size == columns.size and every done in 0..period {
+      sheet.totals.parts[done].size > 0
+        or are_typed_sums(sheet, done, columns[done].places, sums[done])
+    }
+
+    if sheet.totals.is_total(period) { continue }
+    sums[period] = add_up_children(column.typed, children)
+    prove are_typed_sums(sheet, period, column.places, sums[period]) by {
+      children_are_added_up(sheet, period, column, children, sums[period], 0)
+    }
+  }
+
+  for at, period in reverse sheet.totals.joined {
+    invariant sums.size == columns.size and every done, column in columns {
+      if sheet.totals.parts[done].size == 0 or totals.rank_of(sheet.totals, done) >= at {
+        are_typed_sums(sheet, done, column.places, sums[done])
+      }
+    }
+
+    if not sheet.totals.is_total(period) { continue }
+    parts = sheet.totals.parts[period]
+    part_sums = List.filled_by(
+      sheet.rows.size,
+      row => Amount(parts.sum(part => columns[part].typed[row].amount() else sums[part][row])),
+    )
+    proof parts_are_added_up(sheet, columns, sums, period, part_sums)
+    sums[period] = part_sums
+  }
+
+  sums
+}
+
+fn add_up_children(typed: [Figure], children: [List<Size>]) -> List<Amount> {
+  proved require typed.size == children.size and every row, under in children {
+    every child in under { row < child < typed.size }
+  }
+
+  claim result.size == typed.size and every row, sum in result {
+    sum == children[row].sum(child => counted(typed, result, child))
+  }
+
+  var sums = List.filled(typed.size, Amount(0))
+  for row, under in reverse children {
+    invariant sums.size == typed.size and every done in row..sums.size {
+      sums[done] == children[done].sum(child => counted(typed, sums, child))
+    }
+
+    sums[row] = under.sum(child => typed[child].amount() else sums[child])
+  }
+
+  sums
+}
+
+pub fn describe_gap(sheet: Sheet, period: Size, places: Size, gap: Gap) -> Text {
+  parent = sheet.rows[gap.row]
+  children = if sheet.totals.is_total(period) { "its periods" } else { "the lines under it" }
+  "line {parent.line}: {sheet.periods[period]}: {parent.name} is {parent.cells[period].text}, "
+    + "but {children} come to {cells.format(gap.typed_sum, places)}"
+}
