@@ -14,8 +14,9 @@ fn reports_on(rows: Str) -> Text {
   "none"
 }
 
-fn has_no_gaps(text: Str, columns: [Column]) -> Bool {
-  warnings.find_gaps(sheets.parse(text), columns).all(gaps => gaps.is_empty())
+fn has_no_warnings(text: Str, columns: [Column]) -> Bool {
+  found = warnings.find(sheets.parse(text), columns)
+  found.gaps.all(gaps => gaps.is_empty()) and found.moves.all(rows => rows.is_empty())
 }
 
 test "each period and each top-level line is reconciled alone, to the period's finest place" {
@@ -29,7 +30,7 @@ test "each period and each top-level line is reconciled alone, to the period's f
   columns = reconcile_rows(rows)
   expect columns.map(column => column.places) == [0, 2]
   expect columns[0].amounts == [10, 3, 7, 5, 5] and columns[1].amounts == [1000, 325, 675, 400, 400]
-  expect has_no_gaps(header + rows, columns)
+  expect has_no_warnings(header + rows, columns)
 }
 
 test "every conflict in every period is reported, by line" {
@@ -298,7 +299,7 @@ test "a sheet that already adds up both ways comes out unchanged, with no warnin
   for busy in grid_model.busy_grids(seed) {
     grid = busy.added_up(_ => true)
     columns = reconcile_grid(grid)
-    expect has_no_gaps(grid.sheet(), columns)
+    expect has_no_warnings(grid.sheet(), columns)
     for spot in busy.spots() {
       expect columns[spot.period].amounts[spot.row]
         == busy.leaves(spot.row).sum(row => busy.amount(Spot { ..spot, row }))
@@ -311,7 +312,7 @@ test "a sheet that adds up both ways once it's rounded is changed by nothing els
     places = i % 10
     grid = busy.added_up(_ => true).blurred(places, seed)
     columns = reconcile_grid(grid, places)
-    expect columns.all(column => column.places == places) and has_no_gaps(grid.sheet(), columns)
+    expect columns.all(column => column.places == places) and has_no_warnings(grid.sheet(), columns)
     for spot in busy.spots() {
       expect columns[spot.period].amounts[spot.row]
         == busy.leaves(spot.row).sum(row => busy.amount(Spot { ..spot, row }))

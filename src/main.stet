@@ -6,7 +6,6 @@ import cli
 import io
 import ./flat_rows
 import ./forecast
-import ./moves
 import ./sheets
 import ./warnings
 
@@ -40,9 +39,9 @@ fn convert(input: [u8], places: Size?) {
     any sheets.parse(bytes) returned parsed { bytes == input and written == parsed }
   }
 
-  // Those same figures have been searched for moves.
+  // Those same figures have been searched for warnings.
   claim before flat_rows.write(written, figures, _) {
-    any moves.find(searched, found_in, _) returned _ { searched == written and found_in == figures }
+    any warnings.find(searched, found_in) returned _ { searched == written and found_in == figures }
   }
 
   claim if succeeds {
@@ -54,27 +53,9 @@ fn convert(input: [u8], places: Size?) {
   columns = forecast.reconcile(sheet, places)
 
   // The warnings come first, so that they're still given if the rows' reader stops early.
-  warn(sheet, columns)
+  found = warnings.find(sheet, columns)
+  found.describe_each(sheet, columns, warning => io.print_error("reconcile: warning: {warning}"))
   io.with_stdout(add => flat_rows.write(sheet, columns, add))
-}
-
-fn warn(sheet: sheets.Sheet, columns: [forecast.Column]) {
-  proved require warnings.are_typed_in(sheet, columns)
-
-  gaps = warnings.find_gaps(sheet, columns)
-  for period, column in columns {
-    for gap in gaps[period] {
-      io.print_error(
-        "reconcile: warning: {warnings.describe_gap(sheet, period, column.places, gap)}"
-      )
-    }
-  }
-
-  for period, rows in moves.find(sheet, columns, gaps) {
-    for row in rows {
-      io.print_error("reconcile: warning: {moves.describe(sheet, period, columns[period], row)}")
-    }
-  }
 }
 
 fn report_error(exit_code: u8, message: Str) -> u8 {

@@ -248,6 +248,48 @@ pub spec fn gaps_before(sheet: Sheet, period: Int, places: Int, end: Int) -> [(I
     .map(row => (row, typed_within(sheet, period, places, row)))
 }
 
+// A typed figure moves by more than a quarter of itself, and by more than two units.
+pub spec fn moves_far(line: Line, amount: Int) -> Bool {
+  distance = (amount - line.units).abs()
+  not line.is_blank and distance * 4 > line.units and distance > 2
+}
+
+// The line has a gap in this period, or in one that's joined to it. `places` is by period.
+pub spec fn has_gap(sheet: Sheet, places: [Int], period: Int, row: Int) -> Bool {
+  opaque
+  any other, count in places {
+    sheet.totals.outermost.get(other) == sheet.totals.outermost.get(period)
+      and is_gap(sheet, other, count, row)
+  }
+}
+
+pub spec fn is_at_or_under(lines: [Line], top: Int, row: Int) -> Bool {
+  top == row or is_under(lines, top, row)
+}
+
+// The figure moves far, and no gap on its line or above it accounts for that.
+pub spec fn is_move(sheet: Sheet, places: [Int], period: Int, amounts: [Int], row: Int) -> Bool {
+  some(count) = places.get(period) else return false
+  lines = lines_of(sheet, period, count)
+  lines.get(row) is some(line)
+    and amounts.get(row) is some(amount)
+    and moves_far(line, amount)
+    and not any top in 0..row + 1 {
+      is_at_or_under(lines, top, row) and has_gap(sheet, places, period, top)
+    }
+}
+
+// A period's moves on the lines before `end`.
+pub spec fn moves_before(
+  sheet: Sheet,
+  places: [Int],
+  period: Int,
+  amounts: [Int],
+  end: Int,
+) -> [Int] {
+  range_list(0, end).filter(row => is_move(sheet, places, period, amounts, row))
+}
+
 // The conflict is at a line that has to keep its figure, and names locks under it, each once.
 // Those locks are enough by themselves to make that figure impossible.
 pub spec fn is_real_conflict(lines: [Line], conflict: Conflict) -> Bool {

@@ -3,6 +3,14 @@ part of warnings
 
 spec fn listed(gaps: [Gap]) -> [(Int, Int)] { gaps.map(gap => (gap.row, gap.typed_sum)) }
 
+spec fn places_of(columns: [Column]) -> [Int] { columns.map(column => column.places) }
+
+spec fn are_gaps_of(sheet: Sheet, columns: [Column], gaps: [List<Gap>]) -> Bool {
+  gaps.size == columns.size and every period, found in gaps {
+    listed(found) == rules.gaps_before(sheet, period, columns[period].places, sheet.rows.size)
+  }
+}
+
 // Each column has its period's typed figures, in the same units as any total that it's a part of.
 pub spec fn are_typed_in(sheet: Sheet, columns: [Column]) -> Bool {
   columns.size == sheet.periods.size and every period, column in columns {
@@ -155,5 +163,24 @@ proof fn parts_are_added_up(
     sum == rules.typed_parts(sheet, total, columns[total].places, row, parts.size)
   } by {
     typed_parts_is_a_sum(sheet, columns, sums, total, row, parts.size)
+  }
+}
+
+// One of these gaps is on that line, in this period or in one that's joined to it.
+spec fn is_among_joined(sheet: Sheet, gaps: [List<Gap>], period: Int, row: Int) -> Bool {
+  opaque
+  any other, found in gaps {
+    sheet.totals.outermost.get(other) == sheet.totals.outermost.get(period)
+      and any gap in found { gap.row == row }
+  }
+}
+
+proof fn gap_is_found(sheet: Sheet, columns: [Column], gaps: [List<Gap>], period: Int, row: Size) {
+  require are_gaps_of(sheet, columns, gaps)
+  claim is_among_joined(sheet, gaps, period, row)
+    == rules.has_gap(sheet, places_of(columns), period, row)
+
+  prove every other, found in gaps {
+    (any gap in found { gap.row == row }) == rules.is_gap(sheet, other, columns[other].places, row)
   }
 }

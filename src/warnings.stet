@@ -13,12 +13,68 @@ import ./totals
 // and what those come to as typed. A slip may be the cause, such as a stray space.
 pub data Gap { row: Size, typed_sum: Amount }
 
-// Returns each period's gaps, in the sheet's order.
-pub fn find_gaps(sheet: Sheet, columns: [Column]) -> List<List<Gap>> {
+// Each list is by period, and then in the sheet's order.
+pub data Warnings {
+  gaps: List<List<Gap>>,
+  // The rows whose figures come out far from what was typed, unless a gap accounts for that.
+  moves: List<List<Size>>,
+}
+
+pub fn find(sheet: Sheet, columns: [Column]) -> Warnings {
   proved require are_typed_in(sheet, columns)
-  claim result.size == columns.size and every period, gaps in result {
-    listed(gaps) == rules.gaps_before(sheet, period, columns[period].places, sheet.rows.size)
+  claim are_gaps_of(sheet, columns, result.gaps)
+  claim result.moves.size == columns.size and every period, rows in result.moves {
+    rows == rules.moves_before(
+      sheet,
+      places_of(columns),
+      period,
+      columns[period].amounts,
+      sheet.rows.size,
+    )
   }
+
+  gaps = find_gaps(sheet, columns)
+  gap_rows = gap_rows_by_outermost(sheet, gaps)
+  var moves = List<List<Size>>()
+  for period, outermost in sheet.totals.outermost {
+    prove every row: Size {
+      gap_rows[outermost].has(row) == rules.has_gap(sheet, places_of(columns), period, row)
+    } by {
+      gap_is_found(sheet, columns, gaps, period, row)
+    }
+
+    moves.push(moves_in_period(sheet, columns, period, gap_rows[outermost]))
+  }
+
+  Warnings { gaps, moves }
+}
+
+// Words all the gaps, and then all the moves.
+pub fn Warnings.describe_each(self, sheet: Sheet, columns: [Column], tell: fn(Str)) {
+  for period, gaps in @gaps {
+    children = if sheet.totals.is_total(period) { "its periods" } else { "the lines under it" }
+    for gap in gaps {
+      sum = cells.format(gap.typed_sum, columns[period].places)
+      tell("{describe_typed(sheet, period, gap.row)}, but {children} come to {sum}")
+    }
+  }
+
+  for period, rows in @moves {
+    for row in rows {
+      amount = cells.format(columns[period].amounts[row], columns[period].places)
+      tell("{describe_typed(sheet, period, row)}, but comes out as {amount}")
+    }
+  }
+}
+
+fn describe_typed(sheet: Sheet, period: Size, index: Size) -> Text {
+  row = sheet.rows[index]
+  "line {row.line}: {sheet.periods[period]}: {row.name} is {row.cells[period].text}"
+}
+
+fn find_gaps(sheet: Sheet, columns: [Column]) -> List<List<Gap>> {
+  proved require are_typed_in(sheet, columns)
+  claim are_gaps_of(sheet, columns, result)
 
   children = list_children(sheet)
   var found = List<List<Gap>>()
@@ -142,9 +198,77 @@ fn add_up_children(typed: [Figure], children: [List<Size>]) -> List<Amount> {
   sums
 }
 
-pub fn describe_gap(sheet: Sheet, period: Size, places: Size, gap: Gap) -> Text {
-  parent = sheet.rows[gap.row]
-  children = if sheet.totals.is_total(period) { "its periods" } else { "the lines under it" }
-  "line {parent.line}: {sheet.periods[period]}: {parent.name} is {parent.cells[period].text}, "
-    + "but {children} come to {cells.format(gap.typed_sum, places)}"
+// Gathers the gaps of periods that are joined, under their outermost total.
+fn gap_rows_by_outermost(sheet: Sheet, gaps: [List<Gap>]) -> List<Set<Size>> {
+  proved require gaps.size == sheet.periods.size
+  claim result.size == gaps.size and every period, outermost in sheet.totals.outermost {
+    every row: Size {
+      result[outermost].has(row) == is_among_joined(sheet, gaps, period, row)
+    }
+  }
+
+  var rows = List.filled(gaps.size, Set<Size>())
+  for done, found in gaps {
+    invariant rows.size == gaps.size and every period, outermost in sheet.totals.outermost {
+      every row: Size {
+        rows[outermost].has(row) == is_among_joined(sheet, gaps[..done], period, row)
+      }
+    }
+
+    rows[sheet.totals.outermost[done]].extend(found.map(gap => gap.row))
+  }
+
+  rows
+}
+
+fn moves_in_period(
+  sheet: Sheet,
+  columns: [Column],
+  period: Size,
+  gap_rows: Set<Size>,
+) -> List<Size> {
+  proved require are_typed_in(sheet, columns) and period < columns.size
+
+  spec places = places_of(columns)
+  proved require every row: Size {
+    gap_rows.has(row) == rules.has_gap(sheet, places, period, row)
+  }
+
+  claim result
+    == rules.moves_before(sheet, places, period, columns[period].amounts, sheet.rows.size)
+
+  column = columns[period]
+  spec lines = rules.lines_of(sheet, period, column.places)
+  var moves = List<Size>()
+
+  // The highest line with a gap that the last row is at or under.
+  var gap_above: Size? = none
+  for index, row in sheet.rows {
+    invariant moves == rules.moves_before(sheet, places, period, column.amounts, index)
+    invariant if gap_above is some(top) {
+      gap_rows.has(top) and rules.is_at_or_under(lines, top, index - 1)
+    }
+
+    invariant every other in 0..index {
+      if gap_rows.has(other) and rules.is_at_or_under(lines, other, index - 1) {
+        gap_above is some(top) and top <= other
+      }
+    }
+
+    is_under_gap = gap_above is some(top) and row.depth > sheet.rows[top].depth
+    if not is_under_gap {
+      gap_above = if gap_rows.has(index) { index } else { none }
+    }
+
+    is_move = gap_above is none and is_far_from(column.typed[index], column.amounts[index])
+    prove is_move == rules.is_move(sheet, places, period, column.amounts, index)
+    if is_move { moves.push(index) }
+  }
+
+  moves
+}
+
+fn is_far_from(figure: Figure, amount: Amount) -> Bool {
+  typed = figure.amount() else return false
+  (amount - typed).abs() > max(typed / 4, 2)
 }
