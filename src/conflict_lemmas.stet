@@ -1,5 +1,5 @@
 // Shows that the locks which a tree's conflict names are to blame in the sheet.
-part of forecast
+part of trees
 
 // What the locks that are named under a line say about the amounts, if they're kept.
 spec fn is_bound_by(node: Node, amounts: [Int], at_least: Int) -> Bool {
@@ -107,19 +107,4 @@ proof fn conflict_is_real(lines: [Line], node: Node, conflict: Conflict) {
   } else {
     conflict_at_is_real(lines, node, conflict)
   }
-}
-
-proof fn conflict_is_fatal(
-  sheet: Sheet,
-  chosen: Size?,
-  period: Size,
-  places: Size,
-  conflict: Conflict,
-) {
-  spec lines = rules.lines_of(sheet, period, places)
-
-  require period < sheet.periods.size, rules.works_in(sheet, chosen, period, places)
-  require rules.is_real_conflict(lines, conflict)
-
-  claim is_impossible(sheet, chosen)
 }

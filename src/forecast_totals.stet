@@ -93,9 +93,9 @@ fn reconcile_joined(sheet: Sheet, joined: Joined, period: Size) -> Column fails 
   }
 
   figures = joined.lines.map(line => line.figures[period])
-  amounts = reconcile_period(sheet.rows, figures)
+  amounts = trees.reconcile(sheet.rows, figures)
   proof same_outline(
-    lines_with(sheet.rows, figures),
+    trees.lines_with(sheet.rows, figures),
     rules.lines_of(sheet, period, places),
     amounts,
   )

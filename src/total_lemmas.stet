@@ -236,3 +236,18 @@ pub proof fn locks_are_kept(sheet: Sheet, columns: [Column], period: Size, index
       and column.amounts[index] == cells.units_in(cell.text, column.places)
   }
 }
+
+proof fn conflict_is_fatal(
+  sheet: Sheet,
+  chosen: Size?,
+  period: Size,
+  places: Size,
+  conflict: Conflict,
+) {
+  spec lines = rules.lines_of(sheet, period, places)
+
+  require period < sheet.periods.size, rules.works_in(sheet, chosen, period, places)
+  require rules.is_real_conflict(lines, conflict)
+
+  claim is_impossible(sheet, chosen)
+}

@@ -1,7 +1,7 @@
 // Carries what's proved of a tree over to the lines that it was built from.
-part of forecast
+part of trees
 
-spec fn line_with(depth: Int, figure: Figure) -> Line {
+pub spec fn line_with(depth: Int, figure: Figure) -> Line {
   match figure {
     :blank => Line { depth, is_blank: true, is_locked: false, units: 0 }
     :unlocked(units) => Line { depth, is_blank: false, is_locked: false, units }
@@ -9,7 +9,7 @@ spec fn line_with(depth: Int, figure: Figure) -> Line {
   }
 }
 
-spec fn lines_with(rows: [Row], figures: [Figure]) -> [Line] {
+pub spec fn lines_with(rows: [Row], figures: [Figure]) -> [Line] {
   claim result.size == rows.size
   claim every i, row in rows { result[i].depth == row.depth }
   claim every i, figure in figures {
