@@ -71,12 +71,3 @@ pub spec fn is_impossible(sheet: Sheet, chosen: Size?) -> Bool {
     }
   }
 }
-
-pub spec fn is_too_large(sheet: Sheet, chosen: Size?) -> Bool {
-  any period in 0..sheet.periods.size {
-    any places: Size {
-      rules.works_in(sheet, chosen, period, places)
-        and rules.lines_of(sheet, period, places).sum(line => line.units) > Int.max_value()
-    }
-  }
-}

@@ -6,6 +6,7 @@ import cli
 import io
 import ./flat_rows
 import ./forecast
+import ./reading
 import ./sheets
 import ./warnings
 
@@ -20,7 +21,7 @@ data Options {
 
 Options is cli.Cli { sheet as "SHEET", places as "--places N" }
 
-type Places = Int where 0 <= it <= forecast.max_places
+type Places = Int where 0 <= it <= reading.max_places
 
 fn convert(input: [u8], places: Size?) {
   // No row is printed unless the whole sheet was reconciled.
@@ -81,11 +82,11 @@ fn main() -> u8 {
             + "another spread might fit, so lock those periods yourself",
         )
       }
-      forecast.Unroundable(e) => {
+      reading.Unroundable(e) => {
         advice = if e.fits_max_places {
           "retype or unlock each of those, or choose more places"
         } else {
-          "retype or unlock each of those; --places can't go above {forecast.max_places}"
+          "retype or unlock each of those; --places can't go above {reading.max_places}"
         }
 
         report_error(

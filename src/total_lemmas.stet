@@ -1,18 +1,6 @@
 // Carries what's proved of each line's spread, and of each plain period, over to the totals.
 part of forecast
 
-spec fn are_places_of(sheet: Sheet, places: [Size]) -> Bool {
-  places.size == sheet.periods.size and every period in sheet.totals.joined {
-    every part in sheet.totals.parts[period] { places[part] == places[period] }
-  }
-}
-
-spec fn are_joined_places(sheet: Sheet, chosen: Size?, places: [Size]) -> Bool {
-  every period in sheet.totals.joined {
-    places.get(period) is some(count) and rules.works_in(sheet, chosen, period, count)
-  }
-}
-
 spec fn is_figure_of(places: [Size], row: Row, figures: [Figure], period: Int) -> Bool {
   row.cells.get(period) is some(cell)
     and places.get(period) is some(count)
@@ -20,14 +8,9 @@ spec fn is_figure_of(places: [Size], row: Row, figures: [Figure], period: Int) -
     and rules.has_figure(rules.line_of(row.depth, cell, count), figure)
 }
 
-spec fn are_figures_of(sheet: Sheet, places: [Size], row: Row, figures: [Figure]) -> Bool {
+spec fn are_figures_on(sheet: Sheet, places: [Size], row: Row, figures: [Figure]) -> Bool {
   figures.size == sheet.periods.size
     and every period in sheet.totals.joined { is_figure_of(places, row, figures, period) }
-}
-
-spec fn is_read_from(sheet: Sheet, places: [Size], typed: [List<Figure>]) -> Bool {
-  typed.size == sheet.rows.size
-    and every index, figures in typed { are_figures_of(sheet, places, sheet.rows[index], figures) }
 }
 
 // Each total is shared out, and each figure that has to be kept is there, unless it's a total that
@@ -43,7 +26,7 @@ spec fn keeps_row(sheet: Sheet, places: [Size], row: Row, line: Spread) -> Bool 
 }
 
 proof fn spread_keeps_row(sheet: Sheet, places: [Size], row: Row, typed: [Figure], line: Spread) {
-  require are_figures_of(sheet, places, row, typed)
+  require are_figures_on(sheet, places, row, typed)
   require spreading.is_spread_of(sheet.totals, typed, row.depth == 0, line)
   claim keeps_row(sheet, places, row, line)
 
@@ -53,15 +36,11 @@ proof fn spread_keeps_row(sheet: Sheet, places: [Size], row: Row, typed: [Figure
   }
 }
 
-spec fn is_joined_of(sheet: Sheet, joined: Joined) -> Bool {
+spec fn are_spreads_of(sheet: Sheet, typed: Typed, lines: [Spread]) -> Bool {
   opaque
   sheet.totals.joined.size == 0
-    or (are_places_of(sheet, joined.places)
-      and is_read_from(sheet, joined.places, joined.typed)
-      and joined.lines.size == sheet.rows.size
-      and every index, line in joined.lines {
-        keeps_row(sheet, joined.places, sheet.rows[index], line)
-      })
+    or (lines.size == sheet.rows.size
+      and every index, line in lines { keeps_row(sheet, typed.places, sheet.rows[index], line) })
 }
 
 // The amounts add up, and keep the locked and top-level figures that the spreads have left.
@@ -81,16 +60,22 @@ spec fn is_fixed(row: Row, line: Spread, period: Int) -> Bool {
 }
 
 // The column is finished, but for the amounts of a total.
-spec fn is_ready(sheet: Sheet, joined: Joined, period: Int, column: Column) -> Bool {
+spec fn is_ready(
+  sheet: Sheet,
+  typed: Typed,
+  spreads: [Spread],
+  period: Int,
+  column: Column,
+) -> Bool {
   opaque
   if not 0 <= period < sheet.periods.size { return false }
   if sheet.totals.ranks[period] is none { return is_column_of(sheet, period, column) }
-  joined.places.get(period) == column.places
+  typed.places.get(period) == column.places
     and rules.are_figures_of(sheet, period, column.places, column.typed)
     and if sheet.totals.parts[period].size == 0 {
-      follows_spread(sheet, joined.lines, period, column)
+      follows_spread(sheet, spreads, period, column)
     } else {
-      every line in joined.lines { spreading.is_met(line, period) }
+      every line in spreads { spreading.is_met(line, period) }
     }
 }
 
@@ -160,27 +145,26 @@ proof fn sums_add_up(lines: [Line], columns: [Column], parts: [Size], amounts: [
   }
 }
 
-proof fn total_follows_spread(sheet: Sheet, joined: Joined, columns: [Column], period: Size) {
+proof fn total_follows_spread(sheet: Sheet, spreads: [Spread], columns: [Column], period: Size) {
   require columns.size == sheet.periods.size,
     period < columns.size,
     sheet.totals.ranks[period] is not none
-  require joined.lines.size == sheet.rows.size
+  require spreads.size == sheet.rows.size
   require every each in sheet.totals.joined {
     is_added_up(sheet, columns, each)
-      and (sheet.totals.parts[each].size > 0
-        or follows_spread(sheet, joined.lines, each, columns[each]))
-      and every line in joined.lines { spreading.is_shared_out(sheet.totals, line.figures, each) }
+      and (sheet.totals.parts[each].size > 0 or follows_spread(sheet, spreads, each, columns[each]))
+      and every line in spreads { spreading.is_shared_out(sheet.totals, line.figures, each) }
   }
 
   decreases sheet.totals.joined.size - totals.rank_of(sheet.totals, period)
-  claim follows_spread(sheet, joined.lines, period, columns[period])
+  claim follows_spread(sheet, spreads, period, columns[period])
 
   parts = sheet.totals.parts[period]
   amounts = columns[period].amounts
   lines = rules.lines_of(sheet, period, columns[period].places)
   if parts.size > 0 {
-    prove every part in parts { follows_spread(sheet, joined.lines, part, columns[part]) } by {
-      total_follows_spread(sheet, joined, columns, part)
+    prove every part in parts { follows_spread(sheet, spreads, part, columns[part]) } by {
+      total_follows_spread(sheet, spreads, columns, part)
     }
 
     prove every part in parts { rules.adds_up(lines, columns[part].amounts) } by {
@@ -191,7 +175,7 @@ proof fn total_follows_spread(sheet: Sheet, joined: Joined, columns: [Column], p
       sums_add_up(lines, columns, parts, amounts, row)
     }
 
-    prove every index, line in joined.lines {
+    prove every index, line in spreads {
       if is_fixed(sheet.rows[index], line, period) {
         amounts[index] == spreading.units(line.figures, period)
       }
@@ -208,17 +192,23 @@ proof fn total_follows_spread(sheet: Sheet, joined: Joined, columns: [Column], p
   }
 }
 
-proof fn all_added_up(sheet: Sheet, joined: Joined, ready: [Column], columns: [Column]) {
-  require is_joined_of(sheet, joined), differ_only_in_totals(sheet, ready, columns)
-  require every period, column in ready { is_ready(sheet, joined, period, column) }
+proof fn all_added_up(
+  sheet: Sheet,
+  typed: Typed,
+  spreads: [Spread],
+  ready: [Column],
+  columns: [Column],
+) {
+  require are_spreads_of(sheet, typed, spreads), differ_only_in_totals(sheet, ready, columns)
+  require every period, column in ready { is_ready(sheet, typed, spreads, period, column) }
   require every period in sheet.totals.joined { is_added_up(sheet, columns, period) }
   require every period, column in ready { rules.are_locks_exact(sheet, period, column.places) }
   claim are_columns_of(sheet, columns)
 
   prove every period in sheet.totals.joined {
-    follows_spread(sheet, joined.lines, period, columns[period])
+    follows_spread(sheet, spreads, period, columns[period])
   } by {
-    total_follows_spread(sheet, joined, columns, period)
+    total_follows_spread(sheet, spreads, columns, period)
   }
 
   prove every period in sheet.totals.joined { is_joined_column_of(sheet, period, columns[period]) }
