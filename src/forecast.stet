@@ -1,9 +1,10 @@
-// Reconciles a whole sheet, a period at a time.
-part forecast_totals, forecast_specs, total_lemmas
+// Reconciles a whole sheet, in README.md's three steps: it spreads each line's totals, reconciles
+// each plain period, and adds the totals up again.
+part forecast_specs, forecast_lemmas
 
 import ./blame
 import ./cells
-import ./hierarchy { Conflict, Figure, Impossible, Node, Settled }
+import ./hierarchy { Conflict, Figure, Impossible }
 import ./messages
 import ./reading { Typed, Unroundable }
 import ./rules { Line }
@@ -47,58 +48,129 @@ pub fn reconcile(sheet: Sheet, chosen: Size? = none) -> List<Column>
 
   typed = reading.read(sheet, chosen)
   lines = spread_totals(sheet, typed)
-  var columns = List<Column>(), reports = List<Text>(), misfits = List<Text>()
-  for period in 0..sheet.periods.size {
+  var amounts = List<List<Amount>?>(), reports = List<Text>(), misfits = List<Text>()
+  for period, places in typed.places {
     invariant has_totals
       or (misfits.is_empty() and every report in reports { is_true_report(sheet, chosen, report) })
+    invariant has_totals or reports.is_empty() or is_impossible(sheet, chosen)
 
-    // A period that conflicts gets no column, so they only line up while there are no reports.
+    // A period that conflicts is left out, so they only line up while there are no reports.
     invariant if reports.is_empty() and misfits.is_empty() {
-      columns.size == period
-        and have_places(sheet, chosen, columns)
-        and every done, column in columns { is_ready(sheet, typed, lines, done, column) }
+      amounts.size == period
+        and every done, found in amounts { is_ready(sheet, typed, lines, done, found) }
     }
 
-    if sheet.totals.is_joined(period) {
-      column = reconcile_joined(sheet, typed, lines, period) catch e {
-        for done, conflict in e.conflicts {
-          invariant done == 0 or reports.size + misfits.size > 0
-
-          locks = blame.locks_behind(sheet, lines, period, conflict)
-          report = messages.describe_conflict(sheet, period, typed.places[period], conflict, locks)
-          if locks.all(lock => lock.some_shares.is_empty()) {
-            reports.push(report)
-          } else {
-            misfits.push(report)
-          }
+    settled = reconcile_period(sheet, typed, lines, period) catch e {
+      prove has_totals or is_impossible(sheet, chosen) by {
+        if not has_totals {
+          conflict_is_fatal(sheet, chosen, period, places, e.conflicts[0])
         }
-
-        continue
       }
 
-      columns.push(column)
-      continue
-    }
+      for done, conflict in e.conflicts {
+        invariant done == 0 or reports.size + misfits.size > 0
 
-    places = typed.places[period]
-    figures = typed.figures[period]
-    amounts = trees.reconcile(sheet.rows, figures) catch e {
-      proof conflict_is_fatal(sheet, chosen, period, places, e.conflicts[0])
-      for conflict in e.conflicts {
         locks = blame.locks_behind(sheet, lines, period, conflict)
-        reports.push(messages.describe_conflict(sheet, period, places, conflict, locks))
+        report = messages.describe_conflict(sheet, period, places, conflict, locks)
+        is_misfit = locks.any(lock => not lock.some_shares.is_empty())
+        if is_misfit { misfits.push(report) } else { reports.push(report) }
       }
 
       continue
     }
 
-    columns.push(Column { places, typed: figures, amounts })
+    amounts.push(settled)
   }
 
   if not reports.is_empty() { fail Irreconcilable { reports } }
   if not misfits.is_empty() { fail Misfit { reports: misfits } }
-  spec ready = columns
-  add_up_totals(sheet, edit columns)
-  proof all_added_up(sheet, typed, lines, ready, columns)
+  spec ready = amounts
+  add_up_totals(sheet, edit amounts)
+  spec was_typed = typed
+  spec added_up = amounts
+  columns = into_columns(typed, amounts)
+  proof all_added_up(sheet, was_typed, lines, ready, added_up, columns)
+  columns
+}
+
+// The first step. It returns no lines if the sheet has no totals.
+fn spread_totals(sheet: Sheet, typed: Typed) -> List<Spread> {
+  proved require reading.is_read_from(sheet, typed)
+  claim are_spreads_of(sheet, typed, result)
+
+  if sheet.totals.joined.is_empty() { return [] }
+
+  by_line = List.filled_by(sheet.rows.size, row => typed.figures.map(figures => figures[row]))
+  lines = spreading.spread(sheet, by_line)
+  prove every index, line in lines { keeps_row(sheet, typed.places, sheet.rows[index], line) } by {
+    spread_keeps_row(sheet, typed.places, sheet.rows[index], by_line[index], line)
+  }
+
+  lines
+}
+
+// The second step. It returns none for a total, whose amounts come from its parts'.
+fn reconcile_period(sheet: Sheet, typed: Typed, lines: [Spread], period: Size) -> List<Amount>?
+    fails Impossible {
+  proved require period < sheet.periods.size and reading.is_read_from(sheet, typed)
+  proved require are_spreads_of(sheet, typed, lines)
+  claim if succeeds { is_ready(sheet, typed, lines, period, result) }
+
+  spec as_typed = rules.lines_of(sheet, period, typed.places[period])
+  claim if fails Impossible { conflicts: found } {
+    found.size > 0
+      and (sheet.totals.is_joined(period)
+        or every conflict in found { rules.is_real_conflict(as_typed, conflict) })
+  }
+
+  if sheet.totals.is_total(period) {
+    conflicts = lines.filter_map(line => copy line.conflicts.get(period))
+    if not conflicts.is_empty() { fail Impossible { conflicts } }
+    return none
+  }
+
+  figures = if sheet.totals.is_joined(period) {
+    lines.map(line => line.figures[period])
+  } else {
+    typed.figures[period]
+  }
+
+  prove sheet.totals.is_joined(period) or trees.lines_with(sheet.rows, figures) == as_typed
+  amounts = trees.reconcile(sheet.rows, figures)
+  proof same_outline(trees.lines_with(sheet.rows, figures), as_typed, amounts)
+  amounts
+}
+
+// The third step: on every line, each total becomes the sum of its parts.
+fn add_up_totals(sheet: Sheet, edit amounts: List<List<Amount>?>) {
+  proved require amounts.size == sheet.periods.size
+  claim differ_only_in_totals(sheet, old amounts, amounts)
+  claim every period in sheet.totals.joined { has_sums(sheet, amounts, period) }
+
+  for at, period in reverse sheet.totals.joined {
+    invariant differ_only_in_totals(sheet, old amounts, amounts)
+    invariant every done in sheet.totals.joined[at..] { has_sums(sheet, amounts, done) }
+
+    if not sheet.totals.is_total(period) { continue }
+    parts = sheet.totals.parts[period]
+    sums = List.filled_by(sheet.rows.size, row => Amount(parts.sum(part => {
+      own = amounts[part] else panic("a total's parts are added up before it")
+      own[row]
+    })))
+
+    amounts[period] = sums
+  }
+}
+
+fn into_columns(take typed: Typed, take amounts: List<List<Amount>?>) -> List<Column> {
+  proved require typed.figures.size == typed.places.size and amounts.size == typed.places.size
+  claim are_made_of(result, old typed, old amounts)
+
+  var columns = List<Column>()
+  for period, figures in take typed.figures {
+    settled = amounts[period].take() else panic("every period has its amounts by now")
+    columns.push(Column { places: typed.places[period], typed: figures, amounts: settled })
+  }
+
   columns
 }

@@ -44,12 +44,18 @@ spec fn are_spreads_of(sheet: Sheet, typed: Typed, lines: [Spread]) -> Bool {
 }
 
 // The amounts add up, and keep the locked and top-level figures that the spreads have left.
-spec fn follows_spread(sheet: Sheet, lines: [Spread], period: Int, column: Column) -> Bool {
-  rules.adds_up(rules.lines_of(sheet, period, column.places), column.amounts)
+spec fn follows_spread(
+  sheet: Sheet,
+  lines: [Spread],
+  period: Int,
+  places: Int,
+  amounts: [Int],
+) -> Bool {
+  rules.adds_up(rules.lines_of(sheet, period, places), amounts)
     and lines.size == sheet.rows.size
     and every index, line in lines {
       if is_fixed(sheet.rows[index], line, period) {
-        column.amounts[index] == spreading.units(line.figures, period)
+        amounts[index] == spreading.units(line.figures, period)
       }
     }
 }
@@ -59,33 +65,60 @@ spec fn is_fixed(row: Row, line: Spread, period: Int) -> Bool {
     and (figure is :locked(_) or (figure is :unlocked(_) and row.depth == 0))
 }
 
-// The column is finished, but for the amounts of a total.
+// A plain period is reconciled, and a total has no conflict.
 spec fn is_ready(
   sheet: Sheet,
   typed: Typed,
-  spreads: [Spread],
+  lines: [Spread],
   period: Int,
-  column: Column,
+  found: List<Amount>?,
 ) -> Bool {
   opaque
   if not 0 <= period < sheet.periods.size { return false }
-  if sheet.totals.ranks[period] is none { return is_column_of(sheet, period, column) }
-  typed.places.get(period) == column.places
-    and rules.are_figures_of(sheet, period, column.places, column.typed)
-    and if sheet.totals.parts[period].size == 0 {
-      follows_spread(sheet, spreads, period, column)
-    } else {
-      every line in spreads { spreading.is_met(line, period) }
+  if sheet.totals.parts[period].size > 0 {
+    return every line in lines { spreading.is_met(line, period) }
+  }
+
+  some(places) = typed.places.get(period) else return false
+  some(amounts) = found else return false
+  if sheet.totals.ranks[period] is none {
+    rules.is_reconciled(rules.lines_of(sheet, period, places), amounts)
+  } else {
+    follows_spread(sheet, lines, period, places, amounts)
+  }
+}
+
+spec fn differ_only_in_totals(
+  sheet: Sheet,
+  ready: [List<Amount>?],
+  amounts: [List<Amount>?],
+) -> Bool {
+  ready.size == sheet.periods.size
+    and amounts.size == ready.size
+    and every period, found in amounts {
+      sheet.totals.parts[period].size > 0 or found == ready[period]
     }
 }
 
-spec fn differ_only_in_totals(sheet: Sheet, ready: [Column], columns: [Column]) -> Bool {
-  ready.size == sheet.periods.size
-    and columns.size == ready.size
+spec fn found_at(amounts: [List<Amount>?], period: Int, row: Int) -> Int {
+  if amounts.get(period) is some(some(found)) { found.get(row) else 0 } else { 0 }
+}
+
+// If the period is a total, it has the sum of its parts on every line.
+spec fn has_sums(sheet: Sheet, amounts: [List<Amount>?], period: Int) -> Bool {
+  some(parts) = sheet.totals.parts.get(period) else return false
+  parts.size == 0
+    or (amounts.get(period) is some(some(sums))
+      and sums.size == sheet.rows.size
+      and every row, sum in sums { sum == parts.sum(part => found_at(amounts, part, row)) })
+}
+
+spec fn are_made_of(columns: [Column], typed: Typed, amounts: [List<Amount>?]) -> Bool {
+  columns.size == typed.places.size == typed.figures.size == amounts.size
     and every period, column in columns {
-      column.places == ready[period].places
-        and column.typed == ready[period].typed
-        and (sheet.totals.parts[period].size > 0 or column.amounts == ready[period].amounts)
+      column.places == typed.places[period]
+        and column.typed == typed.figures[period]
+        and amounts[period] == column.amounts
     }
 }
 
@@ -152,18 +185,21 @@ proof fn total_follows_spread(sheet: Sheet, spreads: [Spread], columns: [Column]
   require spreads.size == sheet.rows.size
   require every each in sheet.totals.joined {
     is_added_up(sheet, columns, each)
-      and (sheet.totals.parts[each].size > 0 or follows_spread(sheet, spreads, each, columns[each]))
+      and (sheet.totals.parts[each].size > 0
+        or follows_spread(sheet, spreads, each, columns[each].places, columns[each].amounts))
       and every line in spreads { spreading.is_shared_out(sheet.totals, line.figures, each) }
   }
 
   decreases sheet.totals.joined.size - totals.rank_of(sheet.totals, period)
-  claim follows_spread(sheet, spreads, period, columns[period])
+  claim follows_spread(sheet, spreads, period, columns[period].places, columns[period].amounts)
 
   parts = sheet.totals.parts[period]
   amounts = columns[period].amounts
   lines = rules.lines_of(sheet, period, columns[period].places)
   if parts.size > 0 {
-    prove every part in parts { follows_spread(sheet, spreads, part, columns[part]) } by {
+    prove every part in parts {
+      follows_spread(sheet, spreads, part, columns[part].places, columns[part].amounts)
+    } by {
       total_follows_spread(sheet, spreads, columns, part)
     }
 
@@ -196,17 +232,20 @@ proof fn all_added_up(
   sheet: Sheet,
   typed: Typed,
   spreads: [Spread],
-  ready: [Column],
+  ready: [List<Amount>?],
+  amounts: [List<Amount>?],
   columns: [Column],
 ) {
-  require are_spreads_of(sheet, typed, spreads), differ_only_in_totals(sheet, ready, columns)
-  require every period, column in ready { is_ready(sheet, typed, spreads, period, column) }
-  require every period in sheet.totals.joined { is_added_up(sheet, columns, period) }
-  require every period, column in ready { rules.are_locks_exact(sheet, period, column.places) }
+  require reading.is_read_from(sheet, typed), are_spreads_of(sheet, typed, spreads)
+  require every period, places in typed.places { rules.are_locks_exact(sheet, period, places) }
+  require every period, found in ready { is_ready(sheet, typed, spreads, period, found) }
+  require differ_only_in_totals(sheet, ready, amounts), are_made_of(columns, typed, amounts)
+  require every period in sheet.totals.joined { has_sums(sheet, amounts, period) }
   claim are_columns_of(sheet, columns)
 
+  prove every period in sheet.totals.joined { is_added_up(sheet, columns, period) }
   prove every period in sheet.totals.joined {
-    follows_spread(sheet, spreads, period, columns[period])
+    follows_spread(sheet, spreads, period, columns[period].places, columns[period].amounts)
   } by {
     total_follows_spread(sheet, spreads, columns, period)
   }
