@@ -34,7 +34,8 @@ pub fn describe_conflict(
   var report = describe_unmet(sheet, period, places, conflict)
   names_periods = sheet.totals.is_total(period) or locks.any(lock => lock.period != period)
   for lock in locks {
-    report.add("\n  {describe_lock(sheet, sheet.rows[lock.row], lock.period, names_periods)}")
+    report.add("\n  ")
+    report.add(describe_lock(sheet, sheet.rows[lock.row], lock.period, names_periods))
     if not lock.some_shares.is_empty() {
       held = lock.some_shares.map(share => {
         "{cells.format(share.amount, places)} in {sheet.periods[share.period]}"
@@ -55,7 +56,7 @@ fn describe_unmet(sheet: Sheet, period: Size, places: Size, conflict: Conflict) 
 
   unmet = sheet.rows[conflict.row]
   cell = unmet.cells[period]
-  kept = if cell.is_locked {
+  var text = if cell.is_locked {
     describe_lock(sheet, unmet, period)
   } else {
     "line {unmet.line}: {sheet.periods[period]}: {unmet.name} has a top-level figure of {cell.text}"
@@ -64,15 +65,17 @@ fn describe_unmet(sheet: Sheet, period: Size, places: Size, conflict: Conflict) 
   total = cells.format(conflict.locked_total, places)
   inside = if sheet.totals.is_total(period) { "in it" } else { "under it" }
   if conflict.locked_total > conflict.amount {
-    "{kept}, but the locks {inside} already come to {total}"
+    text.add(", but the locks {inside} already come to {total}")
   } else {
-    "{kept}, but everything {inside} is locked and comes to only {total}"
+    text.add(", but everything {inside} is locked and comes to only {total}")
   }
+
+  text
 }
 
 pub fn describe_lock(sheet: Sheet, row: Row, period: Size, names_period: Bool = true) -> Text {
-  label = if names_period { "{sheet.periods[period]}: " } else { "" }
-  "line {row.line}: {label}{row.name} is locked at {row.cells[period].text}"
+  (name, colon): (Str, Str) = if names_period { (sheet.periods[period], ": ") } else { ("", "") }
+  "line {row.line}: {name}{colon}{row.name} is locked at {row.cells[period].text}"
 }
 
 // The period is a plain one that's in no total, or else an outermost total.
