@@ -1,9 +1,12 @@
 // Counts a sheet's cells as figures, each in its period's smallest unit.
+part reading_lemmas
+
 import ./cells
 import ./hierarchy { Figure }
 import ./messages
 import ./rules
 import ./sheets { BadSheet, Sheet }
+import ./totals
 
 // The most decimal places that can be chosen.
 pub const max_places = 9
@@ -57,10 +60,21 @@ pub fn read(sheet: Sheet, chosen: Size?) -> Typed fails BadSheet | Unroundable {
     figures: List.filled(sheet.periods.size, List<Figure>()),
   }
 
+  spec by_period = typed.places
+
   // This order decides which period is named, if several are too large.
   var running_sums = List.filled(sheet.periods.size, 0)
   typed.read_periods(sheet, chosen, sheet.totals.joined, edit running_sums)
   for period in 0..sheet.periods.size {
+    invariant typed.places == by_period and typed.figures.size == by_period.size
+    invariant running_sums.size == by_period.size and every each, figures in typed.figures {
+      if each < period or sheet.totals.is_joined(each) {
+        rules.are_figures_of(sheet, each, by_period[each], figures)
+      } else {
+        figures.size == 0 and running_sums[each] == 0
+      }
+    }
+
     if sheet.totals.is_joined(period) { continue }
     typed.read_periods(sheet, chosen, [period], edit running_sums)
   }
@@ -108,7 +122,12 @@ fn places_by_period(sheet: Sheet, chosen: Size?) -> List<Size> {
     finest[outermost] = max(finest[outermost], finest_places(sheet, period))
   }
 
-  sheet.totals.outermost.map(outermost => finest[outermost])
+  by_period = sheet.totals.outermost.map(outermost => finest[outermost])
+  prove every period, places in by_period { rules.works_in(sheet, chosen, period, places) } by {
+    finest_is_used(sheet, period, places)
+  }
+
+  by_period
 }
 
 fn finest_places(sheet: Sheet, period: Size) -> Size {
@@ -127,9 +146,52 @@ fn Typed.read_periods(
   periods: [Size],
   edit running_sums: List<Int>,
 ) fails BadSheet {
-  for period in periods { @figures[period].reserve(sheet.rows.size) }
-  for row in sheet.rows {
-    for period in periods {
+  proved require @places.size == @figures.size == running_sums.size == sheet.periods.size
+  proved require every later, period in periods {
+    period < @figures.size
+      and @figures[period].size == 0
+      and every earlier in 0..later { periods[earlier] != period }
+  }
+
+  spec was = old self
+  spec old_sums = old running_sums
+  claim if succeeds {
+    leaves_the_rest(sheet, periods, was, self, old_sums, running_sums)
+      and every period in periods { is_read_to(sheet, self, period, sheet.rows.size) }
+  }
+
+  spec is_alone = periods.size == 1
+    and sheet.totals.outermost[periods[0]] == periods[0]
+    and old_sums[periods[0]] == 0
+  claim if fails and is_alone {
+    units_before(sheet, was, periods[0], sheet.rows.size) > Int.max_value()
+  }
+
+  for period in periods {
+    invariant self == was
+
+    @figures[period].reserve(sheet.rows.size)
+  }
+
+  for done, row in sheet.rows {
+    invariant leaves_the_rest(sheet, periods, was, self, old_sums, running_sums)
+    invariant every period in periods { is_read_to(sheet, self, period, done) }
+    invariant if is_alone {
+      running_sums[periods[0]] == units_before(sheet, was, periods[0], done)
+    }
+
+    for at, period in periods {
+      invariant leaves_the_rest(sheet, periods, was, self, old_sums, running_sums)
+      invariant every i, each in periods {
+        is_read_to(sheet, self, each, if i < at { done + 1 } else { done })
+      }
+
+      invariant if is_alone {
+        running_sums[periods[0]] == units_before(sheet, was, periods[0], done + at)
+      }
+
+      proof units_only_grow(sheet, was, period, done)
+      proof outermost_is_joined(sheet.totals, period)
       (outermost, places) = (sheet.totals.outermost[period], @places[period])
       figure = row.cells[period].figure(places)
         else fail messages.too_large(sheet, chosen, outermost, places, row.line)

@@ -31,7 +31,7 @@ pub spec fn is_inside_figure(sums: Totals, typed: [Figure], period: Int) -> Bool
 }
 
 pub spec fn is_met(line: Spread, period: Int) -> Bool {
-  every total, _ in line.conflicts { total != period }
+  not (Size.of(period) is some(total) and line.conflicts.has(total))
 }
 
 // If the period is a total with a figure, its parts add up to that, and are locked if it is.
@@ -166,6 +166,7 @@ fn spread_line(
   claim is_spread_of(sums, typed, is_top_level, result)
 
   (unspread, within, measured) = measure_line(sums, row, typed, under)
+  spec before = unspread
   spec start = unspread.figures
   var line = unspread
   for at, period in sums.joined {
@@ -173,6 +174,7 @@ fn spread_line(
       is_on_its_way(sums, start, measured, line.figures, at, each)
     }
 
+    invariant every each in sums.joined { is_met(before, each) or not is_met(line, each) }
     invariant every each in sums.joined[..at] { is_shared_out(sums, line.figures, each) }
     invariant every each in sums.joined[..at] {
       if is_top_level and not has_share(sums, line.figures, each) and is_met(line, each) {
@@ -188,6 +190,7 @@ fn spread_line(
       }
 
       line.figures[period] = :unlocked(measured[period].least + measured[period].size)
+      prove not is_top_level or not is_met(line, period) or line.figures[period] == typed[period]
     }
 
     line.share_out(period, sums.parts[period], measured, edit tie_rule)

@@ -182,5 +182,19 @@ proof fn gap_is_found(sheet: Sheet, columns: [Column], gaps: [List<Gap>], period
 
   prove every other, found in gaps {
     (any gap in found { gap.row == row }) == rules.is_gap(sheet, other, columns[other].places, row)
+  } by {
+    gap_is_listed(sheet, other, columns[other].places, found, row)
+  }
+}
+
+proof fn gap_is_listed(sheet: Sheet, period: Int, places: Int, gaps: [Gap], row: Size) {
+  require listed(gaps) == rules.gaps_before(sheet, period, places, sheet.rows.size)
+  claim (any gap in gaps { gap.row == row }) == rules.is_gap(sheet, period, places, row)
+
+  rows = range_list(0, sheet.rows.size).filter(each => rules.is_gap(sheet, period, places, each))
+  prove gaps.map(gap => gap.row) == rows
+  if rules.is_gap(sheet, period, places, row) {
+    prove range_list(0, sheet.rows.size)[row] == row
+    prove rows.has(row)
   }
 }
