@@ -1,7 +1,7 @@
 // Reconciles one period's figures for one top-level line and all that's under it.
 part hierarchy_lemmas
 
-import ./shares { Amount, ExactPart, Part }
+import ./shares { Amount, ExactMeasure, Measure }
 
 pub type Figure = blank | unlocked(Amount) | locked(Amount)
 
@@ -52,14 +52,14 @@ spec fn free_part(node: Node) -> Int {
   if is_pinned(node) { 0 } else { max(figure_of(node) - least(node), 0) }
 }
 
-spec fn part_of(node: Node) -> ExactPart {
-  ExactPart { size: free_part(node), least: least(node), is_pinned: is_pinned(node) }
+spec fn measure_of(node: Node) -> ExactMeasure {
+  ExactMeasure { free_part: free_part(node), least: least(node), is_pinned: is_pinned(node) }
 }
 
 // These are the fair shares of a total among a line's children, to the unit.
 pub spec fn is_fair_split(node: Node, total: Int, amounts: [Int]) -> Bool {
   node.children.size == 0
-    or shares.is_fair(total, node.children.map(child => part_of(child)), amounts)
+    or shares.is_fair(total, node.children.map(child => measure_of(child)), amounts)
 }
 
 pub spec fn is_fair(node: Node, settled: Settled) -> Bool {
@@ -172,8 +172,8 @@ pub fn reconcile(root: Node) -> Settled fails Impossible {
   }
 
   proof written_covers_locks(root)
-  part = measure(root)
-  settle(root, part.least + part.size)
+  measured = measure(root)
+  settle(root, measured.least + measured.free_part)
 }
 
 // The least that a line can come to, given the locks on and under it.
@@ -202,10 +202,10 @@ spec fn locks_agree(node: Node) -> Bool {
     and every child in node.children { locks_agree(child) }
 }
 
-fn measure(node: Node) -> Part {
+fn measure(node: Node) -> Measure {
   claim result.least == least(node) and result.is_pinned == is_pinned(node)
-  claim result.size == free_part(node)
-  claim if node.figure is :blank { result.least + result.size == figure_of(node) }
+  claim result.free_part == free_part(node)
+  claim if node.figure is :blank { result.least + result.free_part == figure_of(node) }
 
   // What's under a lock has no bearing, so it isn't worth measuring.
   below = if node.figure is :locked(_) { shares.nothing } else { measure_children(node) }
@@ -213,24 +213,24 @@ fn measure(node: Node) -> Part {
 }
 
 // Measures a figure, given all that it's shared among.
-pub fn measure_figure(figure: Figure, below: Part) -> Part {
+pub fn measure_figure(figure: Figure, below: Measure) -> Measure {
   match figure {
     :locked(amount) => shares.locked_at(amount)
-    :unlocked(amount) => Part {
+    :unlocked(amount) => Measure {
       ..below,
-      size: if below.is_pinned { 0 } else { max(amount - below.least, 0) },
+      free_part: if below.is_pinned { 0 } else { max(amount - below.least, 0) },
     }
     :blank => below
   }
 }
 
 // Measures a line's children taken together.
-fn measure_children(node: Node) -> Part {
+fn measure_children(node: Node) -> Measure {
   claim result.least == node.children.sum(child => least(child))
   claim result.is_pinned
     == (node.children.size > 0 and every child in node.children { is_pinned(child) })
-  claim if node.figure is :blank { result.least + result.size == figure_of(node) }
-  claim not result.is_pinned or result.size == 0
+  claim if node.figure is :blank { result.least + result.free_part == figure_of(node) }
+  claim not result.is_pinned or result.free_part == 0
 
   var together = if node.children.is_empty() { shares.nothing } else { shares.locked_at(0) }
   for child in node.children { together.add(measure(child)) }
@@ -298,7 +298,7 @@ fn settle(node: Node, amount: Amount) -> Settled {
 
   var children = List<Settled>()
   if not node.children.is_empty() {
-    parts = node.children.map(child => measure(child))
+    measures = node.children.map(child => measure(child))
     prove every child in node.children {
       if adds_up(child) {
         figure_of(child) == written(child)
@@ -309,10 +309,11 @@ fn settle(node: Node, amount: Amount) -> Settled {
       written_covers_locks(child)
     }
 
-    prove if adds_up(node) and amount == written(node) { shares.already_adds_up(amount, parts) }
-    amounts = shares.share(amount, parts)
+    prove if adds_up(node) and amount == written(node) { shares.already_adds_up(amount, measures) }
+    amounts = shares.share(amount, measures)
     for i, child in node.children { children.push(settle(child, amounts[i])) }
-    prove parts.map(part => shares.exact(part)) == node.children.map(child => part_of(child))
+    prove measures.map(measured => shares.exact(measured))
+      == node.children.map(child => measure_of(child))
     prove children.map(child => child.amount) == amounts
   }
 

@@ -1,70 +1,76 @@
-// Shares one parent's figure among its children.
+// Shares one parent's figure among its children. A total's parts count as its children here.
 part shares_lemmas
 
 // A figure, counted in its period's smallest unit, so 12.5 is 1250 in a period of two places.
 pub type Amount = Int where it >= 0
 
 // What sharing needs to know about one child.
-pub data Part {
-  size: Amount,     // Its free part, which leaves out its locks. Its share goes by this.
-  least: Amount,    // The locks in it add up to this, so it can't be given less.
-  is_pinned: Bool,  // Nothing in it is free to move, so it can't be given more either.
+pub data Measure {
+  free_part: Amount,  // Its figure less its locks. Its share goes by this.
+  least: Amount,      // The locks in it add up to this, so it can't be given less.
+  is_pinned: Bool,    // Nothing in it is free to move, so it can't be given more either.
 }
 
 // What's under a line that has no children.
-pub const nothing = Part { size: 0, least: 0, is_pinned: false }
+pub const nothing = Measure { free_part: 0, least: 0, is_pinned: false }
 
-pub fn locked_at(amount: Amount) -> Part { Part { size: 0, least: amount, is_pinned: true } }
+pub fn locked_at(amount: Amount) -> Measure {
+  Measure { free_part: 0, least: amount, is_pinned: true }
+}
 
-// Takes two parts together. To add up several, begin with `locked_at(0)`.
-pub fn Part.add(edit self, other: Part) {
-  @size += other.size
+// Takes two children together. To add up several, begin with `locked_at(0)`.
+pub fn Measure.add(edit self, other: Measure) {
+  @free_part += other.free_part
   @least += other.least
   @is_pinned = @is_pinned and other.is_pinned
 }
 
 // Whether its locks let it come to that amount.
-pub fn Part.allows(self, amount: Amount) -> Bool {
+pub fn Measure.allows(self, amount: Amount) -> Bool {
   amount == @least or (amount > @least and not @is_pinned)
 }
 
-// A part while it's being shared out. It gets what its locks need, and a share by weight.
+// A child while its parent is being shared out. It gets what its locks need, and a share by weight.
 data Stake { weight: Amount, least: Amount }
 
-// Each part's exact share rounded down, what it lost by that, and the units that are left over.
+// Each child's exact share rounded down, what it lost by that, and the units that are left over.
 pub data RoundedDown { amounts: List<Amount>, remainders: List<Amount>, spare: Int }
 
-// A Part, as claims see it.
-pub spec data ExactPart { size: Int, least: Int, is_pinned: Bool }
+// A Measure, as claims see it.
+pub spec data ExactMeasure { free_part: Int, least: Int, is_pinned: Bool }
 
-pub spec fn exact(part: Part) -> ExactPart {
-  ExactPart { size: part.size, least: part.least, is_pinned: part.is_pinned }
+pub spec fn exact(measure: Measure) -> ExactMeasure {
+  ExactMeasure { free_part: measure.free_part, least: measure.least, is_pinned: measure.is_pinned }
 }
 
 // A fraction: what each unit of weight earns.
 spec data Rate { amount: Int, per: Int }
 
-// The amounts are the parts' exact shares of the total, rounded.
-pub spec fn is_fair(total: Int, parts: [ExactPart], amounts: [Int]) -> Bool {
-  amounts.sum() == total and any rate: Rate { is_fair_at(rate, total, parts, amounts) }
+// The amounts are the children's exact shares of the total, rounded.
+pub spec fn is_fair(total: Int, measures: [ExactMeasure], amounts: [Int]) -> Bool {
+  amounts.sum() == total and any rate: Rate { is_fair_at(rate, total, measures, amounts) }
 }
 
-spec fn is_fair_at(rate: Rate, total: Int, parts: [ExactPart], amounts: [Int]) -> Bool {
+spec fn is_fair_at(rate: Rate, total: Int, measures: [ExactMeasure], amounts: [Int]) -> Bool {
   rate.per > 0
-    and exact_shares(rate, parts).sum() == total * rate.per
-    and is_rounded(exact_shares(rate, parts), rate.per, amounts)
+    and exact_shares(rate, measures).sum() == total * rate.per
+    and is_rounded(exact_shares(rate, measures), rate.per, amounts)
 }
 
-// Every part gets its locks, and earns at the same rate on top of them. These are fractions over
+// Every child gets its locks, and earns at the same rate on top of them. These are fractions over
 // `rate.per`.
-spec fn exact_shares(rate: Rate, parts: [ExactPart]) -> [Int] {
-  parts.map(part => part.least * rate.per + rate.amount * weight_among(parts, part))
+spec fn exact_shares(rate: Rate, measures: [ExactMeasure]) -> [Int] {
+  measures.map(measure => measure.least * rate.per + rate.amount * weight_among(measures, measure))
 }
 
-// A part that isn't pinned weighs its size, but if all such sizes are 0, they weigh the same.
-spec fn weight_among(parts: [ExactPart], part: ExactPart) -> Int {
-  if part.is_pinned { return 0 }
-  if any other in parts { not other.is_pinned and other.size > 0 } { part.size } else { 1 }
+// A child that isn't pinned weighs its free part, but if those are all 0, they weigh the same.
+spec fn weight_among(measures: [ExactMeasure], measure: ExactMeasure) -> Int {
+  if measure.is_pinned { return 0 }
+  if any other in measures { not other.is_pinned and other.free_part > 0 } {
+    measure.free_part
+  } else {
+    1
+  }
 }
 
 // Each fraction is rounded down or up. Those that go up have the largest remainders, and of two
@@ -90,95 +96,100 @@ spec fn goes_first(remainder: Int, index: Int, other_remainder: Int, other_index
   remainder > other_remainder or (remainder == other_remainder and index < other_index)
 }
 
-pub spec fn is_shareable(total: Int, parts: [Part]) -> Bool {
-  least = parts.sum(part => part.least)
-  total == least or (total > least and any part in parts { not part.is_pinned })
+pub spec fn is_shareable(total: Int, measures: [Measure]) -> Bool {
+  least = measures.sum(measure => measure.least)
+  total == least or (total > least and any measure in measures { not measure.is_pinned })
 }
 
-pub spec fn already_adds_up(total: Int, parts: [Part]) -> Bool {
-  total == parts.sum(part => part.least) + parts.sum(part => part.size)
+pub spec fn already_adds_up(total: Int, measures: [Measure]) -> Bool {
+  total == measures.sum(measure => measure.least) + measures.sum(measure => measure.free_part)
 }
 
-// Returns an amount for each part: its locks, and a share by size of what's left of the total.
-// Units that are left after rounding down go to the parts that lost the most by it, and on a tie to
-// the earlier one.
-pub fn share(total: Amount, parts: [Part]) -> List<Amount> {
-  proved require is_shareable(total, parts)
-  proved require every part in parts { not part.is_pinned or part.size == 0 }
-  claim result.size == parts.size and result.sum() == total
-  claim is_fair(total, parts.map(part => exact(part)), result)
-  claim every i, part in parts {
-    result[i] >= part.least and (not part.is_pinned or result[i] == part.least)
+// Returns an amount for each child: its locks, and a share by free part of what's left of the
+// total. Units that are left after rounding down go to those that lost the most by it, and on a tie
+// to the earlier one.
+pub fn share(total: Amount, measures: [Measure]) -> List<Amount> {
+  proved require is_shareable(total, measures)
+  proved require every measure in measures { not measure.is_pinned or measure.free_part == 0 }
+  claim result.size == measures.size and result.sum() == total
+  claim is_fair(total, measures.map(measure => exact(measure)), result)
+  claim every i, measure in measures {
+    result[i] >= measure.least and (not measure.is_pinned or result[i] == measure.least)
   }
 
-  // Beyond its locks, and give or take a unit of rounding each, no part gets more for its size than
-  // another does.
-  claim every i, part in parts {
-    every j, other in parts {
-      (result[i] - part.least - 1) * other.size <= (result[j] - other.least + 1) * part.size
+  // Beyond its locks, and give or take a unit of rounding each, no child gets more for its free
+  // part than another does.
+  claim every i, measure in measures {
+    every j, other in measures {
+      (result[i] - measure.least - 1) * other.free_part
+        <= (result[j] - other.least + 1) * measure.free_part
     }
   }
 
-  claim if already_adds_up(total, parts) {
-    every i, part in parts { result[i] == part.least + part.size }
+  claim if already_adds_up(total, measures) {
+    every i, measure in measures { result[i] == measure.least + measure.free_part }
   }
 
-  rounded = round_down(total, parts)
+  rounded = round_down(total, measures)
   amounts = add_spare_units(rounded, priorities: none)
-  proof fair_is_proportional(total, parts, amounts)
+  proof fair_is_proportional(total, measures, amounts)
   amounts
 }
 
-spec fn rate_of(total: Int, parts: [Part]) -> Rate {
-  exact_parts = parts.map(part => exact(part))
+spec fn rate_of(total: Int, measures: [Measure]) -> Rate {
+  exact_measures = measures.map(measure => exact(measure))
   Rate {
-    amount: total - parts.sum(part => part.least),
-    per: max(exact_parts.sum(part => weight_among(exact_parts, part)), 1),
+    amount: total - measures.sum(measure => measure.least),
+    per: max(exact_measures.sum(measure => weight_among(exact_measures, measure)), 1),
   }
 }
 
-// Enough parts lost something by rounding for each spare unit to go to another.
+// Enough children lost something by rounding for each spare unit to go to another.
 pub spec fn has_room(rounded: RoundedDown) -> Bool {
   rounded.amounts.size == rounded.remainders.size
     and 0 <= rounded.spare <= rounded.remainders.count(remainder => remainder > 0)
 }
 
 // The first half of sharing. `add_spare_units` is the second.
-pub fn round_down(total: Amount, parts: [Part]) -> RoundedDown {
-  proved require is_shareable(total, parts)
-  claim has_room(result) and result.amounts.size == parts.size
+pub fn round_down(total: Amount, measures: [Measure]) -> RoundedDown {
+  proved require is_shareable(total, measures)
+  claim has_room(result) and result.amounts.size == measures.size
   claim result.amounts.sum() + result.spare == total
-  claim every i, part in parts {
-    result.amounts[i] >= part.least
-      and (not part.is_pinned or (result.amounts[i] == part.least and result.remainders[i] == 0))
+  claim every i, measure in measures {
+    result.amounts[i] >= measure.least
+      and (not measure.is_pinned
+        or (result.amounts[i] == measure.least and result.remainders[i] == 0))
   }
 
-  spec exact_parts = parts.map(part => exact(part))
-  spec rate = rate_of(total, parts)
-  claim exact_shares(rate, exact_parts).sum() == total * rate.per
-  claim is_rounded_down(exact_shares(rate, exact_parts), rate.per, result)
+  spec exact_measures = measures.map(measure => exact(measure))
+  spec rate = rate_of(total, measures)
+  claim exact_shares(rate, exact_measures).sum() == total * rate.per
+  claim is_rounded_down(exact_shares(rate, exact_measures), rate.per, result)
 
-  if parts.all(part => part.is_pinned) {
-    amounts = parts.map(part => part.least)
-    prove exact_shares(rate, exact_parts) == amounts
-    return RoundedDown { amounts, remainders: List.filled(parts.size, Amount(0)), spare: 0 }
+  if measures.all(measure => measure.is_pinned) {
+    amounts = measures.map(measure => measure.least)
+    prove exact_shares(rate, exact_measures) == amounts
+    return RoundedDown { amounts, remainders: List.filled(measures.size, Amount(0)), spare: 0 }
   }
 
-  stakes = stakes_of(parts)
-  rest = total - parts.sum(part => part.least)
-  prove total_locked(stakes) == parts.sum(part => part.least)
-  prove every i, part in exact_parts { stakes[i].weight == weight_among(exact_parts, part) }
+  stakes = stakes_of(measures)
+  rest = total - measures.sum(measure => measure.least)
+  prove total_locked(stakes) == measures.sum(measure => measure.least)
+  prove every i, measure in exact_measures {
+    stakes[i].weight == weight_among(exact_measures, measure)
+  }
+
   prove total_weight(stakes) == rate.per
-  prove exact_shares(rate, exact_parts) == fractions_of(rest, stakes)
-  split(rest, stakes)
+  prove exact_shares(rate, exact_measures) == fractions_of(rest, stakes)
+  round_down_stakes(rest, stakes)
 }
 
-// If every size is 0, there's no proportion to go by, so they weigh the same.
-fn stakes_of(parts: [Part]) -> List<Stake> {
-  has_sizes = parts.any(part => not part.is_pinned and part.size > 0)
-  parts.map(part => Stake {
-    weight: if part.is_pinned { 0 } else if has_sizes { part.size } else { 1 },
-    least: part.least,
+// If every free part is 0, there's no proportion to go by, so they weigh the same.
+fn stakes_of(measures: [Measure]) -> List<Stake> {
+  has_free_parts = measures.any(measure => not measure.is_pinned and measure.free_part > 0)
+  measures.map(measure => Stake {
+    weight: if measure.is_pinned { 0 } else if has_free_parts { measure.free_part } else { 1 },
+    least: measure.least,
   })
 }
 
@@ -194,8 +205,9 @@ spec fn fractions_of(rest: Int, stakes: [Stake]) -> [Int] {
   stakes.map(stake => fraction_of(stake, rest, total_weight(stakes)))
 }
 
-// Gives each stake what its locks need, and splits the rest among them by weight.
-fn split(rest: Amount, stakes: [Stake]) -> RoundedDown {
+// Gives each stake what its locks need, and its share of the rest by weight, rounded down. The
+// spare units are only counted.
+fn round_down_stakes(rest: Amount, stakes: [Stake]) -> RoundedDown {
   proved require total_weight(stakes) > 0
   claim has_room(result) and result.amounts.sum() + result.spare == rest + total_locked(stakes)
   claim fractions_of(rest, stakes).sum() == (rest + total_locked(stakes)) * total_weight(stakes)
@@ -224,7 +236,7 @@ fn split(rest: Amount, stakes: [Stake]) -> RoundedDown {
   RoundedDown { amounts, remainders, spare }
 }
 
-// Gives the spare units to the parts that have the largest remainders. Of two that tie, the one
+// Gives the spare units to the children that have the largest remainders. Of two that tie, the one
 // with the higher priority comes first, and then the earlier.
 pub fn add_spare_units(take rounded: RoundedDown, priorities: [Int]?) -> List<Amount> {
   proved require has_room(rounded)

@@ -13,29 +13,33 @@ spec fn is_within_a_unit(extra: Int, weight: Int, rate: Rate) -> Bool {
   (extra - 1) * rate.per < rate.amount * weight < (extra + 1) * rate.per
 }
 
-proof fn fair_is_proportional(total: Int, parts: [Part], amounts: [Int]) {
-  spec exact_parts = parts.map(part => exact(part))
-  spec rate = rate_of(total, parts)
+proof fn fair_is_proportional(total: Int, measures: [Measure], amounts: [Int]) {
+  spec exact_measures = measures.map(measure => exact(measure))
+  spec rate = rate_of(total, measures)
 
-  require is_fair_at(rate, total, exact_parts, amounts), amounts.size == parts.size
-  require every part in parts { not part.is_pinned or part.size == 0 }
+  require is_fair_at(rate, total, exact_measures, amounts), amounts.size == measures.size
+  require every measure in measures { not measure.is_pinned or measure.free_part == 0 }
 
-  claim every i, part in parts {
-    every j, other in parts {
-      (amounts[i] - part.least - 1) * other.size <= (amounts[j] - other.least + 1) * part.size
+  claim every i, measure in measures {
+    every j, other in measures {
+      (amounts[i] - measure.least - 1) * other.free_part
+        <= (amounts[j] - other.least + 1) * measure.free_part
     }
   }
 
-  claim if already_adds_up(total, parts) {
-    every i, part in parts { amounts[i] == part.least + part.size }
+  claim if already_adds_up(total, measures) {
+    every i, measure in measures { amounts[i] == measure.least + measure.free_part }
   }
 
-  prove every i, part in exact_parts {
-    is_within_a_unit(amounts[i] - part.least, weight_among(exact_parts, part), rate)
+  prove every i, measure in exact_measures {
+    is_within_a_unit(amounts[i] - measure.least, weight_among(exact_measures, measure), rate)
   }
 
-  if any part in parts { part.size > 0 } {
-    prove every part in exact_parts { weight_among(exact_parts, part) == part.size }
-    prove rate.per == parts.sum(part => part.size)
+  if any measure in measures { measure.free_part > 0 } {
+    prove every measure in exact_measures {
+      weight_among(exact_measures, measure) == measure.free_part
+    }
+
+    prove rate.per == measures.sum(measure => measure.free_part)
   }
 }

@@ -2,7 +2,7 @@
 part spreading_lemmas
 
 import ./hierarchy { Conflict, Figure }
-import ./shares { Amount, Part }
+import ./shares { Amount, Measure }
 import ./sheets { Sheet }
 import ./ties { Ties }
 import ./totals { Totals }
@@ -73,9 +73,9 @@ pub fn spread(sheet: Sheet, typed: [List<Figure>]) -> List<Spread> {
   var lowest = spread_lowest_lines(sheet, typed), lines = List<Spread>()
 
   // For each depth, and then by period, the lines that are still waiting for their parent.
-  var waiting = List<List<Part>>()
+  var waiting = List<List<Measure>>()
   for row, figures in reverse typed {
-    invariant every parts in waiting { are_sound(parts, width) }
+    invariant every siblings in waiting { are_sound(siblings, width) }
     invariant lines.size == typed.size - row and every done, line in lines {
       is_spread_of(
         sheet.totals,
@@ -132,7 +132,7 @@ fn spread_parent(
   sums: Totals,
   row: Size,
   typed: [Figure],
-  under: [Part],
+  under: [Measure],
   is_top_level: Bool,
 ) -> Spread {
   proved require typed.size == sums.parts.size and are_sound(under, typed.size)
@@ -143,7 +143,7 @@ fn spread_parent(
 }
 
 // Adds a line to its siblings, in each plain period.
-fn add_line(sums: Totals, line: Spread, under: [Part], edit siblings: List<Part>) {
+fn add_line(sums: Totals, line: Spread, under: [Measure], edit siblings: List<Measure>) {
   proved require are_sound(under, siblings.size) and are_sound(siblings, siblings.size)
   claim are_sound(siblings, under.size)
 
@@ -158,7 +158,7 @@ fn spread_line(
   sums: Totals,
   row: Size,
   typed: [Figure],
-  under: [Part],
+  under: [Measure],
   is_top_level: Bool,
   edit tie_rule: Ties,
 ) -> Spread {
@@ -189,7 +189,7 @@ fn spread_line(
         line.conflicts[period] = conflict_in_total(row, amount, within[period])
       }
 
-      line.figures[period] = :unlocked(measured[period].least + measured[period].size)
+      line.figures[period] = :unlocked(measured[period].least + measured[period].free_part)
       prove not is_top_level or not is_met(line, period) or line.figures[period] == typed[period]
     }
 
@@ -210,8 +210,8 @@ fn measure_line(
   sums: Totals,
   row: Size,
   typed: [Figure],
-  under: [Part],
-) -> (Spread, List<Part>, List<Part>) {
+  under: [Measure],
+) -> (Spread, List<Measure>, List<Measure>) {
   proved require typed.size == sums.parts.size and are_sound(under, typed.size)
   claim result.0.figures.size == typed.size
     and are_sound(result.1, typed.size)
@@ -251,11 +251,11 @@ fn measure_line(
   (line, within, measured)
 }
 
-fn conflict_in_total(row: Size, amount: Amount, within: Part) -> Conflict {
+fn conflict_in_total(row: Size, amount: Amount, within: Measure) -> Conflict {
   Conflict { row, amount, lock_rows: [], locked_total: within.least }
 }
 
-fn together(parts: [Size], measured: [Part]) -> Part {
+fn together(parts: [Size], measured: [Measure]) -> Measure {
   proved require are_sound(measured, measured.size)
   claim is_sum_of(result, parts, measured) and is_sound(result)
 
@@ -265,14 +265,20 @@ fn together(parts: [Size], measured: [Part]) -> Part {
 }
 
 // Replaces the figures of a total's parts with their shares of it, unless it's blank.
-fn Spread.share_out(edit self, total: Size, parts: [Size], measured: [Part], edit tie_rule: Ties) {
+fn Spread.share_out(
+  edit self,
+  total: Size,
+  parts: [Size],
+  measured: [Measure],
+  edit tie_rule: Ties,
+) {
   proved require total < @figures.size and are_sound(measured, @figures.size)
   proved require every later, part in parts {
     part < @figures.size and part != total and every earlier in 0..later { parts[earlier] < part }
   }
 
   proved require @figures[total] is :blank
-    or shares.is_shareable(units(@figures, total), parts.map(part => part_at(measured, part)))
+    or shares.is_shareable(units(@figures, total), parts.map(part => measure_at(measured, part)))
 
   spec was = old @figures
   claim @figures.size == was.size and identical(@conflicts, old @conflicts)

@@ -1,10 +1,10 @@
 // What holds partway through spreading a line, which the proofs in spreading.stet use.
 part of spreading
 
-spec fn is_sound(part: Part) -> Bool { not part.is_pinned or part.size == 0 }
+spec fn is_sound(measure: Measure) -> Bool { not measure.is_pinned or measure.free_part == 0 }
 
-spec fn are_sound(parts: [Part], count: Int) -> Bool {
-  parts.size == count and every part in parts { is_sound(part) }
+spec fn are_sound(measures: [Measure], count: Int) -> Bool {
+  measures.size == count and every measure in measures { is_sound(measure) }
 }
 
 // Each line that's there is a spread of its own row.
@@ -16,23 +16,25 @@ spec fn are_spreads_of(sheet: Sheet, typed: [List<Figure>], lines: [Spread?]) ->
   }
 }
 
-spec fn allows(part: Part, amount: Int) -> Bool {
-  amount == part.least or (amount > part.least and not part.is_pinned)
+spec fn allows(measure: Measure, amount: Int) -> Bool {
+  amount == measure.least or (amount > measure.least and not measure.is_pinned)
 }
 
-spec fn part_at(measured: [Part], period: Int) -> Part { measured.get(period) else shares.nothing }
+spec fn measure_at(measured: [Measure], period: Int) -> Measure {
+  measured.get(period) else shares.nothing
+}
 
-spec fn is_sum_of(sum: Part, parts: [Size], measured: [Part]) -> Bool {
-  sum.least == parts.sum(part => part_at(measured, part).least)
-    and sum.is_pinned == every part in parts { part_at(measured, part).is_pinned }
+spec fn is_sum_of(sum: Measure, parts: [Size], measured: [Measure]) -> Bool {
+  sum.least == parts.sum(part => measure_at(measured, part).least)
+    and sum.is_pinned == every part in parts { measure_at(measured, part).is_pinned }
 }
 
 spec fn is_measured(
   sums: Totals,
   typed: [Figure],
   line: Spread,
-  within: [Part],
-  measured: [Part],
+  within: [Measure],
+  measured: [Measure],
   period: Int,
 ) -> Bool {
   0 <= period < typed.size
@@ -58,7 +60,7 @@ spec fn has_share(sums: Totals, figures: [Figure], period: Int) -> Bool {
 spec fn is_on_its_way(
   sums: Totals,
   start: [Figure],
-  measured: [Part],
+  measured: [Measure],
   figures: [Figure],
   done: Int,
   period: Int,

@@ -1,6 +1,6 @@
 // Settles which of a total's parts gets a spare unit that they tie for. If it were always the same
 // part, the units would pile up there over many lines.
-import ./shares { Amount, Part, RoundedDown }
+import ./shares { Amount, Measure, RoundedDown }
 import ./totals { Totals }
 
 // Each list is by period.
@@ -14,13 +14,13 @@ pub type Ties =
 pub fn for_lowest_lines(sums: Totals) -> Ties { :fewest_spares(List.filled(sums.parts.size, 0)) }
 
 // `under` has the lines under the parent, taken together in each plain period.
-pub fn for_parent(sums: Totals, under: [Part]) -> Ties {
+pub fn for_parent(sums: Totals, under: [Measure]) -> Ties {
   var amounts = List.filled(sums.parts.size, Amount(0))
   for period in reverse sums.joined {
     amounts[period] = if sums.is_total(period) {
       sums.parts[period].sum(part => amounts[part])
     } else {
-      under[period].least + under[period].size
+      under[period].least + under[period].free_part
     }
   }
 
