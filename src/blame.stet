@@ -34,15 +34,15 @@ pub fn locks_behind(sheet: Sheet, lines: [Spread], period: Size, conflict: Confl
     return conflict.lock_rows.map(row => Lock { row, period, some_shares: [] })
   }
 
-  sums = sheet.totals
+  totals = sheet.totals
   var search = Search { sheet, lines, is_over: conflict.locked_total > conflict.amount }
   var counted = List.filled(sheet.periods.size, 0)
-  for plain in sums.plain_periods(period) { counted[plain] = 1 }
-  search.account_for(conflict.row, sums.with_all_inside(period)[1..], edit counted)
+  for plain in totals.plain_periods(period) { counted[plain] = 1 }
+  search.account_for(conflict.row, totals.with_all_inside(period)[1..], edit counted)
 
   // What each line on the way down has left, for as far as any is left.
   var passed_down: List<List<Int>> = [counted]
-  periods = sums.with_all_inside(sums.outermost[period])
+  periods = totals.with_all_inside(totals.outermost[period])
   for row in conflict.row + 1..sheet.rows.size {
     level = sheet.rows[row].depth - sheet.rows[conflict.row].depth
     if level <= 0 { break }

@@ -6,7 +6,7 @@ import ./hierarchy { Figure }
 import ./messages
 import ./rules
 import ./sheets { BadSheet, Sheet }
-import ./totals
+import ./totals { Totals, rank_of }
 
 // The most decimal places that can be chosen.
 pub const max_places = 9

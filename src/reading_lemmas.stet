@@ -28,13 +28,13 @@ proof fn finest_is_used(sheet: Sheet, period: Size, places: Size) {
   }
 }
 
-proof fn outermost_is_joined(all: totals.Totals, period: Size) {
-  require period < all.parts.size
-  decreases totals.rank_of(all, period)
-  claim (all.ranks[all.outermost[period]] is none) == (all.ranks[period] is none)
-  claim all.ranks[period] is not none or all.outermost[period] == period
+proof fn outermost_is_joined(totals: Totals, period: Size) {
+  require period < totals.parts.size
+  decreases rank_of(totals, period)
+  claim (totals.ranks[totals.outermost[period]] is none) == (totals.ranks[period] is none)
+  claim totals.ranks[period] is not none or totals.outermost[period] == period
 
-  if all.part_of[period] is some(total) { outermost_is_joined(all, total) }
+  if totals.part_of[period] is some(total) { outermost_is_joined(totals, total) }
 }
 
 // The period has the figures of the lines before `end`.

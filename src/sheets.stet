@@ -81,7 +81,7 @@ pub fn parse(bytes: [u8]) -> Sheet fails BadSheet {
     message: "the sheet is empty; it should begin with a header such as Product / Region | Jan | Feb",
   }
 
-  (levels, periods, sums) = parse_header(header_line, header)
+  (levels, periods, period_totals) = parse_header(header_line, header)
   var rows = List<Row>(), outline = Outline {}
   for done, (line, text) in lines[1..] {
     invariant rows.size == done and is_outline(rows)
@@ -115,7 +115,7 @@ pub fn parse(bytes: [u8]) -> Sheet fails BadSheet {
   }
 
   prove [header_line] + rows.map(row => row.line) == lines.map(line => line.0)
-  Sheet { header_line, levels, periods, totals: sums, rows }
+  Sheet { header_line, levels, periods, totals: period_totals, rows }
 }
 
 // Returns each line that isn't blank or a comment, with its number.
@@ -189,11 +189,12 @@ fn parse_header(line: Size, text: Str) -> (List<Str>, List<Str>, Totals) {
   level_names = parse_names(line, levels.split('/').list(), "level")
   fields = periods.split('|').list()
   period_names = parse_names(line, fields.map(field => field.cut('=').0), "period")
-  sums = totals.parse(period_names, fields.map(field => field.cut('=').1)) catch e {
+  formulas = fields.map(field => field.cut('=').1)
+  period_totals = totals.parse(period_names, formulas) catch e {
     fail BadSheet { line, message: e.message }
   }
 
-  (level_names, period_names, sums)
+  (level_names, period_names, period_totals)
 }
 
 fn parse_names(line: Size, fields: [Str], kind: Str) -> List<Str> {

@@ -5,7 +5,7 @@ import ./hierarchy { Conflict, Figure }
 import ./shares { Amount, Measure }
 import ./sheets { Sheet }
 import ./ties { Ties }
-import ./totals { Totals }
+import ./totals { Totals, rank_of }
 
 // One line, once its totals are spread.
 pub data Spread {
@@ -17,17 +17,26 @@ pub data Spread {
   conflicts: Map<Size, Conflict>,
 }
 
+// A line whose totals have yet to be spread. Both lists are by period.
+data MeasuredLine {
+  unspread: Spread,
+  // All that a period's figure is shared among, taken together: its parts, or the lines under it.
+  within: List<Measure>,
+  // The period's own figure, given those.
+  measured: List<Measure>,
+}
+
 pub spec fn units(figures: [Figure], period: Int) -> Int {
   if figures.get(period) is some(:locked(amount)) | some(:unlocked(amount)) { amount } else { 0 }
 }
 
 // Some total that the period is inside has a figure.
-pub spec fn is_inside_figure(sums: Totals, typed: [Figure], period: Int) -> Bool {
-  decreases totals.rank_of(sums, period)
+pub spec fn is_inside_figure(totals: Totals, typed: [Figure], period: Int) -> Bool {
+  decreases rank_of(totals, period)
 
-  some(some(total)) = sums.part_of.get(period) else return false
+  some(some(total)) = totals.part_of.get(period) else return false
   (typed.get(total) is some(figure) and figure is not :blank)
-    or is_inside_figure(sums, typed, total)
+    or is_inside_figure(totals, typed, total)
 }
 
 pub spec fn is_met(line: Spread, period: Int) -> Bool {
@@ -35,11 +44,11 @@ pub spec fn is_met(line: Spread, period: Int) -> Bool {
 }
 
 // If the period is a total with a figure, its parts add up to that, and are locked if it is.
-pub spec fn is_shared_out(sums: Totals, figures: [Figure], period: Int) -> Bool {
-  if figures.size != sums.parts.size or not 0 <= period < figures.size { return false }
-  if figures[period] is :blank or sums.parts[period].size == 0 { return true }
-  sums.parts[period].sum(part => units(figures, part)) == units(figures, period)
-    and every part in sums.parts[period] {
+pub spec fn is_shared_out(totals: Totals, figures: [Figure], period: Int) -> Bool {
+  if figures.size != totals.parts.size or not 0 <= period < figures.size { return false }
+  if figures[period] is :blank or totals.parts[period].size == 0 { return true }
+  totals.parts[period].sum(part => units(figures, part)) == units(figures, period)
+    and every part in totals.parts[period] {
       figures[part] is not :blank
         and (figures[period] is not :locked(_) or figures[part] is :locked(_))
     }
@@ -47,15 +56,20 @@ pub spec fn is_shared_out(sums: Totals, figures: [Figure], period: Int) -> Bool 
 
 // Every total is shared out. A figure that has to be kept is as it was, unless it's a total that
 // conflicts.
-pub spec fn is_spread_of(sums: Totals, typed: [Figure], is_top_level: Bool, line: Spread) -> Bool {
-  typed.size == sums.parts.size
+pub spec fn is_spread_of(
+  totals: Totals,
+  typed: [Figure],
+  is_top_level: Bool,
+  line: Spread,
+) -> Bool {
+  typed.size == totals.parts.size
     and line.figures.size == typed.size
-    and every period in sums.joined {
-      is_shared_out(sums, line.figures, period)
+    and every period in totals.joined {
+      is_shared_out(totals, line.figures, period)
         and if typed[period] is :locked(_)
-            or (is_top_level and not is_inside_figure(sums, typed, period)) {
+            or (is_top_level and not is_inside_figure(totals, typed, period)) {
               line.figures[period] == typed[period]
-                or (sums.parts[period].size > 0 and not is_met(line, period))
+                or (totals.parts[period].size > 0 and not is_met(line, period))
             }
     }
 }
@@ -129,62 +143,62 @@ fn spread_lowest_lines(sheet: Sheet, typed: [List<Figure>]) -> List<Spread?> {
 }
 
 fn spread_parent(
-  sums: Totals,
+  totals: Totals,
   row: Size,
   typed: [Figure],
   under: [Measure],
   is_top_level: Bool,
 ) -> Spread {
-  proved require typed.size == sums.parts.size and are_sound(under, typed.size)
-  claim is_spread_of(sums, typed, is_top_level, result)
+  proved require typed.size == totals.parts.size and are_sound(under, typed.size)
+  claim is_spread_of(totals, typed, is_top_level, result)
 
-  var shortfalls = ties.for_parent(sums, under)
-  spread_line(sums, row, typed, under, is_top_level, edit shortfalls)
+  var shortfalls = ties.for_parent(totals, under)
+  spread_line(totals, row, typed, under, is_top_level, edit shortfalls)
 }
 
 // Adds a line to its siblings, in each plain period.
-fn add_line(sums: Totals, line: Spread, under: [Measure], edit siblings: List<Measure>) {
+fn add_line(totals: Totals, line: Spread, under: [Measure], edit siblings: List<Measure>) {
   proved require are_sound(under, siblings.size) and are_sound(siblings, siblings.size)
   claim are_sound(siblings, under.size)
 
-  for period in sums.joined {
-    if sums.is_total(period) { continue }
+  for period in totals.joined {
+    if totals.is_total(period) { continue }
     siblings[period].add(hierarchy.measure_figure(line.figures[period], under[period]))
   }
 }
 
 // `under` has the lines under this one, taken together in each plain period.
 fn spread_line(
-  sums: Totals,
+  totals: Totals,
   row: Size,
   typed: [Figure],
   under: [Measure],
   is_top_level: Bool,
   edit tie_rule: Ties,
 ) -> Spread {
-  proved require typed.size == sums.parts.size and are_sound(under, typed.size)
-  claim is_spread_of(sums, typed, is_top_level, result)
+  proved require typed.size == totals.parts.size and are_sound(under, typed.size)
+  claim is_spread_of(totals, typed, is_top_level, result)
 
-  (unspread, within, measured) = measure_line(sums, row, typed, under)
+  MeasuredLine { unspread, within, measured } = measure_line(totals, row, typed, under)
   spec before = unspread
   spec start = unspread.figures
   var line = unspread
-  for at, period in sums.joined {
-    invariant every each in sums.joined {
-      is_on_its_way(sums, start, measured, line.figures, at, each)
+  for at, period in totals.joined {
+    invariant every each in totals.joined {
+      is_on_its_way(totals, start, measured, line.figures, at, each)
     }
 
-    invariant every each in sums.joined { is_met(before, each) or not is_met(line, each) }
-    invariant every each in sums.joined[..at] { is_shared_out(sums, line.figures, each) }
-    invariant every each in sums.joined[..at] {
-      if is_top_level and not has_share(sums, line.figures, each) and is_met(line, each) {
+    invariant every each in totals.joined { is_met(before, each) or not is_met(line, each) }
+    invariant every each in totals.joined[..at] { is_shared_out(totals, line.figures, each) }
+    invariant every each in totals.joined[..at] {
+      if is_top_level and not has_share(totals, line.figures, each) and is_met(line, each) {
         line.figures[each] == typed[each]
       }
     }
 
-    if not sums.is_total(period) { continue }
-    is_outermost = sums.part_of[period] is not some(total) or line.figures[total] is :blank
-    if line.figures[period] is :unlocked(amount) and is_outermost {
+    if not totals.is_total(period) { continue }
+    is_share = totals.part_of[period] is some(total) and line.figures[total] is not :blank
+    if line.figures[period] is :unlocked(amount) and not is_share {
       if is_top_level and typed[period] is :unlocked(_) and not within[period].allows(amount) {
         line.conflicts[period] = conflict_in_total(row, amount, within[period])
       }
@@ -193,51 +207,46 @@ fn spread_line(
       prove not is_top_level or not is_met(line, period) or line.figures[period] == typed[period]
     }
 
-    line.share_out(period, sums.parts[period], measured, edit tie_rule)
+    line.share_out(period, totals.parts[period], measured, edit tie_rule)
   }
 
-  prove every period in sums.joined {
-    has_share(sums, line.figures, period) == is_inside_figure(sums, typed, period)
+  prove every period in totals.joined {
+    has_share(totals, line.figures, period) == is_inside_figure(totals, typed, period)
   } by {
-    shares_come_from_figures(sums, typed, line.figures, period)
+    shares_come_from_figures(totals, typed, line.figures, period)
   }
 
   line
 }
 
 // Measures what each period is shared among, and then the period itself, from the inside out.
-fn measure_line(
-  sums: Totals,
-  row: Size,
-  typed: [Figure],
-  under: [Measure],
-) -> (Spread, List<Measure>, List<Measure>) {
-  proved require typed.size == sums.parts.size and are_sound(under, typed.size)
-  claim result.0.figures.size == typed.size
-    and are_sound(result.1, typed.size)
-    and are_sound(result.2, typed.size)
-  claim every period in sums.joined {
-    is_measured(sums, typed, result.0, result.1, result.2, period)
+fn measure_line(totals: Totals, row: Size, typed: [Figure], under: [Measure]) -> MeasuredLine {
+  proved require typed.size == totals.parts.size and are_sound(under, typed.size)
+  claim result.unspread.figures.size == typed.size
+    and are_sound(result.within, typed.size)
+    and are_sound(result.measured, typed.size)
+  claim every period in totals.joined {
+    is_measured(totals, typed, result.unspread, result.within, result.measured, period)
   }
 
   var line = Spread { figures: copy typed, holders: typed.map(_ => none), conflicts: Map() }
   var within = copy under, measured = copy under
-  for at, period in reverse sums.joined {
+  for at, period in reverse totals.joined {
     invariant line.figures.size == typed.size
       and are_sound(within, typed.size)
       and are_sound(measured, typed.size)
-    invariant every rank, each in sums.joined {
+    invariant every rank, each in totals.joined {
       if rank < at {
         line.figures[each] == typed[each]
       } else {
-        is_measured(sums, typed, line, within, measured, each)
+        is_measured(totals, typed, line, within, measured, each)
       }
     }
 
-    if sums.is_total(period) { within[period] = together(sums.parts[period], measured) }
+    if totals.is_total(period) { within[period] = together(totals.parts[period], measured) }
     if typed[period] is :locked(amount) {
       // A plain period's own conflicts are found when it's reconciled.
-      if not sums.is_total(period) or within[period].allows(amount) {
+      if not totals.is_total(period) or within[period].allows(amount) {
         line.holders[period] = period
       } else {
         line.conflicts[period] = conflict_in_total(row, amount, within[period])
@@ -248,7 +257,7 @@ fn measure_line(
     measured[period] = hierarchy.measure_figure(line.figures[period], within[period])
   }
 
-  (line, within, measured)
+  MeasuredLine { unspread: line, within, measured }
 }
 
 fn conflict_in_total(row: Size, amount: Amount, within: Measure) -> Conflict {

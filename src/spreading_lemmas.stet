@@ -30,7 +30,7 @@ spec fn is_sum_of(sum: Measure, parts: [Size], measured: [Measure]) -> Bool {
 }
 
 spec fn is_measured(
-  sums: Totals,
+  totals: Totals,
   typed: [Figure],
   line: Spread,
   within: [Measure],
@@ -38,27 +38,27 @@ spec fn is_measured(
   period: Int,
 ) -> Bool {
   0 <= period < typed.size
-    and sums.parts.size == typed.size == line.figures.size == within.size == measured.size
+    and totals.parts.size == typed.size == line.figures.size == within.size == measured.size
     and measured[period] == hierarchy.measure_figure(line.figures[period], within[period])
     and (line.figures[period] is :blank) == (typed[period] is :blank)
-    and if sums.parts[period].size == 0 {
+    and if totals.parts[period].size == 0 {
       line.figures[period] == typed[period]
     } else {
-      is_sum_of(within[period], sums.parts[period], measured)
+      is_sum_of(within[period], totals.parts[period], measured)
         and (line.figures[period] == typed[period] or not is_met(line, period))
         and if line.figures[period] is :locked(amount) { allows(within[period], amount) }
     }
 }
 
-spec fn has_share(sums: Totals, figures: [Figure], period: Int) -> Bool {
-  sums.part_of.get(period) is some(some(total))
+spec fn has_share(totals: Totals, figures: [Figure], period: Int) -> Bool {
+  totals.part_of.get(period) is some(some(total))
     and figures.get(total) is some(figure)
     and figure is not :blank
 }
 
 // The period's figure, once the first `done` of the joined periods have been shared out.
 spec fn is_on_its_way(
-  sums: Totals,
+  totals: Totals,
   start: [Figure],
   measured: [Measure],
   figures: [Figure],
@@ -66,29 +66,29 @@ spec fn is_on_its_way(
   period: Int,
 ) -> Bool {
   0 <= period < start.size
-    and sums.parts.size == start.size == measured.size == figures.size
+    and totals.parts.size == start.size == measured.size == figures.size
     and (start[period] is not :locked(_) or figures[period] == start[period])
-    and if sums.part_of[period] is some(total)
-        and totals.rank_of(sums, total) < done
+    and if totals.part_of[period] is some(total)
+        and rank_of(totals, total) < done
         and figures[total] is not :blank {
           figures[period] is not :blank and allows(measured[period], units(figures, period))
-        } else if sums.parts[period].size > 0 and totals.rank_of(sums, period) < done {
+        } else if totals.parts[period].size > 0 and rank_of(totals, period) < done {
           (figures[period] is :blank) == (start[period] is :blank)
         } else {
           figures[period] == start[period]
         }
 }
 
-proof fn shares_come_from_figures(sums: Totals, typed: [Figure], figures: [Figure], period: Int) {
-  require typed.size == sums.parts.size, figures.size == typed.size
-  require every each in sums.joined {
-    (figures[each] is :blank) == (typed[each] is :blank and not has_share(sums, figures, each))
+proof fn shares_come_from_figures(totals: Totals, typed: [Figure], figures: [Figure], period: Int) {
+  require typed.size == totals.parts.size, figures.size == typed.size
+  require every each in totals.joined {
+    (figures[each] is :blank) == (typed[each] is :blank and not has_share(totals, figures, each))
   }
 
-  decreases totals.rank_of(sums, period)
-  claim has_share(sums, figures, period) == is_inside_figure(sums, typed, period)
+  decreases rank_of(totals, period)
+  claim has_share(totals, figures, period) == is_inside_figure(totals, typed, period)
 
-  if sums.part_of.get(period) is some(some(total)) {
-    shares_come_from_figures(sums, typed, figures, total)
+  if totals.part_of.get(period) is some(some(total)) {
+    shares_come_from_figures(totals, typed, figures, total)
   }
 }

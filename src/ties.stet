@@ -11,14 +11,16 @@ pub type Ties =
   | largest_shortfall(List<Amount>)
 
 // All the lowest lines under one top-level line use the same one, in the sheet's order.
-pub fn for_lowest_lines(sums: Totals) -> Ties { :fewest_spares(List.filled(sums.parts.size, 0)) }
+pub fn for_lowest_lines(totals: Totals) -> Ties {
+  :fewest_spares(List.filled(totals.parts.size, 0))
+}
 
 // `under` has the lines under the parent, taken together in each plain period.
-pub fn for_parent(sums: Totals, under: [Measure]) -> Ties {
-  var amounts = List.filled(sums.parts.size, Amount(0))
-  for period in reverse sums.joined {
-    amounts[period] = if sums.is_total(period) {
-      sums.parts[period].sum(part => amounts[part])
+pub fn for_parent(totals: Totals, under: [Measure]) -> Ties {
+  var amounts = List.filled(totals.parts.size, Amount(0))
+  for period in reverse totals.joined {
+    amounts[period] = if totals.is_total(period) {
+      totals.parts[period].sum(part => amounts[part])
     } else {
       under[period].least + under[period].free_part
     }

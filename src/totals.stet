@@ -54,17 +54,17 @@ pub spec fn is_before(rank: Size?, other: Size?) -> Bool {
 }
 
 // A total's is lower than its parts', so a spec can go inward or outward and come to an end.
-pub spec fn rank_of(sums: Totals, period: Int) -> Int {
-  if sums.ranks.get(period) is some(some(rank)) { rank } else { 0 }
+pub spec fn rank_of(totals: Totals, period: Int) -> Int {
+  if totals.ranks.get(period) is some(some(rank)) { rank } else { 0 }
 }
 
 pub data BadTotal { message: Text }
 
-// Takes each period's name, and what follows its = if it has one.
-pub fn parse(names: [Str], sums: [Str?]) -> Totals fails BadTotal {
+// Takes each period's name, and its formula, which is what follows its = if it has one.
+pub fn parse(names: [Str], formulas: [Str?]) -> Totals fails BadTotal {
   claim if succeeds { result.parts.size == names.size }
 
-  part_of = find_totals_of_parts(names, sums)
+  part_of = find_totals_of_parts(names, formulas)
   parts = list_parts(part_of)
   var joined = List<Size>(), ranks = List<Size?>()
   for period, above in part_of {
@@ -157,7 +157,7 @@ fn list_parts(part_of: [Size?]) -> List<List<Size>> {
   parts
 }
 
-fn find_totals_of_parts(names: [Str], sums: [Str?]) -> List<Size?> {
+fn find_totals_of_parts(names: [Str], formulas: [Str?]) -> List<Size?> {
   claim if succeeds { result.size == names.size }
 
   var positions = Map<Text, Size>()
@@ -165,8 +165,8 @@ fn find_totals_of_parts(names: [Str], sums: [Str?]) -> List<Size?> {
 
   var part_of = List<Size?>()
   part_of.grow_to(names.size, none)
-  for total, sum in sums {
-    some(fields) = sum else continue
+  for total, formula in formulas {
+    some(fields) = formula else continue
     for field in fields.split('+') {
       name = unicode.trim(field)
       key = looks.name_key(name)

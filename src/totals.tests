@@ -28,8 +28,8 @@ test "a part is found by how its name looks" {
 }
 
 test "an empty or unknown name is refused" {
-  sum = each("", "Jan +", "+ Jan", "Jan + + Feb", "Jan + \u{200b}")
-  expect problem("Jan | Feb | Q1 = {sum}") == "1: Q1: a part has no name"
+  formula = each("", "Jan +", "+ Jan", "Jan + + Feb", "Jan + \u{200b}")
+  expect problem("Jan | Feb | Q1 = {formula}") == "1: Q1: a part has no name"
   expect problem("Jan | = Jan") == "1: a period in the header has no name"
   expect problem("Jan | Mar | Q1 = Jan + March") == "1: Q1: there's no period called \"March\""
   expect problem("Jan | Feb | Q1 = Jan = Feb") == "1: Q1: there's no period called \"Jan = Feb\""
