@@ -7,8 +7,7 @@ const header = "A / B / C | Jan | Feb | Q1 = Jan + Feb | Apr | H1 = Q1 + Apr\n"
 fn blamed(rows: Str) -> Text {
   text = header + rows
   sheet = sheets.parse(text)
-  typed = sheet.rows.map(row => row.cells.map(cell => cell.figure(0) else panic("it's small")))
-  lines = spreading.spread(sheet, typed)
+  lines = spreading.spread_sheet(sheet)
   first = lines[0].conflicts.entry_list()[0]
   named = locks_behind(sheet, lines, first.key, first.value).map(lock => {
     shared = lock.some_shares.map(share => " {sheet.periods[share.period]}").join("")

@@ -2,15 +2,24 @@ import ./grid_model { Grid, Spot }
 import ./sheets
 import ./warnings
 
-const header = "Family / Product / Region | Jan | Feb\n"
+const months = "Family / Product / Region | Jan | Feb\n"
+const quarter = "A / B / C | Jan | Feb | Q1 = Jan + Feb | Next\n"
 
-fn reconcile_rows(rows: Str) -> List<Column> {
-  text = header + rows
-  reconcile(sheets.parse(text))
+fn reconcile_text(text: Str, chosen: Size? = none) -> List<Column> {
+  reconcile(sheets.parse(text), chosen)
 }
 
-fn reports_on(rows: Str) -> Text {
-  _ = reconcile_rows(rows) catch Irreconcilable(e) { return e.reports.join("\n") }
+// Says why the sheet gets no rows.
+fn refusal_of(text: Str) -> Text {
+  _ = reconcile_text(text) catch failure {
+    return match failure {
+      Irreconcilable(e) => e.reports.join("\n")
+      Misfit(e) => "misfit: {e.reports.join("\n")}"
+      BadSheet(e) => "{e.line}: {e.message}"
+      Unroundable(_) => panic("no places were chosen")
+    }
+  }
+
   "none"
 }
 
@@ -27,10 +36,10 @@ test "each period and each top-level line is reconciled alone, to the period's f
     Helmets  | 5  |
       Kids   | 4  | 4
     """
-  columns = reconcile_rows(rows)
+  columns = reconcile_text(months + rows)
   expect columns.map(column => column.places) == [0, 2]
   expect columns[0].amounts == [10, 3, 7, 5, 5] and columns[1].amounts == [1000, 325, 675, 400, 400]
-  expect has_no_warnings(header + rows, columns)
+  expect has_no_warnings(months + rows, columns)
 }
 
 test "every conflict in every period is reported, by line" {
@@ -43,7 +52,7 @@ test "every conflict in every period is reported, by line" {
     Helmets   | 5!  | 5
       Kids    | 4!  | 4
     """
-  expect reports_on(rows) == """
+  expect refusal_of(months + rows) == """
     line 2: Jan: Bikes has a top-level figure of 10, but the locks under it already come to 11
       line 4: North is locked at 11
     line 7: Jan: Helmets is locked at 5, but everything under it is locked and comes to only 4
@@ -56,14 +65,14 @@ test "every conflict in every period is reported, by line" {
 
 test "a period's figures may come to the largest Int, and no more" {
   half = Int.max_value() / 2
-  expect reconcile_rows("A | | \n B | {half}! | \n C | {half + 1} | ")[0].amounts
+  expect reconcile_text("{months}A | | \n B | {half}! | \n C | {half + 1} | ")[0].amounts
     == [Int.max_value(), half, half + 1]
-  expect reconcile_rows("A | 1 | \n B | {half}! | \n C | {half + 1} | ") fails BadSheet {
+  expect reconcile_text("{months}A | 1 | \n B | {half}! | \n C | {half + 1} | ") fails BadSheet {
     line: 4,
     ..,
   }
 
-  expect reconcile_rows("A | 1 | 10 \n B | 1 | 0.000000000000000001") fails BadSheet {
+  expect reconcile_text("{months}A | 1 | 10 \n B | 1 | 0.000000000000000001") fails BadSheet {
     line: 2,
     message: "Feb: the figures down to here come to more than 9.223372036854775807, the most that a period with 18 decimal places can hold; the first figure with that many is on line 3, B",
   }
@@ -92,7 +101,7 @@ test "a period that's too large is refused with the first line that has its most
   rows.insert(Int(position) % (rows.size + 1), "Big | | {Int.max_value()}\n// a comment\nOne | | 1")
   text = rows.join("\n")
   message = {
-    _ = reconcile_rows(text)
+    _ = reconcile_text(months + text)
     "none"
   } catch BadSheet(e) {
     copy e.message
@@ -110,34 +119,16 @@ test "a period that's too large is refused with the first line that has its most
   }
 }
 
-fn reconcile_quarter(rows: Str) -> List<Column> {
-  text = "A / B / C | Jan | Feb | Q1 = Jan + Feb | Next\n{rows}"
-  reconcile(sheets.parse(text))
-}
-
-fn clashes_in(rows: Str) -> Text {
-  _ = reconcile_quarter(rows) catch failure {
-    return match failure {
-      Irreconcilable(e) => e.reports.join("\n")
-      Misfit(e) => "misfit: {e.reports.join("\n")}"
-      BadSheet(e) => "{e.line}: {e.message}"
-      Unroundable(_) => panic("no places were chosen")
-    }
-  }
-
-  "none"
-}
-
 test "a top-level month is kept unless a total that it's in has a figure" {
-  expect reconcile_quarter("A | 5 | 5 | 20 |\n B | 6! | | |")[0].amounts == [6, 6]
-  expect clashes_in("A | 5 | 5 | |\n B | 6! | | |") == """
+  expect reconcile_text("{quarter}A | 5 | 5 | 20 |\n B | 6! | | |")[0].amounts == [6, 6]
+  expect refusal_of("{quarter}A | 5 | 5 | |\n B | 6! | | |") == """
     line 2: Jan: A has a top-level figure of 5, but the locks under it already come to 6
       line 3: B is locked at 6
     """
 }
 
 test "a clash with a total's only share is a conflict" {
-  expect clashes_in("A | | 40! | |\n B | 30! | | 130! |") == """
+  expect refusal_of("{quarter}A | | 40! | |\n B | 30! | | 130! |") == """
     line 2: Feb: A is locked at 40, but the locks under it already come to 100
       line 3: Jan: B is locked at 30
       line 3: Q1: B is locked at 130
@@ -146,7 +137,7 @@ test "a clash with a total's only share is a conflict" {
 
 test "conflicts come period by period, and a spread that doesn't fit waits for them" {
   rows = "A | 1! | | | 1\n B | | | 10! | 2!\nC | 1! | 1! | 3! |\nD | | 1 | |\n E | | 2! | |"
-  expect clashes_in(rows) == """
+  expect refusal_of(quarter + rows) == """
     line 5: Feb: D has a top-level figure of 1, but the locks under it already come to 2
       line 6: E is locked at 2
     line 4: Q1: C is locked at 3, but everything in it is locked and comes to only 2
@@ -159,10 +150,12 @@ test "conflicts come period by period, and a spread that doesn't fit waits for t
 
 test "a total and its periods may come to the largest Int, and no more" {
   half = Int.max_value() / 2
-  expect reconcile_quarter("A | | | | 9\n B | {half}! | | |\n C | | {half + 1} | |")[2].amounts
-    == [Int.max_value(), half, half + 1]
-  expect clashes_in("A | {half + 1} | {half + 1} | |").starts_with("2: Q1: the figures down to")
-  expect clashes_in("A | 1 | | |\nB | 10 | 0.000000000000000001 | |")
+  expect reconcile_text(
+    "{quarter}A | | | | 9\n B | {half}! | | |\n C | | {half + 1} | |"
+  )[2].amounts == [Int.max_value(), half, half + 1]
+  expect refusal_of("{quarter}A | {half + 1} | {half + 1} | |")
+    .starts_with("2: Q1: the figures down to")
+  expect refusal_of("{quarter}A | 1 | | |\nB | 10 | 0.000000000000000001 | |")
     == "3: Q1: the figures down to here come to more than 9.223372036854775807, the most that a total "
       + "and its periods with 18 decimal places can hold; the first figure with that many is on line 3, "
       + "B, in Feb"
@@ -173,13 +166,13 @@ data FlatLine { name: Text, month: Text, year: Text }
 
 // Returns each line's months, and then its Year.
 fn reconcile_year(lines: [FlatLine], month_count: Size = 12) -> List<List<Amount>> {
-  months = List.filled_by(month_count, month => "M{month}")
-  var text = "A / B / C | {months.join(" | ")} | Year = {months.join(" + ")}"
+  names = List.filled_by(month_count, month => "M{month}")
+  var text = "A / B / C | {names.join(" | ")} | Year = {names.join(" + ")}"
   for line in lines {
     text.add("\n{line.name}{" | {line.month}".repeat(month_count)} | {line.year}")
   }
 
-  columns = reconcile(sheets.parse(text))
+  columns = reconcile_text(text)
   List.filled_by(lines.size, row => columns.map(column => column.amounts[row]))
 }
 
@@ -241,9 +234,9 @@ test "if the years add up and the months are flat, no line loses its year or get
   is_mixed = products.any(product => product.is_locked != products[0].is_locked)
   for row, amounts in reconcile_year(lines, month_count) {
     if is_mixed and not lines[row].year.ends_with("!") { continue }
-    months = amounts[..month_count].sorted()
+    ascending = amounts[..month_count].sorted()
     expect "{amounts[month_count]}" == lines[row].year.trim_suffix("!")
-    expect months[month_count - 1] - months[0] <= 1
+    expect ascending[month_count - 1] - ascending[0] <= 1
   }
 }
 
@@ -258,16 +251,11 @@ test "a very small figure can still drift beside a lock" {
   expect reconcile_year(lines, month_count: 2) == [[1, 2, 3], [1, 1, 2], [0, 1, 1], [0, 0, 0]]
 }
 
-fn reconcile_grid(grid: Grid, chosen: Size? = none) -> List<Column> {
-  text = grid.sheet()
-  reconcile(sheets.parse(text), chosen)
-}
-
 test "a sheet that's full of ties gets the model's figures" (seed: u64) {
   grid = grid_model.tied_grid(seed)
   var model = copy grid
   clashes = model.reconcile()
-  columns = reconcile_grid(grid) catch _ {
+  columns = reconcile_text(grid.sheet()) catch _ {
     expect not clashes.is_empty()
     return
   }
@@ -283,7 +271,7 @@ test "locks that can all be kept are never called impossible, and any rows add u
 ) {
   for busy in grid_model.busy_grids(seed) {
     grid = busy.added_up(spot => busy.must_keep(spot))
-    columns = reconcile_grid(grid) catch Misfit(_) { continue }
+    columns = reconcile_text(grid.sheet()) catch Misfit(_) { continue }
     for spot in grid.spots() {
       Spot { row, period } = spot
       amount = columns[period].amounts[row]
@@ -295,27 +283,26 @@ test "locks that can all be kept are never called impossible, and any rows add u
   }
 }
 
-test "a sheet that already adds up both ways comes out unchanged, with no warnings" (seed: u64) {
-  for busy in grid_model.busy_grids(seed) {
-    grid = busy.added_up(_ => true)
-    columns = reconcile_grid(grid)
-    expect has_no_warnings(grid.sheet(), columns)
-    for spot in busy.spots() {
-      expect columns[spot.period].amounts[spot.row]
-        == busy.leaves(spot.row).sum(row => busy.amount(Spot { ..spot, row }))
-    }
-  }
-}
-
-test "a sheet that adds up both ways once it's rounded is changed by nothing else" (seed: u64) {
+test "a sheet that adds up both ways, as typed or once rounded, is unchanged and gets no warnings" (
+  seed: u64,
+) {
   for i, busy in grid_model.busy_grids(seed) {
-    places = i % 10
-    grid = busy.added_up(_ => true).blurred(places, seed)
-    columns = reconcile_grid(grid, places)
-    expect columns.all(column => column.places == places) and has_no_warnings(grid.sheet(), columns)
-    for spot in busy.spots() {
-      expect columns[spot.period].amounts[spot.row]
-        == busy.leaves(spot.row).sum(row => busy.amount(Spot { ..spot, row }))
+    exact = busy.added_up(_ => true)
+    choices: [Size?; 2] = [none, i % 10]
+    for chosen in choices {
+      text = if chosen is some(places) {
+        exact.blurred(places, seed).sheet()
+      } else {
+        exact.sheet()
+      }
+
+      columns = reconcile_text(text, chosen)
+      expect columns.all(column => column.places == (chosen else 0))
+      expect has_no_warnings(text, columns)
+      for spot in busy.spots() {
+        expect columns[spot.period].amounts[spot.row]
+          == busy.leaves(spot.row).sum(row => busy.amount(Spot { ..spot, row }))
+      }
     }
   }
 }
@@ -339,7 +326,7 @@ test "a conflict names typed locks that are enough by themselves to make it impo
   seed: u64,
 ) {
   for grid in grid_model.busy_grids(seed) {
-    _ = reconcile_grid(grid) catch failure {
+    _ = reconcile_text(grid.sheet()) catch failure {
       Irreconcilable(e) = failure else continue
       for report in e.reports {
         named = spots_in(report)
@@ -356,7 +343,7 @@ test "a spread is only said not to fit if the clash counts part of a locked tota
     grid = busy.added_up(spot => spot.row > 0 and busy.must_keep(spot))
     var model = copy grid
     clashes = model.reconcile()
-    columns = reconcile_grid(grid) catch failure {
+    columns = reconcile_text(grid.sheet()) catch failure {
       expect not clashes.is_empty()
       expect failure is Irreconcilable(_)
         or clashes.size > 1

@@ -3,7 +3,7 @@ import ./sheets
 const quarter = "Jan | Feb | Q1 = Jan + Feb"
 const half = "Jan | Feb | Q1 = Jan + Feb | Apr | H1 = Apr + Q1"
 
-fn spread_sheet(sheet: Sheet) -> List<Spread> {
+pub fn spread_sheet(sheet: Sheet) -> List<Spread> {
   typed = sheet.rows.map(row => row.cells.map(cell => cell.figure(0) else panic("it's small")))
   spread(sheet, typed)
 }
