@@ -1,4 +1,6 @@
-import ./grid_model { Grid, Spot }
+import ./grid_makers { added_up, blurred, busy_grids, tied_grid }
+import ./grid_model { Spot }
+import ./grid_solver { can_keep }
 import ./sheets
 import ./warnings
 
@@ -252,7 +254,7 @@ test "a very small figure can still drift beside a lock" {
 }
 
 test "a sheet that's full of ties gets the model's figures" (seed: u64) {
-  grid = grid_model.tied_grid(seed)
+  grid = tied_grid(seed)
   var model = copy grid
   clashes = model.reconcile()
   columns = reconcile_text(grid.sheet()) catch _ {
@@ -269,8 +271,8 @@ test "a sheet that's full of ties gets the model's figures" (seed: u64) {
 test "locks that can all be kept are never called impossible, and any rows add up both ways" (
   seed: u64,
 ) {
-  for busy in grid_model.busy_grids(seed) {
-    grid = busy.added_up(spot => busy.must_keep(spot))
+  for busy in busy_grids(seed) {
+    grid = added_up(busy, spot => busy.must_keep(spot))
     columns = reconcile_text(grid.sheet()) catch Misfit(_) { continue }
     for spot in grid.spots() {
       Spot { row, period } = spot
@@ -286,12 +288,12 @@ test "locks that can all be kept are never called impossible, and any rows add u
 test "a sheet that adds up both ways, as typed or once rounded, is unchanged and gets no warnings" (
   seed: u64,
 ) {
-  for i, busy in grid_model.busy_grids(seed) {
-    exact = busy.added_up(_ => true)
+  for i, busy in busy_grids(seed) {
+    exact = added_up(busy, _ => true)
     choices: [Size?; 2] = [none, i % 10]
     for chosen in choices {
       text = if chosen is some(places) {
-        exact.blurred(places, seed).sheet()
+        blurred(exact, places, seed).sheet()
       } else {
         exact.sheet()
       }
@@ -325,22 +327,22 @@ fn spots_in(report: Str) -> List<Spot> {
 test "a conflict names typed locks that are enough by themselves to make it impossible" (
   seed: u64,
 ) {
-  for grid in grid_model.busy_grids(seed) {
+  for grid in busy_grids(seed) {
     _ = reconcile_text(grid.sheet()) catch failure {
       Irreconcilable(e) = failure else continue
       for report in e.reports {
         named = spots_in(report)
         expect grid.must_keep(named[0]) and named[1..].all(lock => grid.at(lock).is_locked)
-        expect grid.can_keep(named[..1]) and not grid.can_keep(named)
+        expect can_keep(grid, named[..1]) and not can_keep(grid, named)
       }
     }
   }
 }
 
 test "a spread is only said not to fit if the clash counts part of a locked total" (seed: u64) {
-  for busy in grid_model.busy_grids(seed) {
+  for busy in busy_grids(seed) {
     // The lower lines can be kept, so that a clash is often higher up.
-    grid = busy.added_up(spot => spot.row > 0 and busy.must_keep(spot))
+    grid = added_up(busy, spot => spot.row > 0 and busy.must_keep(spot))
     var model = copy grid
     clashes = model.reconcile()
     columns = reconcile_text(grid.sheet()) catch failure {

@@ -1,7 +1,8 @@
 // These tests run the real main on a simulated machine.
 import tasks
 import server/scenarios { CommandResult, run_command, start_command, write_file }
-import ./grid_model { Grid, GridLines, Layout }
+import ./grid_makers { GridLines, Layout, Position, blurred, from_lines, squeezed_grid }
+import ./grid_model { Grid }
 import ./model { Line, Periods, Plan, with_point }
 
 const plan = """
@@ -1136,9 +1137,9 @@ fn expect_grid_as_modeled(typed: Grid, args: Str = "") {
 test "with totals, the rows and warnings match a plain model's, and so does the first clash" (
   layout: Layout,
   lines: GridLines,
-  tenths: grid_model.Die?,
+  tenths: Position?,
 ) with scenarios {
-  expect_grid_as_modeled(Grid(layout, lines, tenths))
+  expect_grid_as_modeled(from_lines(layout, lines, tenths))
 }
 
 test "with totals and --places, they match the model's for the rounded figures" (
@@ -1147,17 +1148,17 @@ test "with totals and --places, they match the model's for the rounded figures" 
   places: Places,
   seed: u64,
 ) with scenarios {
-  expect_grid_as_modeled(Grid(layout, lines).blurred(places, seed), args: "--places {places}")
+  expect_grid_as_modeled(
+    blurred(from_lines(layout, lines), places, seed),
+    args: "--places {places}",
+  )
 }
 
 test "where locks squeeze small figures, just those that the model names are warned of" (
   places: Places,
   seed: u64,
 ) with scenarios {
-  expect_grid_as_modeled(
-    grid_model.squeezed_grid(seed).blurred(places, seed),
-    args: "--places {places}",
-  )
+  expect_grid_as_modeled(blurred(squeezed_grid(seed), places, seed), args: "--places {places}")
 }
 
 // Whichever limit is the larger, this is the most that a parent may be from its children.
