@@ -1,6 +1,7 @@
 import ./grid_makers { added_up, blurred, busy_grids, tied_grid }
 import ./grid_model { Spot }
 import ./grid_solver { can_keep }
+import ./model { Lines, Periods, Plan, with_point }
 import ./sheets
 import ./warnings
 
@@ -282,6 +283,35 @@ test "locks that can all be kept are never called impossible, and any rows add u
       expect children.is_empty() or amount == children.sum(child => columns[period].amounts[child])
       expect not grid.must_keep(spot) or grid.at(spot).figure == amount
     }
+  }
+}
+
+test "a sheet that already adds up comes out unchanged" (
+  lines: Lines,
+  periods: Periods,
+  fills_blanks: Bool,
+) {
+  var model = Plan(lines, periods)
+
+  // Working upward, each parent is given the sum of its children.
+  for edit period in model.periods {
+    for row in reverse 0..lines.size {
+      children = period.children(row)
+      total = if children.is_empty() {
+        period.figures[row] else 0
+      } else {
+        children.sum(child => period.figures[child] else panic("later rows are filled in"))
+      }
+
+      period.figures[row] = total
+      if fills_blanks or not period.texts[row].is_empty() {
+        period.texts[row] = with_point(total, period.places)
+      }
+    }
+  }
+
+  for period, column in reconcile_text(model.sheet()) {
+    for row, amount in column.amounts { expect model.periods[period].figures[row] == amount }
   }
 }
 

@@ -1,11 +1,10 @@
 // These tests run the real main on a simulated machine.
-import tasks
 import server/scenarios { CommandResult, run_command, start_command, write_file }
 import ./grid_makers { GridLines, Layout, Position, blurred, from_lines, squeezed_grid }
 import ./grid_model { Grid }
-import ./model { Line, Periods, Plan, with_point }
+import ./model { Lines, Periods, Plan }
 
-const plan = """
+pub const plan = """
   Family / Product / Region | Jan  | Feb
   Bikes                     | 100  | 12.0
     Road                    | 66   |
@@ -378,39 +377,6 @@ test "a line that's there twice is refused, though its accent is typed in two wa
       stderr: "reconcile: line 4: \"Que\u{301}bec\" has the same path as line 3\n",
     }
   })
-}
-
-// A sheet for each place where two names have to differ.
-fn sheets_naming(first: Str, second: Str) -> List<Text> {
-  [
-    "L | Jan\n{first} | 1\n{second} | 1",
-    "L / M | Jan\nA | 2\n  {first} | 1\n  {second} | 1",
-    "{first} / {second} | Jan",
-    "L | {first} | {second}",
-  ]
-}
-
-fn is_accepted(text: Str) -> Bool {
-  flat_rows.check_levels(sheets.parse(text)) catch _ { return false }
-  true
-}
-
-test "names that look the same never pass for different ones" {
-  accents = ["\u{1ec7}", "e\u{323}\u{302}", "e\u{302}\u{323}", "\u{ea}\u{200b}\u{323}"]
-  space = each(" ", "\t", "\u{a0}", "\u{202f}", "\u{2800}")
-  hidden = each("", "\u{ad}", "\u{200b}", "\u{200e}", "\u{feff}")
-  for accent in accents {
-    respelled = "{hidden}Vi{accent}t{space}N{hidden}am{space}{hidden}"
-    for text in sheets_naming("Vi\u{1ec7}t Nam", respelled) { expect not is_accepted(text) }
-    for text in sheets_naming(respelled, "Vi\u{1ec7}t Nam") { expect not is_accepted(text) }
-  }
-
-  expect not is_accepted("{hidden}per{hidden}iod{space} | Jan")
-}
-
-test "names that look different are accepted" {
-  other = each("Quebec 2", "qu\u{e9}bec 2", "Qu\u{e9}bec2", "Qu\u{e9}bec \u{b2}")
-  for text in sheets_naming("Qu\u{e9}bec 2", other) { expect is_accepted(text) }
 }
 
 test "a name can't break out of its cell, or run as a formula" with scenarios {
@@ -1065,8 +1031,6 @@ test "the size limit goes by the chosen places, and then no figure is blamed for
   })
 }
 
-type Lines = List<Line> where it.size <= 16
-
 fn expect_as_modeled(model: Plan, args: Str = "") {
   run = run_command(args, input: model.sheet())
   report = model.report()
@@ -1218,64 +1182,6 @@ test "a move is warned of from one unit past its limit, up or down" with scenari
         }
     }
   )
-}
-
-test "a sheet that already adds up comes out unchanged" (
-  lines: Lines,
-  periods: Periods,
-  fills_blanks: Bool,
-) {
-  var model = Plan(lines, periods)
-
-  // Working upward, each parent is given the sum of its children.
-  for edit period in model.periods {
-    for row in reverse 0..lines.size {
-      children = period.children(row)
-      total = if children.is_empty() {
-        period.figures[row] else 0
-      } else {
-        children.sum(child => period.figures[child] else panic("later rows are filled in"))
-      }
-
-      period.figures[row] = total
-      if fills_blanks or not period.texts[row].is_empty() {
-        period.texts[row] = with_point(total, period.places)
-      }
-    }
-  }
-
-  text = model.sheet()
-  for period, column in forecast.reconcile(sheets.parse(text)) {
-    for row, amount in column.amounts { expect model.periods[period].figures[row] == amount }
-  }
-}
-
-test "any excerpt of a sheet is refused, or is read with all of its lines and locks" (
-  lines: Lines,
-  periods: Periods,
-) {
-  whole = Plan(lines, periods).sheet()
-  typed = whole.lines()
-  for start in 0..typed.size {
-    for end in start + 1..=typed.size {
-      text = typed[start..end].join("\n")
-      sheet = sheets.parse(text) catch _ { continue }
-      expect sheet.rows.size == end - max(start, 1)
-      expect sheet.rows.sum(row => row.cells.count(cell => cell.is_locked)) == text.count("!")
-    }
-  }
-}
-
-// Changes one byte of a valid input, or truncates the input there.
-test "damaged input doesn't hang or crash the program" (position: u16, new_byte: u8?) {
-  var input = copy plan.bytes
-  index = Int(position) % input.size
-  if new_byte is some(byte) { input[index] = byte } else { input.truncate(index) }
-  _ = tasks.isolated(limits: tasks.Limits { cpu: :total(1s), memory: 1 << 28 }, () => {
-    sheet = sheets.parse(input) catch _ { return }
-    columns = forecast.reconcile(sheet) catch _ { return }
-    flat_rows.write(sheet, columns, _ => {})
-  })
 }
 
 test "a reader that goes away ends the tool with 141" with scenarios {

@@ -10,6 +10,7 @@ pub type Entry = blank | open(Units) | locked(Units)
 pub type Spelling = plain | rounded | leading_zero
 pub data Typed { entry: Entry, spelling: Spelling }
 pub data Line { depth: Depth, cells: [Typed; 3] }
+pub type Lines = List<Line> where it.size <= 16
 
 // How many decimal places each period is typed with.
 pub type Periods = List<Places> where 1 <= it.size <= 3
