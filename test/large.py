@@ -26,7 +26,9 @@ class Sheet:
     def text(self):
         totals = [f"{name} = {' + '.join(parts)}" for name, parts in self.totals.items()]
         header = " | ".join([" / ".join(self.levels), *self.plain_periods, *totals])
-        lines = [" " * (len(path) - 1) + " | ".join([path[-1], *cells]) for path, cells in self.lines]
+        lines = [
+            " " * (len(path) - 1) + " | ".join([path[-1], *cells]) for path, cells in self.lines
+        ]
         return "\n".join([header, *lines, ""])
 
     def retyped(self, retype):
@@ -161,7 +163,7 @@ def monthly_sheet(rng):
 
 
 def yearly_sheet(rng):
-    """Each family has a yearly target, and some regions lock a quarter that has room for its months."""
+    """Each family has a yearly target. Some regions lock a quarter, with room for its months."""
     totals = {f"Q{n + 1}": MONTHS[3 * n : 3 * n + 3] for n in range(4)}
     totals["Year"] = list(totals)
     lines = []
@@ -230,7 +232,8 @@ def test_each_running_total_is_inside_the_next():
     days = [f"D{day}" for day in range(DEPTH)]
     to_date = {f"T{day}": [f"T{day - 1}", days[day]] if day else ["D0"] for day in range(DEPTH)}
     cells = ["1"] * DEPTH + [""] * (DEPTH - 1)
-    lines = [(("A",), cells + ["9000"]), (("A", "B"), cells + ["5000!"]), (("A", "C"), cells + [""])]
+    last_totals = {("A",): "9000", ("A", "B"): "5000!", ("A", "C"): ""}
+    lines = [(path, cells + [last]) for path, last in last_totals.items()]
     check_with_totals(Sheet(["Product", "Region"], days, lines, to_date))
 
 
@@ -250,7 +253,8 @@ def test_places_gives_what_rounding_by_hand_does():
 
     # As a spreadsheet might give them, such as 0.30000000000000004.
     pasted = yearly_sheet(random.Random(1)).retyped(lambda cell: f"{float(cell) * 1.001:.17f}")
-    by_hand = pasted.retyped(lambda cell: str(Decimal(cell).quantize(Decimal("0.01"), ROUND_HALF_UP)))
+    hundredth = Decimal("0.01")
+    by_hand = pasted.retyped(lambda cell: str(Decimal(cell).quantize(hundredth, ROUND_HALF_UP)))
     assert figures_and_gaps(pasted, "--places", "2") == figures_and_gaps(by_hand)
 
 
