@@ -1,7 +1,14 @@
 # reconcile
 
-Turns an indented product and region forecast into flat CSV rows. It makes rounded figures add up,
-and leaves locked overrides untouched.
+This command is for a sales planner who keeps a forecast in a text sheet, where indentation shows
+which products and regions belong to what. Figures that were rounded separately often fail to add
+up. The command makes them add up, leaves those that you locked with a `!` untouched, and writes
+flat CSV rows.
+
+Before you rely on it, see its [limits](#limits) and
+[what's proved](#whats-proved-and-whats-only-tested).
+
+## Running it
 
 Build it with `stet build`, which writes tmp/main. Then give it a sheet, as a file or on standard
 input:
@@ -53,12 +60,13 @@ line 2: Jan: Bikes has a top-level figure of 100, but the locks under it already
   line 4: North is locked at 133
 ```
 
-Add `--places 0` for whole numbers, or any other number of [decimal places](#decimal-places) up to 9.
+Add `--places 0` for whole numbers, or any other number of [decimal places](#decimal-places) up to
+9.
 
 It exits with 0 if it wrote the rows, with or without warnings, 1 if locks conflict, and 3 if the
 rows couldn't be written. It exits with 2 if an option is wrong, or if the sheet can't be read, has
-a mistake in it, has a lock that `--places` would change or has a locked total whose spread doesn't
-fit. A closed pipe, as with `| head`, ends it with 141.
+a mistake in it, is too large, has a lock that `--places` would change or has a locked total whose
+spread doesn't fit. A closed pipe, as with `| head`, ends it with 141.
 
 ## The sheet
 
@@ -66,24 +74,21 @@ fit. A closed pipe, as with `| head`, ends it with 141.
   number of each, as in `Product / Region | Jan | Feb | Mar`. It has to come first, and only once.
 - A header with just one level can't have a period that reads as a figure, so `Bikes | 100` and
   `Product | 2027` are refused as a missing header. `Product | FY2027` and `Product / Region | 2027`
-  are fine. That has a limit: a first line such as `Nuts / Bolts | 100` still passes for a header,
-  and gets no rows. So does one such as `Bikes | 1,200`, where no cell is a valid figure.
+  are fine.
 - A line that repeats the header's levels is refused as a second header, whatever the case of its
-  letters. Case matters in all other names. A second header with other levels can pass for a line,
-  if its periods read as figures, as in `Brand / Model | 2028`.
+  letters. Case matters in all other names.
 - Every other line is a name, and then a cell for each period after a `|`.
 - Top-level lines aren't indented. Indent the others with spaces or tabs, in the same way for each
   level all through the sheet. Lines under the same parent need different names.
 - A cell is a figure such as `1200` or `12.5`, a locked figure such as `1200!`, or blank. Negative
-  figures and thousands separators are refused, but a point is always a decimal point, so `1.200`
-  is 1.2.
+  figures and thousands separators are refused.
 - Blank lines and lines that begin with `//` are passed over. The text is UTF-8.
 
 ## How figures are reconciled
 
 Each plain period is reconciled by itself, from the top down, to the most decimal places that any of
-its figures has, unless you [choose them](#decimal-places). If it's in a total, that's spread first,
-as the next section says.
+its figures has, unless you [choose them](#decimal-places). Its unlocked figures are all written
+with that many. If it's in a total, that's spread first, as the next section says.
 
 - Locked figures and top-level figures are kept. Leave a top-level cell blank to have it added up.
 - Each unlocked child first gets the locks under it, however deep they are. What's then left of the
@@ -145,32 +150,9 @@ decimal places that any of them has, or else those you chose. They're reconciled
 A top-level figure is kept, unless a total that it's inside has a figure on that line. So a yearly
 target moves the months. Any other unlocked total gives way to the locks in it.
 
-Very small figures can still drift. Which month gets a unit is a guess, and the second step takes
-each month by itself, so an unlocked total may gain or lose units though the totals added up.
-
 If the locks in a total can't meet its locked or kept figure, that's a conflict. The report gives
-each lock's line and period, and names a locked total in place of its shares.
-
-**A limit.** Only one spread of a locked total is tried. If a clash counts just some of its shares,
-another spread might have fitted, so that isn't called a conflict. There are no rows, the exit code
-is 2, and you're asked to lock those periods yourself:
-
-```sh
-tmp/main <<'END'
-Product / Region | Jan | Feb | Q1 = Jan + Feb
-Road             | 40! | 100 |
-  North          | 50  | 50  | 100!
-  South          | 0   | 40  |
-END
-```
-```
-reconcile: a locked total's spread doesn't fit, so there are no rows
-line 2: Jan: Road is locked at 40, but the locks under it already come to 50
-  line 3: Q1: North is locked at 100, and its spread holds 50 in Jan
-another spread might fit, so lock those periods yourself
-```
-
-Here, locking North's Jan at `40!` or less mends it.
+each lock's line and period, and names a locked total in place of its shares. Only one spread of a
+locked total is tried, which is one of the [limits](#limits).
 
 ## Decimal places
 
@@ -193,8 +175,9 @@ Road,South,Jan,detail,33,33.33,no
 Road,West,Jan,detail,33,33.34,no
 ```
 
-- Figures are rounded before any sharing, with halves going up, so here 2.5 would count as 3, and
-  1.49 as 1. A top-level figure that's kept is kept as rounded. `original` shows what you typed.
+- Each figure is rounded once, before any adding up or sharing, with halves going up. So here 2.5
+  would count as 3, and 1.49 as 1. A top-level figure that's kept is kept as rounded. `original`
+  shows what you typed.
 - N may be more than the sheet has. With `--places 1`, 100 over three 33s gives 33.4, 33.3 and 33.3.
 - Warnings and the size limit go by the rounded figures, and by units of N places. A warning still
   quotes its line's own figure as typed.
@@ -230,87 +213,88 @@ reconcile: warning: line 4: Jan: South is 90, but comes out as 0
 All of the first kind come first. Each kind comes period by period, in the sheet's order. Warnings
 never change a row, and a sheet that conflicts or is refused gets none.
 
+## Limits
+
+**Some slips in a sheet go unnoticed,** and give wrong rows that may come with no warning:
+
+- A spreadsheet's own sums are counted again. Under a blank Road, North `60`, South `40` and a line
+  `Total | 100` make Road 200. A `Q1` column with no `=` gets `detail` rows beside its months.
+- Commenting out a parent gives its lines to the one before it, so comment those out too.
+- A stray space can put a line under its sibling. That's only warned of if it makes a
+  [large enough difference](#when-it-warns).
+- If the header is missing, a first line such as `Nuts / Bolts | 100` or `Bikes | 1,200` passes for
+  it, and gets no rows. A second header with other levels can pass for a line, if its periods read
+  as figures, as in `Brand / Model | 2028`.
+- A point is always a decimal point, so `1.200` is 1.2, and `--places 0` makes it 1.
+
+**There's a size limit,** and a sheet that goes over it is refused. A period's figures, parents
+included, may add up to about 9.2 × 10¹⁸ in whole numbers, and ten times less for each decimal place
+that the period uses. So that's about 9.2 billion with `--places 9`, and only 92 if a pasted
+`0.30000000000000004` sets the places. Periods that are joined by totals count as one for this. If
+you didn't choose the places, the message names the first line that has the most decimals.
+
+**A name can gain a `'`.** One goes before anything that a spreadsheet might run as a formula, even
+in the middle of a name. So `=A1` comes out as `'=A1`, and `S,M,+XL` as `S,M,'+XL`.
+
+**Very small figures can drift in a total.** Which month gets a unit is a guess, and each month is
+then reconciled by itself, so an unlocked total may gain or lose units though the totals added up.
+
+**Only one spread of a locked total is tried.** If a clash counts just some of its shares, another
+spread might have fitted, so that isn't called a conflict. There are no rows, the exit code is 2,
+and you're asked to lock those periods yourself:
+
+```sh
+tmp/main <<'END'
+Product / Region | Jan | Feb | Q1 = Jan + Feb
+Road             | 40! | 100 |
+  North          | 50  | 50  | 100!
+  South          | 0   | 40  |
+END
+```
+```
+reconcile: a locked total's spread doesn't fit, so there are no rows
+line 2: Jan: Road is locked at 40, but the locks under it already come to 50
+  line 3: Q1: North is locked at 100, and its spread holds 50 in Jan
+another spread might fit, so lock those periods yourself
+```
+
+Here, locking North's Jan at `40!` or less mends it. You get the same advice if there was only one
+spread, though it can't help then.
+
 ## What's proved, and what's only tested
 
-With `--places`, these rules go by the unlocked figures once they're rounded.
+The compiler proves these rules for every sheet that gets rows. With `--places`, they go by the
+rounded figures.
 
-Proved for every sheet that gets rows, with or without totals:
+- After the header, each line that isn't blank or a comment gets a row for each period, in order,
+  with the full path that its indentation gives it and the right `kind`.
+- A locked figure comes out as you typed it. A top-level figure is kept too, unless it's inside a
+  total that has a figure on that line.
+- Every parent is exactly the sum of its children, every total is exactly the sum of its parts, and
+  no figure is negative.
+- Each period uses the right number of decimal places, and figures are rounded with halves going up.
+- Just the figures that [call for a warning](#when-it-warns) are found, with the right sums.
+- In a period that's neither a total nor in one, each child gets the share that
+  [the rules](#how-figures-are-reconciled) give it, and nothing changes if the period already adds
+  up.
 
-- **Reading.** After the header, each line that isn't blank or a comment becomes one line of the
-  sheet, with its own name and cells. It's deeper than another exactly if it's indented further.
-- **Rows.** A row is made for each line and period, in order, with the names of the lines that it's
-  under. It's a `total` exactly if there are lines under it or its period is a total. None is
-  printed until the whole sheet has been reconciled.
-- **Places.** Each period uses the decimal places that you chose, or else the most that it or a
-  period joined to it has. Figures are rounded to those, with halves going up, and each unlocked one
-  is written with just that many.
-- **Locks.** A locked figure comes out as it was typed, in a total too. A sheet is refused over
-  rounding exactly if `--places` would change a lock's value.
-- **Top-level figures.** Each keeps its value, unless it's inside a total that has a figure on that
-  line.
-- **Sums.** In the rows, every parent is exactly the sum of its children, in totals too. On every
-  line, each total is exactly the sum of its parts. No figure is negative.
-- **Warnings.** Every parent or total that [calls for a warning](#when-it-warns) is found, and no
-  other. Each is found once, in the sheet's order, and with the right sum. Every figure that moves
-  far is found too, unless one of those warnings covers it, and no other. That goes by the figures
-  that the rows are written from. No warning is printed until the whole sheet has been reconciled.
+It also proves that nothing is written as a row or a warning until the whole sheet is reconciled,
+and that a sheet is refused over rounding exactly if `--places` would change a lock. If a sheet has
+no totals, its locks are only called impossible when they are, and each report names real locks that
+are enough to show it. Once such a sheet is parsed, it can only fail to be reconciled over its locks
+or the size limit.
 
-Proved for each period that's neither a total nor in one:
+The rest is only tested:
 
-- **Shares.** Each child gets its exact share, rounded, by the rules above. That covers blanks,
-  zeros, buried locks, who gets a spare unit, ties, and what a blank top-level line comes to. So
-  beyond its locks, and give or take a unit each, no line gets more for its free part than a
-  sibling does.
-- **No needless change.** A period that already adds up keeps its values, even if it has blanks.
+- With totals, tests check that the shares are fair, who wins a tie, that a sheet which adds up both
+  ways is unchanged, and each conflict, spread that doesn't fit and refusal over size.
+- Tests check how the header and the options are read, and which sheets are refused as mistaken,
+  including those with invisible characters.
+- Tests check that every conflict is reported, which lines the messages name, how they and the
+  warnings are worded and printed, the writing of the CSV and the exit codes.
+- Tests check that the work finishes, without overflowing or running out of stack. They run the
+  built program on 300,000 lines, on 2,000 levels and on 2,000 nested totals.
 
-Proved for every sheet that has no totals:
-
-- **Conflicts.** The locks are only called impossible if some period has no figures at all that add
-  up and keep the locked and top-level ones. There's then at least one report. Each names a locked
-  or top-level line, and real locks under it, each once. Those locks are enough by themselves to
-  make that line's figure impossible.
-- **No other refusal.** Once the sheet is read, it's reconciled unless its locks conflict,
-  `--places` would change a lock, or its figures are too large.
-
-src/rules.stet states the rules for figures, warnings and conflicts. The proofs rely on the claims
-of Stet's own libraries.
-
-The proofs begin at the input's bytes, and stop where a row's cells are handed to the CSV library,
-or where the reports and the figures to warn of are handed to `main`. These are only tested:
-
-- The header, both read and written, including which parts a total names.
-- Writing the cells as CSV. That can change a name: a `'` goes before anything that a spreadsheet
-  might run as a formula, so `=A1` comes out as `'=A1`, and `S,M,+XL` as `S,M,'+XL`.
-- Sending the rows and reports to the right stream, with the right exit code.
-- Reading `--places` from the command line, and which locks are named and what's advised when it
-  would change some.
-- With totals: that the shares are the fair ones, which part gets a tied unit, and that a sheet that
-  adds up both ways comes out unchanged.
-- With totals: every reason for giving no rows, apart from a lock that `--places` would change. That
-  covers whether the locks really conflict, which of them a report names, whether it exits with 1 or
-  2, and whether the figures are really too large. On generated sheets, a search of all possible
-  figures checks that the locks which a conflict names can't be kept.
-- That each parent, total or figure that was found gets its warning printed, and what the warning
-  says.
-- Which sheets are refused as mistaken, such as those with two lines of the same path or with a
-  missing or second header, and that the others are accepted. The proofs take the first line that
-  isn't blank or a comment to be the header, whatever it says.
-- That a sheet is read as it looks, or else refused, if it has invisible characters or odd spaces.
-- That every conflict is reported, that a report names just the first lock on each way down, and the
-  figures and the reason in its first line.
-- That the work finishes, without overflowing or running out of stack.
-
-The rows, the warnings and the reports are compared with a plain model's, on generated sheets of up
-to three periods with mixed decimal places. With totals, nested up to two deep, so are the rows, the
-warnings and whether there's a clash. Both are done with `--places` too, and totals also on
-sheets that are full of ties, or where locks squeeze small figures. The built program is run on
-a sheet of 300,000 lines and one of 2,000 levels, each with and without a conflict. With totals, it's
-run on 41,000 lines of a year, with and without `--places`, on 2,000 levels and on 2,000 nested
-totals.
-
-**The size limit** is checked on every run, and a sheet that goes over it is refused. A period's
-figures, parents included, may add up to about 9.2 × 10¹⁸ in whole numbers, and ten times less for
-each decimal place that the period uses. So that's about 9.2 billion with `--places 9`, and only 92
-if a pasted `0.30000000000000004` sets the places. Periods that are joined by totals count as one
-for this. If you didn't choose the places, the message names the first line that has the most
-decimals. Which lines it names is only tested.
+Many of the tests compare the program with slow, plain models on generated sheets. src/rules.stet
+states the rules for figures, warnings and conflicts, and the proofs rely on the claims of Stet's
+own libraries. `stet prove` checks the proofs, and `stet test --scripts` runs the tests.
