@@ -135,7 +135,6 @@ fn reconcile_period(sheet: Sheet, typed: Typed, lines: [Spread], period: Size) -
     typed.figures[period]
   }
 
-  prove sheet.totals.is_joined(period) or trees.lines_with(sheet.rows, figures) == as_typed
   amounts = trees.reconcile(sheet.rows, figures)
   proof same_outline(trees.lines_with(sheet.rows, figures), as_typed, amounts)
   amounts

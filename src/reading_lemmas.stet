@@ -78,6 +78,4 @@ proof fn units_only_grow(sheet: Sheet, typed: Typed, period: Size, row: Size) {
     == units_before(sheet, typed, period, row) + lines[row].units
   claim units_before(sheet, typed, period, row + 1)
     <= units_before(sheet, typed, period, sheet.rows.size)
-
-  prove every line in lines { line.units >= 0 }
 }

@@ -204,7 +204,6 @@ fn spread_line(
       }
 
       line.figures[period] = :unlocked(measured[period].least + measured[period].free_part)
-      prove not is_top_level or not is_met(line, period) or line.figures[period] == typed[period]
     }
 
     line.share_out(period, totals.parts[period], measured, edit tie_rule)

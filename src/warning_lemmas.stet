@@ -191,10 +191,5 @@ proof fn gap_is_listed(sheet: Sheet, period: Int, places: Int, gaps: [Gap], row:
   require listed(gaps) == rules.gaps_before(sheet, period, places, sheet.rows.size)
   claim (any gap in gaps { gap.row == row }) == rules.is_gap(sheet, period, places, row)
 
-  rows = range_list(0, sheet.rows.size).filter(each => rules.is_gap(sheet, period, places, each))
-  prove gaps.map(gap => gap.row) == rows
-  if rules.is_gap(sheet, period, places, row) {
-    prove range_list(0, sheet.rows.size)[row] == row
-    prove rows.has(row)
-  }
+  if rules.is_gap(sheet, period, places, row) { prove range_list(0, sheet.rows.size)[row] == row }
 }

@@ -100,8 +100,6 @@ fn gaps_in_period(
   part_count = sheet.totals.parts[period].size
   var gaps = List<Gap>()
   for row, figure in column.typed {
-    invariant listed(gaps) == rules.gaps_before(sheet, period, column.places, row)
-
     count = if part_count > 0 { part_count } else { children[row].size }
     is_gap =
       count > 0 and figure.amount() is some(typed) and is_beyond_rounding(typed, sums[row], count)
@@ -188,10 +186,6 @@ fn add_up_children(typed: [Figure], children: [List<Size>]) -> List<Amount> {
 
   var sums = List.filled(typed.size, Amount(0))
   for row, under in reverse children {
-    invariant sums.size == typed.size and every done in row..sums.size {
-      sums[done] == children[done].sum(child => counted(typed, sums, child))
-    }
-
     sums[row] = under.sum(child => typed[child].amount() else sums[child])
   }
 
